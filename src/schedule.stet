@@ -1,0 +1,45 @@
+// What the planner is given: the resort's ways, the runs, the daylight and the departing parties.
+import ./clocks { Instant, Minutes, Offset }
+
+pub type Mode = boat | seaplane
+
+// A stop is anywhere that guests change from one run to another, such as a seaplane platform.
+pub type Place = resort | airport | stop(Text)
+
+pub type Guests = Int where 1 <= it <= 9999
+pub type Seats = Int where 0 <= it <= 9999
+pub type Length = Minutes where it > 0, "must be at least 1"
+
+// One confirmed trip of a boat or a seaplane, with the seats that the resort has on it.
+pub data Run {
+  name: Text,
+  mode: Mode,
+  from: Place,
+  to: Place,
+  leaves: Instant,
+  minutes: Length,
+  seats: Seats,
+}
+
+pub fn Run.arrives(self) -> Instant { @leaves.plus(@minutes) }
+
+pub data Daylight { first_light: Instant, last_light: Instant }
+
+pub data Flight { name: Text, departs: Instant, check_in_by: Instant }
+
+pub data Party { villa: Text, name: Text, guests: Guests, host: Text, flight: Flight }
+
+pub data TransferTimes {
+  connection_minutes: Minutes,            // from one run's arrival to the next one's departure
+  boat_to_check_in_minutes: Minutes,      // from the airport's jetty to the check-in desks
+  seaplane_to_check_in_minutes: Minutes,  // from the seaplane terminal to the check-in desks
+  longest_journey_minutes: Minutes,       // from leaving the resort to the check-in time
+}
+
+pub data Schedule {
+  offset: Offset,
+  times: TransferTimes,
+  runs: List<Run>,
+  daylight: List<Daylight>,
+  parties: List<Party>,
+}
