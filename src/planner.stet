@@ -1,4 +1,5 @@
 // Chooses each party's transfer. Safety is Seating's job, and this module's is to choose well.
+import random
 import ./schedule { Party, Schedule }
 import ./seating { Seating }
 import ./transfers { Transfer }
@@ -10,16 +11,24 @@ pub table Obstacle | message: Str {
   full             | "no room was found on the runs that reach check-in in time"
 }
 
+// Fitting parties into runs is bin packing, so a search that has to end can miss a way. This is how
+// many times it moves a party to make room for one more, before it gives up on that one.
+const max_moves = 10_000
+
 type Planner {
   seating: Seating,
   choices: List<List<Transfer>>,  // for each party, with the best first
+  may_ride: List<List<Size>>,  // for each run, the parties that have it among their choices
+  rng: random.Rng,  // Its seed is fixed, so the same input always gives the same plan.
 }
 
 pub fn plan(schedule: Schedule) -> Seating {
   claim identical(result.schedule, schedule)
 
   var planner = Planner.new(schedule)
-  for party in in_order_of_priority(schedule.parties) { _ = planner.seat_on_best(party) }
+  order = in_order_of_priority(schedule.parties)
+  for party in order { planner.add(party) }
+  planner.improve(order)
   planner.seating
 }
 
@@ -51,7 +60,12 @@ fn Planner.new(schedule: Schedule) -> Planner {
     choices.push(in_time.filter(legs => can_hold(schedule, legs, party)))
   }
 
-  Planner { seating: Seating.new(schedule), choices }
+  var may_ride = List.filled(schedule.runs.size, List<Size>())
+  for party, own in choices {
+    for run in Set.of(own.flat_map(legs => legs)) { may_ride[run].push(party) }
+  }
+
+  Planner { seating: Seating.new(schedule), choices, may_ride, rng: random.new(1) }
 }
 
 // Seats a party on its best transfer that has room, and returns false if none has.
@@ -59,4 +73,66 @@ fn Planner.seat_on_best(edit self, party: Size) -> Bool {
   legs = @choices[party].first_where(choice => @seating.has_room(party, choice)) else return false
   @seating.seat(party, legs)
   true
+}
+
+fn Planner.aboard(self, run: Size) -> List<Size> {
+  @may_ride[run].filter(party => @seating.bookings[party].has(run))
+}
+
+// Seats one more party, moving others to different runs if that makes room. If it doesn't, everyone
+// goes back to where they were, so a party that has seats never ends up with none.
+//
+// A party that finds no room takes the seats of others, who then look for room in turn. Those that
+// have found none most often are the last to be moved, which steers the search out of circles.
+fn Planner.add(edit self, newcomer: Size) {
+  if @choices[newcomer].is_empty() { return }
+  var waiting: List<Size> = [newcomer], setbacks = Map<Size, Int>()
+  var before = Map<Size, Transfer>.of_pairs([(newcomer, [])])
+  for _ in 0..max_moves {
+    party = waiting.pop() else return
+    if @seat_on_best(party) { continue }
+
+    setbacks.increment(party)
+    legs = @choices[party][@rng.below(@choices[party].size)]
+    for run in legs {
+      while not @seating.has_room(party, [run]) {
+        other = @easiest_to_move(run, setbacks)
+        if not before.has(other) { before[other] = @seating.bookings[other] }
+        @seating.unseat(other)
+        waiting.push(other)
+      }
+    }
+
+    @seating.seat(party, legs)
+  }
+
+  if not waiting.is_empty() { @restore(before) }
+}
+
+// Draws lots, in which each of a party's setbacks makes it less likely to be picked.
+fn Planner.easiest_to_move(edit self, run: Size, setbacks: Map<Size, Int>) -> Size {
+  lots = @aboard(run).map(party => (@rng.below(100 * (1 + (setbacks.get(party) else 0))), party))
+  (_, party) = lots.min() else panic("an empty run holds any party that has it among its choices")
+  party
+}
+
+fn Planner.restore(edit self, bookings: Map<Size, Transfer>) {
+  for party, _ in bookings { @seating.unseat(party) }
+  for party, legs in bookings {
+    if not legs.is_empty() { @seating.seat(party, legs) }
+  }
+}
+
+// Moving parties about can leave room on a better transfer, so each takes the best that it can now.
+fn Planner.improve(edit self, order: [Size]) {
+  var has_changed = true
+  while has_changed {
+    has_changed = false
+    for party in order {
+      had = @seating.bookings[party]
+      @seating.unseat(party)
+      _ = @seat_on_best(party)
+      if @seating.bookings[party] != had { has_changed = true }
+    }
+  }
 }

@@ -29,3 +29,39 @@ test "the other reasons for having no transfer" {
 }
 
 expect plan(day([], [])).bookings == []
+
+test "a party moves to an earlier run to make room for one that has no other" {
+  runs = [boat("02:30", seats: 2), boat("10:00", seats: 2)]
+  expect plan(day(runs, [party(2, "12:00"), party(2, "13:00")])).bookings == [[0], [1]]
+}
+
+test "parties are repacked when the free seats are scattered" {
+  runs = [boat("08:00", seats: 6), boat("10:00", seats: 6)]
+  parties = [party(3, "12:00"), party(2, "12:01"), party(3, "12:02"), party(4, "12:03")]
+  expect plan(day(runs, parties)).free == [0, 0]
+}
+
+// A day on which every seat is needed: each run is filled exactly by parties that can take it.
+fn sold_out_day(seed: Int, run_count: Int) -> Schedule {
+  var rng = random.new(seed), busy = day([])
+  for _ in 0..run_count {
+    leaves = samples.at("06:00").plus(rng.below(600))
+    run = schedule.Run { ..boat("06:00", seats: 8 + rng.below(8)), leaves }
+    var left = Int(run.seats)
+    while left > 0 {
+      guests = min(left, [1, 2, 2, 2, 2, 2, 3, 4, 4, 5, 6, 8][rng.below(12)])
+      var next = party(guests, "00:00")
+      next.flight.check_in_by = leaves.plus(70 + rng.below(530))
+      busy.parties.push(next)
+      left -= guests
+    }
+
+    busy.runs.push(run)
+  }
+
+  busy
+}
+
+test "everyone is seated on days when every seat is needed" {
+  expect plan(sold_out_day(each(0..100), each(5, 20, 40))).free.all(seats => seats == 0)
+}
