@@ -1,5 +1,6 @@
 // Chooses each party's transfer. Safety is Seating's job, and this module's is to choose well.
 import random
+import ./clocks { Instant }
 import ./schedule { Party, Schedule }
 import ./seating { Seating }
 import ./transfers { Transfer }
@@ -106,7 +107,7 @@ fn Planner.add(edit self, newcomer: Size) {
     @seating.seat(party, legs)
   }
 
-  if not waiting.is_empty() { @restore(before) }
+  if not waiting.is_empty() { @rebook(before) }
 }
 
 // Draws lots, in which each of a party's setbacks makes it less likely to be picked.
@@ -116,7 +117,7 @@ fn Planner.easiest_to_move(edit self, run: Size, setbacks: Map<Size, Int>) -> Si
   party
 }
 
-fn Planner.restore(edit self, bookings: Map<Size, Transfer>) {
+fn Planner.rebook(edit self, bookings: Map<Size, Transfer>) {
   for party, _ in bookings { @seating.unseat(party) }
   for party, legs in bookings {
     if not legs.is_empty() { @seating.seat(party, legs) }
@@ -124,6 +125,7 @@ fn Planner.restore(edit self, bookings: Map<Size, Transfer>) {
 }
 
 // Moving parties about can leave room on a better transfer, so each takes the best that it can now.
+// This ends, because a change either betters one party's transfer or puts two in order.
 fn Planner.improve(edit self, order: [Size]) {
   var has_changed = true
   while has_changed {
@@ -131,8 +133,39 @@ fn Planner.improve(edit self, order: [Size]) {
     for party in order {
       had = @seating.bookings[party]
       @seating.unseat(party)
-      _ = @seat_on_best(party)
+      if @seat_on_best(party) { @trade_up(party) }
       if @seating.bookings[party] != had { has_changed = true }
     }
   }
+}
+
+// Trades transfers with a party that leaves later than this one though its check-in is earlier, if
+// both can. That evens out their waits at the airport.
+fn Planner.trade_up(edit self, party: Size) {
+  own = @seating.bookings[party]
+  for legs in @choices[party] {
+    if @leaves(legs) <= @leaves(own) { return }
+    for other in @aboard(legs[0]) {
+      if @check_in_by(other) >= @check_in_by(party) or @seating.bookings[other] != legs { continue }
+      if @can_replace(party, other) and @can_replace(other, party) {
+        return @rebook(Map.of_pairs([(party, legs), (other, own)]))
+      }
+    }
+  }
+}
+
+// Whether a party could take another's transfer, once both have given up their seats.
+fn Planner.can_replace(self, party: Size, other: Size) -> Bool {
+  parties = @seating.schedule.parties
+  legs = @seating.bookings[other]
+  @choices[party].has(legs) and legs.all(run => {
+    @seating.bookings[party].has(run)
+      or @seating.free[run] + parties[other].guests >= parties[party].guests
+  })
+}
+
+fn Planner.leaves(self, legs: Transfer) -> Instant { @seating.schedule.runs[legs[0]].leaves }
+
+fn Planner.check_in_by(self, party: Size) -> Instant {
+  @seating.schedule.parties[party].flight.check_in_by
 }

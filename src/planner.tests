@@ -65,3 +65,13 @@ fn sold_out_day(seed: Int, run_count: Int) -> Schedule {
 test "everyone is seated on days when every seat is needed" {
   expect plan(sold_out_day(each(0..100), each(5, 20, 40))).free.all(seats => seats == 0)
 }
+
+test "the later flight gets the later run" {
+  runs = [seaplane("14:00", seats: 2), seaplane("16:00", seats: 2)]
+  expect plan(day(runs, [party(2, "23:00"), party(2, "19:00")])).bookings == [[1], [0]]
+}
+
+test "parties don't trade runs if one of them wouldn't fit" {
+  runs = [seaplane("14:00", seats: 3), seaplane("16:00", seats: 2)]
+  expect plan(day(runs, [party(3, "23:00"), party(2, "19:00")])).bookings == [[0], [1]]
+}
