@@ -1,0 +1,93 @@
+// Works back from a run's departure to all that a party does before it.
+import ./clocks { DayMinute, Instant, Minutes, Offset, WallClock, minutes_per_day }
+import ./schedule { Length }
+
+// Somewhere with the same hours each day on the island's clock, and how long a visit takes.
+pub data Venue { name: Text, opens: DayMinute, closes: DayMinute, minutes: Length }
+  where opens + minutes <= closes
+
+pub type Meal = breakfast | lunch | dinner
+
+pub data Service { meal: Meal, venue: Venue }
+
+pub data Allowances {
+  boarding_minutes: Minutes,  // from reaching the jetty to the run's departure
+  villa_to_jetty_minutes: Minutes,
+  luggage_minutes: Minutes,           // from the luggage pickup to leaving the villa
+  longest_meal_gap_minutes: Minutes,  // from the end of the meal to the run's departure
+}
+
+pub data Routine { allowances: Allowances, bill_desk: Venue, services: List<Service> }
+
+pub data Visit { venue: Venue, starts: Instant, ends: Instant }
+
+pub data Sitting { meal: Meal, visit: Visit }
+
+pub data Preparations {
+  sitting: Sitting?,  // If no meal fits, the party is given a packed one at the jetty.
+  bill: Visit,
+  luggage: Instant,
+  leaves_villa: Instant,
+  at_jetty: Instant,
+}
+
+// The visit is as long as it has to be, and the venue is open for all of it.
+spec fn can_be_made(visit: Visit, offset: Int) -> Bool {
+  start = (visit.starts.minute + offset).floor_mod(minutes_per_day)
+  visit.ends.minute - visit.starts.minute == visit.venue.minutes
+    and visit.venue.opens <= start
+    and start + visit.venue.minutes <= visit.venue.closes
+}
+
+// The last visit that's over by the deadline, which may be on the day before.
+fn Venue.last_visit(self, deadline: Instant, offset: Offset) -> Visit {
+  claim result.venue == self and can_be_made(result, offset)
+  claim result.ends.minute <= deadline.minute
+
+  today = deadline.day(:island, offset)
+  closes = WallClock.island.instant(today, @closes, offset)
+  ends = if deadline.minute < WallClock.island.instant(today, @opens, offset).minute + @minutes {
+    closes.minus(minutes_per_day)
+  } else if deadline.minute < closes.minute {
+    deadline
+  } else {
+    closes
+  }
+
+  Visit { venue: self, starts: ends.minus(@minutes), ends }
+}
+
+// The last sitting that's over by the luggage pickup and leaves the time for the bill free.
+fn Service.last_sitting(self, bill: Visit, luggage: Instant, offset: Offset) -> Sitting {
+  visit = @venue.last_visit(luggage, offset)
+  if visit.starts.minute >= bill.ends.minute { return Sitting { meal: @meal, visit } }
+  Sitting { meal: @meal, visit: @venue.last_visit(bill.starts, offset) }
+}
+
+pub fn Routine.work_back(self, run_leaves: Instant, offset: Offset) -> Preparations {
+  claim run_leaves.minute - result.at_jetty.minute == @allowances.boarding_minutes
+  claim result.at_jetty.minute - result.leaves_villa.minute == @allowances.villa_to_jetty_minutes
+  claim result.leaves_villa.minute - result.luggage.minute == @allowances.luggage_minutes
+  claim result.bill.venue == @bill_desk and can_be_made(result.bill, offset)
+  claim result.bill.ends.minute <= result.luggage.minute
+  claim if result.sitting is some(Sitting { meal, visit }) {
+    @services.has(Service { meal, venue: visit.venue })
+      and can_be_made(visit, offset)
+      and visit.ends.minute <= result.luggage.minute
+      and (visit.ends.minute <= result.bill.starts.minute
+        or result.bill.ends.minute <= visit.starts.minute)
+  }
+
+  at_jetty = run_leaves.minus(@allowances.boarding_minutes)
+  leaves_villa = at_jetty.minus(@allowances.villa_to_jetty_minutes)
+  luggage = leaves_villa.minus(@allowances.luggage_minutes)
+  bill = @bill_desk.last_visit(luggage, offset)
+  sitting = @services
+    .map(service => service.last_sitting(bill, luggage, offset))
+    .filter(
+      each => run_leaves.minute - each.visit.ends.minute <= @allowances.longest_meal_gap_minutes
+    )
+    .max_by(each => each.visit.ends.minute)
+
+  Preparations { sitting, bill, luggage, leaves_villa, at_jetty }
+}

@@ -1,0 +1,81 @@
+fn venue(name: Str, opens: Str, closes: Str, minutes: Length) -> Venue {
+  (some(start), some(end)) =
+    (clocks.parse_time(opens), clocks.parse_time(closes)) else panic("those are times")
+  Venue { name, opens: start, closes: end, minutes }
+}
+
+fn usual() -> Routine {
+  Routine {
+    allowances: Allowances {
+      boarding_minutes: 15,
+      villa_to_jetty_minutes: 10,
+      luggage_minutes: 20,
+      longest_meal_gap_minutes: 180,
+    },
+    bill_desk: venue("Reception", "08:00", "22:00", 15),
+    services: [
+      Service { meal: :dinner, venue: venue("Reef", "19:00", "22:00", 90) },
+      Service { meal: :breakfast, venue: venue("Palms", "06:30", "10:30", 45) },
+      Service { meal: :lunch, venue: venue("Palms", "12:30", "14:30", 60) },
+    ],
+  }
+}
+
+// The meal and the bill for a run that leaves at this time on the 10th, on the island's clock.
+fn before(leaves: Str) -> Text {
+  run_leaves = WallClock.island.instant(20_828, clocks.parse_time(leaves) else panic("a time"), 60)
+  Preparations { sitting, bill, .. } = usual().work_back(run_leaves, 60)
+  meal = sitting.map(each => "{each.meal.name} {shown(each.visit.starts)}") else "packed"
+  "{meal}, bill {shown(bill.starts)}"
+}
+
+fn shown(instant: Instant) -> Text {
+  reading = instant.on(:island, 60)
+  reading.labeled("on the {reading.date.day}th", "")
+}
+
+expect before("10:00") == "breakfast 08:15 on the 10th, bill 09:00 on the 10th"
+
+test "lunch is offered from the first minute that it fits" {
+  expect before("13:30") == "breakfast 09:45 on the 10th, bill 12:30 on the 10th"
+  expect before("14:29") == "packed, bill 13:29 on the 10th"
+  expect before("14:30") == "lunch 12:30 on the 10th, bill 13:30 on the 10th"
+}
+
+test "an early party settles the evening before, and has breakfast if it fits" {
+  expect before("09:00") == "breakfast 07:15 on the 10th, bill 08:00 on the 10th"
+  expect before("08:59") == "breakfast 07:29 on the 10th, bill 21:45 on the 9th"
+  expect before("07:59") == "packed, bill 21:45 on the 9th"
+}
+
+expect before("00:15") == "dinner 20:15 on the 9th, bill 21:45 on the 9th"
+
+// Tries each minute in turn, going back from the deadline.
+fn latest_start(venue: Venue, deadline: Int, offset: Int, is_free: fn(Int) -> Bool) -> Int {
+  var start = deadline - venue.minutes
+  loop {
+    minute = (start + offset).floor_mod(1440)
+    if venue.opens <= minute <= venue.closes - venue.minutes and is_free(start) { return start }
+    start -= 1
+  }
+}
+
+test "the bill and the meal are as late as they can be" (
+  routine: Routine,
+  minute: DayMinute,
+  offset: Offset,
+) {
+  leaves = WallClock.airport.instant(20_828, minute, offset)
+  Preparations { sitting, bill, luggage, .. } = routine.work_back(leaves, offset)
+  expect bill.starts.minute == latest_start(routine.bill_desk, luggage.minute, offset, _ => true)
+
+  ends = routine.services.map(service => {
+    length = service.venue.minutes
+    length + latest_start(service.venue, luggage.minute, offset, start => {
+      start + length <= bill.starts.minute or start >= bill.ends.minute
+    })
+  })
+
+  recent = ends.filter(end => end + routine.allowances.longest_meal_gap_minutes >= leaves.minute)
+  expect sitting.map(each => each.visit.ends.minute) == recent.max()
+}
