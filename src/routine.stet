@@ -1,4 +1,5 @@
 // Works back from a run's departure to all that a party does before it.
+import json { Json }
 import ./clocks { DayMinute, Instant, Minutes, Offset, WallClock, minutes_per_day }
 import ./schedule { Length }
 
@@ -10,7 +11,7 @@ pub type Meal = breakfast | lunch | dinner
 
 pub data Service { meal: Meal, venue: Venue }
 
-pub data Allowances {
+pub data Allowances is Json {
   boarding_minutes: Minutes,  // from reaching the jetty to the run's departure
   villa_to_jetty_minutes: Minutes,
   luggage_minutes: Minutes,           // from the luggage pickup to leaving the villa

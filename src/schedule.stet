@@ -1,4 +1,5 @@
 // What the planner is given: the resort's ways, the runs, the daylight and the departing parties.
+import json { Json }
 import ./clocks { Instant, Minutes, Offset }
 
 pub type Mode = boat | seaplane
@@ -29,7 +30,7 @@ pub data Flight { name: Text, departs: Instant, check_in_by: Instant }
 
 pub data Party { villa: Text, name: Text, guests: Guests, host: Text, flight: Flight }
 
-pub data TransferTimes {
+pub data TransferTimes is Json {
   connection_minutes: Minutes,            // from one run's arrival to the next one's departure
   boat_to_check_in_minutes: Minutes,      // from the airport's jetty to the check-in desks
   seaplane_to_check_in_minutes: Minutes,  // from the seaplane terminal to the check-in desks

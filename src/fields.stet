@@ -1,0 +1,25 @@
+// The kinds of value that people type into the input files, and what's said when one is wrong.
+import unicode
+import ./clocks { DayMinute }
+
+// Each message names the file, and the line or field, that has to be mended.
+pub data Mistakes { messages: List<Text> }
+
+// A name is printed within a line, so it can't hold a line break or turn the text around it.
+pub type Name = Text
+  where not unicode.trim(it).is_empty(), "can't be blank",
+    is_one_line(it), "can't hold line breaks or control characters"
+
+fn is_one_line(text: Str) -> Bool { not text.chars.any(char => char.is_unsafe_to_print()) }
+
+// A time of day as it was typed, before it's tied to a date and a clock.
+pub type TypedTime { pub readonly minute: DayMinute }
+
+pub TypedTime is Shown {
+  fn text(self) -> Text { "{(@minute / 60).zero_pad(2)}:{(@minute % 60).zero_pad(2)}" }
+}
+
+pub TypedTime is FromText {
+  misfit = "must be a time on the 24-hour clock, such as 09:30"
+  fn read(text: Str) -> TypedTime? { TypedTime { minute: try clocks.parse_time(text) } }
+}
