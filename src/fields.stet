@@ -23,3 +23,11 @@ pub TypedTime is FromText {
   misfit = "must be a time on the 24-hour clock, such as 09:30"
   fn read(text: Str) -> TypedTime? { TypedTime { minute: try clocks.parse_time(text) } }
 }
+
+// What names are compared by, so that "ek 653" is "EK653".
+pub fn code(name: Str) -> Text { unicode.words(unicode.name_key(name)).join("") }
+
+// Makes one host or stop out of names that differ only in case or spacing.
+pub data Spellings { by_key: Map<Text, Text> = Map() }
+
+pub fn Spellings.first(edit self, name: Str) -> Text { @by_key.get_or_insert(code(name), name) }

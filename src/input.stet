@@ -1,0 +1,189 @@
+// Turns the four CSV files into a Schedule. Each row with a time has to name its clock.
+import csv
+import ./clocks { Instant, Minutes, Offset, TravelDate, WallClock }
+import ./fields { Mistakes, Name, TypedTime }
+import ./resort { Resort }
+import ./rows { Row }
+import ./schedule { Daylight, Flight, Guests, Length, Mode, Party, Place, Run, Schedule, Seats }
+
+// The contents of the files.
+pub data Tables { flights: Text, runs: Text, daylight: Text, parties: Text }
+
+data FlightRow is csv.Csv {
+  flight: Name,
+  date: TravelDate,
+  departs: TypedTime,
+  clock: WallClock,
+  check_in_minutes: Minutes,
+}
+
+data RunRow is csv.Csv {
+  run: Name,
+  mode: Mode,
+  from: Name,
+  to: Name,
+  date: TravelDate,
+  leaves: TypedTime,
+  clock: WallClock,
+  minutes: Length,
+  seats: Seats,
+}
+
+data DaylightRow is csv.Csv {
+  date: TravelDate,
+  first_light: TypedTime,
+  last_light: TypedTime,
+  clock: WallClock,
+}
+
+data PartyRow is csv.Csv {
+  villa: Name,
+  name: Name,
+  guests: Guests,
+  host: Name,
+  flight: Name,
+  flight_date: TravelDate,
+}
+
+// A flight or a run on some date. The same name may be used again on another.
+data Key { code: Text, day: Int }
+
+fn Key.new(name: Str, date: TravelDate) -> Key {
+  Key { code: fields.code(name), day: date.day_number() }
+}
+
+pub fn parse(tables: Tables, resort: Resort) -> Schedule {
+  var mistakes = Mistakes { messages: [] }
+  flight_rows = rows.read_all<FlightRow>("flights.csv", tables.flights, edit mistakes)
+  run_rows = rows.read_all<RunRow>("runs.csv", tables.runs, edit mistakes)
+  daylight_rows = rows.read_all<DaylightRow>("daylight.csv", tables.daylight, edit mistakes)
+  party_rows = rows.read_all<PartyRow>("parties.csv", tables.parties, edit mistakes)
+
+  // A row that was dropped would make those that refer to it look wrong too.
+  if not mistakes.messages.is_empty() { fail mistakes }
+
+  flights = to_flights(flight_rows, resort.offset, edit mistakes)
+  daylight = to_daylight(daylight_rows, resort.offset, edit mistakes)
+  runs = to_runs(run_rows, daylight, resort.offset, edit mistakes)
+  parties = to_parties(party_rows, flights, edit mistakes)
+  if not mistakes.messages.is_empty() { fail mistakes }
+
+  Schedule {
+    offset: resort.offset,
+    times: resort.times,
+    runs,
+    daylight: daylight.values(),
+    parties,
+  }
+}
+
+fn instant(date: TravelDate, typed: TypedTime, clock: WallClock, offset: Offset) -> Instant {
+  clock.instant(date.day_number(), typed.minute, offset)
+}
+
+fn to_flights(
+  table: [Row<FlightRow>],
+  offset: Offset,
+  edit mistakes: Mistakes,
+) -> Map<Key, Flight> {
+  var flights = Map<Key, Flight>()
+  for row in table {
+    FlightRow { flight: name, date, departs: typed, clock, check_in_minutes } = row.cells
+    key = Key(name, date)
+    if flights.has(key) {
+      row.reject(edit mistakes, "{name} on {date} is listed twice")
+    }
+
+    departs = instant(date, typed, clock, offset)
+    flights[key] = Flight { name, departs, check_in_by: departs.minus(check_in_minutes) }
+  }
+
+  flights
+}
+
+fn to_daylight(
+  table: [Row<DaylightRow>],
+  offset: Offset,
+  edit mistakes: Mistakes,
+) -> Map<TravelDate, Daylight> {
+  var by_date = Map<TravelDate, Daylight>()
+  for row in table {
+    DaylightRow { date, first_light, last_light, clock } = row.cells
+    if by_date.has(date) { row.reject(edit mistakes, "{date} is listed twice") }
+    if last_light.minute <= first_light.minute {
+      row.reject(edit mistakes, "last_light has to be after first_light")
+    }
+
+    by_date[date] = Daylight {
+      first_light: instant(date, first_light, clock, offset),
+      last_light: instant(date, last_light, clock, offset),
+    }
+  }
+
+  by_date
+}
+
+fn to_runs(
+  table: [Row<RunRow>],
+  daylight: Map<TravelDate, Daylight>,
+  offset: Offset,
+  edit mistakes: Mistakes,
+) -> List<Run> {
+  var runs = List<Run>(), seen = Set<Key>(), stops = fields.Spellings {}
+  for row in table {
+    RunRow { run: name, mode, date, leaves, clock, minutes, seats, .. } = row.cells
+    from = to_place(row.cells.from, edit stops)
+    to = to_place(row.cells.to, edit stops)
+    if not seen.add(Key(name, date)) {
+      row.reject(edit mistakes, "{name} on {date} is listed twice")
+    }
+
+    if from == to { row.reject(edit mistakes, "{name} ends where it starts") }
+    if mode == :seaplane and not daylight.has(date) {
+      row.reject(edit mistakes, "{name} is a seaplane, and daylight.csv has no row for {date}")
+    }
+
+    runs.push(Run {
+      name,
+      mode,
+      from,
+      to,
+      leaves: instant(date, leaves, clock, offset),
+      minutes,
+      seats,
+    })
+  }
+
+  runs
+}
+
+fn to_place(name: Str, edit stops: fields.Spellings) -> Place {
+  match fields.code(name) {
+    "resort" => :resort
+    "airport" => :airport
+    else => :stop(stops.first(name))
+  }
+}
+
+fn to_parties(
+  table: [Row<PartyRow>],
+  flights: Map<Key, Flight>,
+  edit mistakes: Mistakes,
+) -> List<Party> {
+  var parties = List<Party>(), seen = Set<(Text, Text, Int)>(), hosts = fields.Spellings {}
+  for row in table {
+    PartyRow { villa, name, guests, host, flight_date, .. } = row.cells
+    if not seen.add((fields.code(villa), fields.code(name), flight_date.day_number())) {
+      row.reject(edit mistakes, "{name} in villa {villa} is listed twice for {flight_date}")
+    }
+
+    flight = flights.get(Key(row.cells.flight, flight_date)) else {
+      row.reject(edit mistakes, "flights.csv has no {row.cells.flight} on {flight_date}")
+      continue
+    }
+
+    parties.push(Party { villa, name, guests, host: hosts.first(host), flight })
+  }
+
+  parties
+}

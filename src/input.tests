@@ -1,0 +1,123 @@
+import ./samples { at }
+
+const settings: Str = embed "../example/resort.json"
+
+// The files, with their headers, one flight and one day's daylight, and then these rows.
+fn tables(
+  flights: [Str] = [],
+  runs: [Str] = [],
+  daylight: [Str] = [],
+  parties: [Str] = [],
+) -> Tables {
+  Tables {
+    flights: file(
+      "flight,date,departs,clock,check_in_minutes\nEK 653,2027-01-10,14:00,airport,120",
+      flights,
+    ),
+    runs: file("run,mode,from,to,date,leaves,clock,minutes,seats", runs),
+    daylight: file("date,first_light,last_light,clock\n2027-01-10,07:00,19:00,island", daylight),
+    parties: file("villa,name,guests,host,flight,flight_date", parties),
+  }
+}
+
+fn file(start: Str, more: [Str]) -> Text { "{start}\n{more.join("\n")}" }
+
+fn parsed(given: Tables) -> Schedule { parse(given, resort.parse(settings)) }
+
+fn mistakes_in(given: Tables) -> List<Text> {
+  _ = parsed(given) catch e { return e.messages }
+  []
+}
+
+test "each time is read on the clock that its row names" {
+  day = parsed(
+    tables(
+      runs: [
+        "B1,boat,resort,airport,2027-01-11,00:30,island,60,8",
+        "B2,boat,resort,airport,2027-01-10,9:00,airport,60,8",
+      ],
+      parties: ["1,Ann,2,Ali,EK 653,2027-01-10"],
+    )
+  )
+  expect day.runs.map(run => run.leaves) == [at("23:30"), at("09:00")]
+  expect day.daylight == [Daylight { first_light: at("06:00"), last_light: at("18:00") }]
+  expect day.parties[0].flight == samples.flight("12:00")
+}
+
+test "names match whatever their case and spacing" {
+  day = parsed(
+    tables(
+      runs: [
+        "B1,boat,Resort,North Reef,2027-01-10,9:00,island,9,8",
+        "B2,boat,north  reef,AIRPORT,2027-01-10,9:30,island,9,8",
+      ],
+      parties: ["1,Ann,2,Ali,ek653,2027-01-10", "2,Bo,2,ALI,EK 653,2027-01-10"],
+    )
+  )
+  expect day.runs.map(run => (run.from, run.to))
+    == [(:resort, :stop("North Reef")), (:stop("North Reef"), :airport)]
+  expect day.parties.map(party => party.host) == ["Ali", "Ali"]
+}
+
+test "a file is read as a spreadsheet saves it" {
+  parties = "\u{feff}Name; Villa;Notes;Guests;Host;Flight;Flight_Date\r\nAnn, Bo;1;VIP; 2 ;Ali;EK 653;2027-01-10\r\n;;;;;;\r\n"
+  expect parsed(Tables { ..tables(), parties }).parties.map(party => party.name) == ["Ann, Bo"]
+}
+
+test "every cell that's wrong is reported, with its line" {
+  expect mistakes_in(
+    tables(
+      flights: [
+        "QR 1,2027-02-30,14:00,airport,120",
+        "QR 2,2027-01-10,14:00,,120",
+        "QR 3,9999-12-31,24:00,airport,0",
+      ],
+      runs: [
+        "B1,bus,resort,airport,2027-01-10,9:00,island,60,8",
+        "B2,boat,resort,airport,2027-01-10,9,island,60,8",
+      ],
+      daylight: ["2027-01-11,07:00"],
+      parties: ["1,Ann,0,Ali,EK 653,2027-01-10", "2,,2,Ali,EK 653,2027-01-10"],
+    )
+  )
+    == [
+      "flights.csv: line 3: date must be a date, such as 2026-01-02",
+      "flights.csv: line 4: clock is empty, but must be one of the allowed values (island, airport)",
+      "flights.csv: line 5: date must be in the years 1 to 9998",
+      "runs.csv: line 2: mode must be one of the allowed values (boat, seaplane)",
+      "runs.csv: line 3: leaves must be a time on the 24-hour clock, such as 09:30",
+      "daylight.csv: line 3: a row has a different number of cells than the header",
+      "parties.csv: line 2: guests must be 1 to 9999",
+      "parties.csv: line 3: name can't be blank",
+    ]
+}
+
+test "a missing column is reported once" {
+  expect mistakes_in(Tables { ..tables(), daylight: "date,first_light,last_light\na,b,c\nd,e,f" })
+    == [`daylight.csv: the column "clock" is missing`]
+}
+
+test "rows that contradict each other are reported" {
+  expect mistakes_in(
+    tables(
+      flights: ["ek653,2027-01-10,15:00,airport,120"],
+      runs: [
+        "B1,boat,resort,Resort,2027-01-12,9:00,island,60,8",
+        "B1,seaplane,resort,airport,2027-01-12,9:00,island,60,8",
+      ],
+      daylight: ["2027-01-10,06:00,06:00,airport"],
+      parties: ["1,Ann,2,Ali,EK 653,2027-01-11", "1,ann,2,Ali,EK 653,2027-01-11"],
+    )
+  )
+    == [
+      "flights.csv: line 3: ek653 on 2027-01-10 is listed twice",
+      "daylight.csv: line 3: 2027-01-10 is listed twice",
+      "daylight.csv: line 3: last_light has to be after first_light",
+      "runs.csv: line 2: B1 ends where it starts",
+      "runs.csv: line 3: B1 on 2027-01-12 is listed twice",
+      "runs.csv: line 3: B1 is a seaplane, and daylight.csv has no row for 2027-01-12",
+      "parties.csv: line 2: flights.csv has no EK 653 on 2027-01-11",
+      "parties.csv: line 3: ann in villa 1 is listed twice for 2027-01-11",
+      "parties.csv: line 3: flights.csv has no EK 653 on 2027-01-11",
+    ]
+}
