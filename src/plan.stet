@@ -1,0 +1,90 @@
+// The one record of every departure. The letters and the staff's sheets only print what's here, and
+// work out no times of their own, which is why they agree.
+import ./clocks { Instant }
+import ./planner { Obstacle }
+import ./resort { Resort }
+import ./routine { Preparations, Routine }
+import ./schedule { Party, Run, Schedule }
+import ./seating { Seating }
+import ./transfers { Transfer }
+
+pub data Departure {
+  party: Party,
+  legs: Transfer,
+  preparations: Preparations,
+  at_check_in: Instant,
+}
+
+pub data Stranded { party: Party, obstacle: Obstacle }
+
+pub type Outcome = leaving(Departure) | stranded(Stranded)
+
+pub type Plan {
+  pub readonly resort_name: Text,
+  pub readonly seating: Seating,
+  pub readonly outcomes: List<Outcome>,
+}
+  // No party is forgotten, and each is told about the seats that it really has.
+  claim @outcomes.size == @seating.schedule.parties.size
+  claim every party, outcome in @outcomes { describes(outcome, @seating, party) }
+
+spec fn describes(outcome: Outcome, seating: Seating, index: Int) -> Bool {
+  party = seating.schedule.parties[index]
+  legs = seating.bookings[index]
+  match outcome {
+    :stranded(stranded) => stranded.party == party and legs.is_empty()
+    :leaving(departure) => departure.party == party
+      and departure.legs == legs
+      and transfers.is_safe(seating.schedule, party.flight, legs)
+      // Nobody is asked to come for a run that has gone, or to reach a desk that has closed.
+      and departure.preparations.at_jetty.minute <= seating.schedule.runs[legs[0]].leaves.minute
+      and departure.at_check_in.minute <= party.flight.check_in_by.minute
+  }
+}
+
+pub fn Plan.new(resort: Resort, schedule: Schedule) -> Plan {
+  claim identical(result.seating.schedule, schedule)
+
+  seating = planner.plan(schedule)
+  var outcomes = List<Outcome>()
+  for party in 0..schedule.parties.size {
+    outcomes.push(outcome_for(seating, party, resort.routine))
+  }
+
+  Plan { resort_name: resort.name, seating, outcomes }
+}
+
+fn outcome_for(seating: Seating, index: Size, routine: Routine) -> Outcome {
+  claim describes(result, seating, index)
+
+  schedule = seating.schedule
+  party = schedule.parties[index]
+  legs = seating.bookings[index]
+  if legs.is_empty() {
+    return :stranded(Stranded { party, obstacle: planner.obstacle(schedule, party) })
+  }
+
+  :leaving(Departure {
+    party,
+    legs,
+    preparations: routine.work_back(schedule.runs[legs[0]].leaves, schedule.offset),
+    at_check_in: transfers.at_check_in(schedule, schedule.runs[legs[legs.size - 1]]),
+  })
+}
+
+pub fn Plan.schedule(self) -> read Schedule { @seating.schedule }
+
+pub fn Plan.runs_of(self, departure: Departure) -> List<Run> {
+  departure.legs.map(leg => @schedule().runs[leg])
+}
+
+// In the order in which they leave.
+pub fn Plan.departures(self) -> List<Departure> {
+  @outcomes
+    .filter_map(outcome => if outcome is :leaving(departure) { departure } else { none })
+    .sorted_by(departure => departure.preparations.at_jetty)
+}
+
+pub fn Plan.stranded(self) -> List<Stranded> {
+  @outcomes.filter_map(outcome => if outcome is :stranded(stranded) { stranded } else { none })
+}

@@ -1,0 +1,39 @@
+// The wording that the staff's papers share. They're always in English.
+import time
+import ./clocks { Instant, WallClock }
+import ./plan { Plan, Stranded }
+import ./schedule { Party, Place }
+
+const weekdays = ["Mon", "Tue", "Wed", "Thu", "Fri", "Sat", "Sun"]
+
+pub fn date(day: time.Date) -> Text { "{weekdays[day.weekday() - 1]} {day}" }
+
+pub fn time_on(plan: Plan, instant: Instant, clock: WallClock) -> Text {
+  instant.on(clock, plan.schedule().offset).labeled("island time", "airport time")
+}
+
+pub fn date_and_time_on(plan: Plan, instant: Instant, clock: WallClock) -> Text {
+  "{date(instant.on(clock, plan.schedule().offset).date)} {time_on(plan, instant, clock)}"
+}
+
+pub fn place(at: Place) -> Text {
+  match at {
+    :resort => "the resort"
+    :airport => "the airport"
+    :stop(name) => name
+  }
+}
+
+pub fn party(named: Party) -> Text {
+  "Villa {named.villa} ({named.guests.with_noun("guest", "guests")}): {named.name}"
+}
+
+pub fn no_transfer(plan: Plan, stranded: Stranded) -> Text {
+  flight = stranded.party.flight
+  """
+    NO TRANSFER for {party(stranded.party)}
+      Flight {flight.name}, check in by {date_and_time_on(plan, flight.check_in_by, :airport)}
+      Reason: {stranded.obstacle.message}
+
+    """
+}

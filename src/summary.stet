@@ -1,0 +1,46 @@
+// What the command prints: a line for each party, and anything that somebody has to look into.
+import unicode
+import ./plan { Plan }
+import ./schedule { Run }
+import ./staff
+import ./transfers
+
+pub fn text(plan: Plan) -> Text {
+  var table: List<List<Text>> = [["Villa", "Guests", "Flight", "Runs", "Leaves"]]
+  for departure in plan.departures() {
+    party = departure.party
+    runs = plan.runs_of(departure)
+    table.push([
+      party.villa,
+      "{party.guests}",
+      party.flight.name,
+      runs.map(run => run.name).join("+"),
+      staff.date_and_time_on(plan, runs[0].leaves, :island),
+    ])
+  }
+
+  unicode.format_table(table, [:left, :right])
+}
+
+pub fn warnings(plan: Plan) -> Text {
+  schedule = plan.schedule()
+  starts = Set.of(schedule.runs.map(run => run.from))
+  ends = Set.of(schedule.runs.map(run => run.to))
+  var text = ""
+  for run in schedule.runs {
+    if transfers.flies_in_the_dark(schedule, run) {
+      text.add(not_used(plan, run, "it would fly outside daylight"))
+    } else if run.to is :stop(name) and not starts.has(run.to) {
+      text.add(not_used(plan, run, "no run goes on from {name}"))
+    } else if run.from is :stop(name) and not ends.has(run.from) {
+      text.add(not_used(plan, run, "no run goes to {name}"))
+    }
+  }
+
+  for stranded in plan.stranded() { text.add(staff.no_transfer(plan, stranded)) }
+  text
+}
+
+fn not_used(plan: Plan, run: Run, reason: Str) -> Text {
+  "Not using {run.name} of {staff.date_and_time_on(plan, run.leaves, :island)}: {reason}\n"
+}
