@@ -1,5 +1,6 @@
 // The wording that the staff's papers share. They're always in English.
 import time
+import unicode
 import ./clocks { Instant, WallClock }
 import ./plan { Plan, Stranded }
 import ./schedule { Party, Place }
@@ -36,4 +37,9 @@ pub fn no_transfer(plan: Plan, stranded: Stranded) -> Text {
       Reason: {stranded.obstacle.message}
 
     """
+}
+
+// Lines up the rows' columns, and indents them under a heading.
+pub fn indented_table(rows: [List<Text>]) -> Text {
+  unicode.format_table(rows, []).lines().map(line => "  {line}\n").join("")
 }

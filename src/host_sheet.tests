@@ -1,0 +1,54 @@
+import ./example
+
+expect hosts(example.planned()) == ["Aminath", "Ibrahim", "Shifa"]
+
+test "a host's sheet merges their parties' tasks, and then gives each journey" {
+  plan = example.planned([("5,Aminath", "5,Hassan"), ("3,Ibrahim", "3,Hassan")])
+  expect text(plan, "Hassan") == """
+    Coral Crescent Resort: run sheet for Hassan
+
+    Sat 2027-01-09
+      21:45 island time  Villa 101  Settle the bill at Palm Lounge
+
+    Sun 2027-01-10
+      05:30 island time  Villa 101  Collect the luggage
+      05:50 island time  Villa 101  Meet the guests at the villa
+      06:00 island time  Villa 101  Be at the jetty
+      06:00 island time  Villa 101  Hand over a packed meal (order it ahead)
+      09:30 island time  Villa 203  Table for breakfast at Lagoon Terrace
+      10:15 island time  Villa 203  Settle the bill at Palm Lounge
+      10:30 island time  Villa 203  Collect the luggage
+      10:50 island time  Villa 203  Meet the guests at the villa
+      11:00 island time  Villa 203  Be at the jetty
+
+    Villa 101 (5 guests): عائلة المنصوري
+      Sun 2027-01-10 06:15 island time   B1 (boat) leaves the resort
+      Sun 2027-01-10 07:05 airport time  B1 reaches the airport
+      Sun 2027-01-10 07:15 airport time  Guests reach the check-in desks
+      Sun 2027-01-10 07:55 airport time  Latest check-in
+      Sun 2027-01-10 09:55 airport time  Flight EK 653 departs
+
+    Villa 203 (3 guests): Familie Brandt
+      Sun 2027-01-10 11:15 island time   D1 (boat) leaves the resort
+      Sun 2027-01-10 11:35 island time   D1 reaches Lagoon Platform
+      Sun 2027-01-10 11:55 island time   S2 (seaplane) leaves Lagoon Platform
+      Sun 2027-01-10 11:30 airport time  S2 reaches the airport
+      Sun 2027-01-10 11:55 airport time  Guests reach the check-in desks
+      Sun 2027-01-10 13:00 airport time  Latest check-in
+      Sun 2027-01-10 15:30 airport time  Flight SU 321 departs
+
+    """
+}
+
+test "a party with no transfer is at the top of its host's sheet, and on no other" {
+  plan = example.planned([("2,Ibrahim,en", "11,Hassan,en")])
+  expect text(plan, "Hassan") == """
+    Coral Crescent Resort: run sheet for Hassan
+
+    NO TRANSFER for Villa 104 (11 guests): Mr and Mrs Okafor
+      Flight BA 060, check in by Sun 2027-01-10 10:40 airport time
+      Reason: the party is larger than any transfer that reaches check-in in time
+
+    """
+  expect not text(plan, "Ibrahim").contains("Okafor")
+}
