@@ -1,0 +1,68 @@
+// A party's departure letter, as a page to print.
+import markup
+import ../clocks { Instant, Offset, WallClock }
+import ../plan { Departure, Plan }
+import ../timeline { Step }
+import ./english
+import ./phrases { Phrase }
+
+const style: Html = embed "style.html"
+
+type Writer { offset: Offset }
+
+fn Writer.say(self, phrase: Phrase) -> Text { english.say(phrase) }
+
+fn Writer.date(self, at: Instant, clock: WallClock) -> Text {
+  @say(:date(at.on(clock, @offset).date))
+}
+
+fn Writer.time(self, at: Instant, clock: WallClock) -> Text {
+  at.on(clock, @offset).labeled(@say(:island_time), @say(:airport_time))
+}
+
+// Each row has its own date, since the two clocks can be on different days.
+fn Writer.rows(self, steps: [Step], clock: WallClock) -> List<Html> {
+  var rows = List<Html>()
+  for Step { at, action, .. } in steps.filter(step => step.clock == clock) {
+    rows.push(
+      "<tr><td>{@date(at, clock)}</td><th>{@time(at, clock)}</th><td>{@say(:step(action))}</td></tr>\n"
+    )
+  }
+
+  rows
+}
+
+fn Writer.about_clocks(self, arrival: Instant) -> Text {
+  if @offset == 0 { return @say(:clocks_agree) }
+  @say(:clocks_differ(@time(arrival, :island), @time(arrival, :airport)))
+}
+
+pub fn page(plan: Plan, departure: Departure) -> Html {
+  party = departure.party
+  writer = Writer { offset: plan.schedule().offset }
+  steps = timeline.preparations(departure) + timeline.journey(plan, departure)
+  ready = departure.preparations.leaves_villa
+  arrival = plan.runs_of(departure)[departure.legs.size - 1].arrives()
+  title = "{writer.say(:title)} · {writer.say(:villa(party.villa))}"
+
+  """
+    <!doctype html>
+    <html lang="en">
+    <meta charset="utf-8">
+    <meta name="viewport" content="width=device-width">
+    <title>{title}</title>
+    {style}<header><h1>{plan.resort_name}</h1>{title}</header>
+    <p>{writer.say(:greeting(party.name))}</p>
+    <p>{writer.say(:introduction)}</p>
+    <p class="ready">{writer.say(:be_ready)} <strong>{writer.date(ready, :island)} · {writer.time(ready, :island)}</strong></p>
+    <table>
+    {writer.rows(steps, :island)}</table>
+    <p class="clocks">{writer.about_clocks(arrival)}</p>
+    <table>
+    {writer.rows(steps, :airport)}</table>
+    <p>{writer.say(:closing)}</p>
+    <p>{writer.say(:signature(party.host))}</p>
+    </html>
+
+    """
+}
