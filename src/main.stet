@@ -1,22 +1,26 @@
-// The command. It reads the input folder, plans every departure and prints the plan.
+// The command. It reads the input folder, plans every departure, and saves the papers.
 import cli
 import io
 import system
 import ./fields { Mistakes }
 import ./input
+import ./output
+import ./papers
 import ./plan { Plan }
 import ./resort
 import ./summary
 
 const program = "departures"
 
-// Plans each departing party's transfer to the airport.
+// Writes departure letters, host run sheets and a jetty list, working back from guests' flights.
 data Options {
   // the folder with resort.json, flights.csv, runs.csv, daylight.csv and parties.csv
   input: cli.File,
+  // the folder to write, in place of the papers that an earlier run left there
+  output: cli.File,
 }
 
-Options is cli.Cli { input as "INPUT" }
+Options is cli.Cli { input as "INPUT", output as "OUTPUT" }
 
 fn read_plan(folder: Path) -> Plan {
   settings = resort.parse(io.read_text("{folder}/resort.json"))
@@ -44,10 +48,19 @@ fn main() -> u8 {
     }
   }
 
+  output.save(options.output.path(), papers.for_plan(planned)) catch e {
+    return match e {
+      output.NotOurs(file) => report(3, [
+        "nothing was written, as OUTPUT holds \"{file.name}\", which isn't one of this program's papers",
+      ])
+      else => report(3, ["couldn't save the papers: {e}"])
+    }
+  }
+
+  for line in summary.warnings(planned).lines() { io.print_error(line) }
   io.with_stdout(add => add(summary.text(planned))) catch e {
     return report(3, ["the summary is incomplete: {e}"])
   }
 
-  for line in summary.warnings(planned).lines() { io.print_error(line) }
   if planned.stranded().is_empty() { 0 } else { 1 }
 }

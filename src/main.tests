@@ -1,5 +1,8 @@
 // These tests run the real main on a simulated machine, with the example in the folder `in`.
-import server/scenarios { CommandResult, read_file, remove_file, run_command, write_file }
+import server/scenarios {
+  CommandResult, check_all_or_nothing, check_concurrent, read_file, remove_file, run_command,
+  write_file,
+}
 
 const example = embed "../example/"
 
@@ -16,7 +19,7 @@ fn change(path: Str, from: Str, to: Str) { write_file(path, contents(path).repla
 
 test "the example's plan" with scenarios {
   with_example(() => {
-    expect run_command("in") == CommandResult {
+    expect run_command("in out") == CommandResult {
       stdout: """
         Villa  Guests  Flight  Runs   Leaves
         101         5  EK 653  B1     Sun 2027-01-10 06:15 island time
@@ -38,7 +41,7 @@ test "the example's plan" with scenarios {
 test "a party with no transfer is named, and the exit code is 1" with scenarios {
   with_example(() => {
     change("in/runs.csv", "06:15,island", "07:15,island")
-    outcome = run_command("in")
+    outcome = run_command("in out")
     expect outcome.exit_code == 1
     expect outcome.stderr.lines()[1..] == [
       "NO TRANSFER for Villa 101 (5 guests): عائلة المنصوري",
@@ -51,7 +54,7 @@ test "a party with no transfer is named, and the exit code is 1" with scenarios 
 test "a misspelled stop is pointed out" with scenarios {
   with_example(() => {
     change("in/runs.csv", "resort,Lagoon", "resort,Lagon")
-    expect run_command("in").stderr.lines()[..2] == [
+    expect run_command("in out").stderr.lines()[..2] == [
       "Not using D1 of Sun 2027-01-10 11:15 island time: no run goes on from Lagon Platform",
       "Not using S2 of Sun 2027-01-10 11:55 island time: no run goes to Lagoon Platform",
     ]
@@ -61,13 +64,73 @@ test "a misspelled stop is pointed out" with scenarios {
 test "input that's wrong or missing ends the command with 2" with scenarios {
   with_example(() => {
     change("in/parties.csv", "BA 060", "BA 061")
-    expect run_command("in") == CommandResult {
+    expect run_command("in out") == CommandResult {
       exit_code: 2,
       stderr: "departures: parties.csv: line 3: flights.csv has no BA 061 on 2027-01-10\n",
     }
 
     remove_file("in/runs.csv")
-    expect run_command("in")
+    expect run_command("in out")
       == CommandResult { exit_code: 2, stderr: "departures: in/runs.csv: no such file or folder\n" }
+  })
+}
+
+test "the papers are saved, with no letter for a party that has no transfer" with scenarios {
+  with_example(() => {
+    _ = run_command("in out")
+    expect contents("out/letters/2027-01-10-villa-104.html").contains("Dear Mr and Mrs Okafor,")
+    expect contents("out/hosts/ibrahim.txt").contains("Villa 104  Collect the luggage")
+    expect contents("out/jetty.txt").contains("Mr and Mrs Okafor")
+
+    // The letter from the first run is now wrong, and mustn't be left to be handed out.
+    change("in/parties.csv", "Okafor,2", "Okafor,11")
+    write_file("out/letters/.DS_Store", "")
+    expect run_command("in out").exit_code == 1
+    expect read_file("out/letters/2027-01-10-villa-104.html") is none
+    expect contents("out/hosts/ibrahim.txt").contains("NO TRANSFER for Villa 104")
+  })
+}
+
+test "two parties from one villa each get a letter" with scenarios {
+  with_example(() => {
+    change("in/parties.csv", "112,", "104,")
+    _ = run_command("in out")
+    expect contents("out/letters/2027-01-10-villa-104.html").contains("Okafor")
+    expect contents("out/letters/2027-01-10-villa-104_2.html").contains("Conti")
+  })
+}
+
+test "a folder with anybody else's file is left alone" with scenarios {
+  with_example(() => {
+    _ = run_command("in out")
+    write_file("out/letters/mine.html", "mine")
+    expect run_command("in out") == CommandResult {
+      exit_code: 3,
+      stderr: "departures: nothing was written, as OUTPUT holds \"letters/mine.html\", which isn't one of this program's papers\n",
+    }
+
+    expect contents("out/letters/mine.html") == "mine"
+
+    expect run_command("in in").exit_code == 3
+    expect read_file("in/parties.csv") is not none
+  })
+}
+
+test "whatever fails, the papers are all old or all new" with scenarios {
+  with_example(() => {
+    write_file("in/parties.csv", contents("in/parties.csv").lines()[..2].join("\n"))
+    _ = run_command("in out")
+    change("in/runs.csv", "06:15,island", "06:00,island")
+    check_all_or_nothing("in out")
+  })
+}
+
+test "two runs at once don't mix their papers" with scenarios {
+  with_example(() => {
+    write_file("in/parties.csv", contents("in/parties.csv").lines()[..2].join("\n"))
+    for (name, _) in example { write_file("other/{name}", contents("in/{name}")) }
+    change("other/runs.csv", "06:15,island", "06:00,island")
+    _ = run_command("in out")
+    check_concurrent("in out", "other out", busy: ["busy"])
   })
 }

@@ -1,0 +1,50 @@
+// Saves the papers. The folder is swapped whole, so that it never holds an old letter beside a new
+// run sheet. That removes all that was in it, so it has to hold nothing but an earlier run's
+// papers.
+import file_trees
+import io
+import system
+import ./papers { Paper }
+
+// Lists the papers in the folder, one on each line.
+const index_name = ".departure-papers"
+
+// File managers leave these in any folder that's opened.
+const litter = [".DS_Store", "Thumbs.db"]
+
+pub data NotOurs { name: Text }
+
+pub fn save(folder: Path, papers: [Paper]) {
+  claim before file_trees.save_tree_with(_, _, _) { last foreign_file(folder) returned none }
+
+  if foreign_file(folder) is some(name) { fail NotOurs { name } }
+
+  options = system.TreeOptions {
+    max_total_bytes: Size.largest(),
+    mode: 0o666,
+    replace_target: true,
+  }
+
+  file_trees.save_tree_with(folder, options, tree => {
+    for paper in papers { tree.add_file(paper.name, add => add(paper.text)) }
+    tree.add_file(index_name, add => {
+      for paper in papers { add("{paper.name}\n") }
+    })
+  })
+}
+
+// Returns a file in the folder that this program didn't write, if there is one.
+fn foreign_file(folder: Path) -> Text? {
+  if not io.exists(folder) { return none }
+  index = io.read_text("{folder}/{index_name}") catch io.Error { reason: :missing, .. } { "" }
+  ours = Set.of(index.lines().map(line => Text(line)))
+  for entry in io.walk(folder, _ => true) {
+    name = "{entry.name}"
+    is_litter = litter.any(each => "/{name}".ends_with("/{each}"))
+    if not (entry.stat.kind == :folder or is_litter or name == index_name or ours.has(name)) {
+      return name
+    }
+  }
+
+  none
+}
