@@ -42,7 +42,8 @@ fn journey(plan: Plan, departure: Departure) -> Text {
     [staff.date_and_time_on(plan, step.at, step.clock), describe(step.action)]
   })
 
-  "\n{staff.party(departure.party)}\n{staff.indented_table(rows)}"
+  party = departure.party
+  "\n{staff.party(party)}\n  The letter is in {party.language.english_name}.\n{staff.indented_table(rows)}"
 }
 
 fn describe(action: Action) -> Text {

@@ -22,6 +22,7 @@ test "a host's sheet merges their parties' tasks, and then gives each journey" {
       11:00 island time  Villa 203  Be at the jetty
 
     Villa 101 (5 guests): عائلة المنصوري
+      The letter is in English.
       Sun 2027-01-10 06:15 island time   B1 (boat) leaves the resort
       Sun 2027-01-10 07:05 airport time  B1 reaches the airport
       Sun 2027-01-10 07:15 airport time  Guests reach the check-in desks
@@ -29,6 +30,7 @@ test "a host's sheet merges their parties' tasks, and then gives each journey" {
       Sun 2027-01-10 09:55 airport time  Flight EK 653 departs
 
     Villa 203 (3 guests): Familie Brandt
+      The letter is in German.
       Sun 2027-01-10 11:15 island time   D1 (boat) leaves the resort
       Sun 2027-01-10 11:35 island time   D1 reaches Lagoon Platform
       Sun 2027-01-10 11:55 island time   S2 (seaplane) leaves Lagoon Platform
@@ -41,7 +43,7 @@ test "a host's sheet merges their parties' tasks, and then gives each journey" {
 }
 
 test "a party with no transfer is at the top of its host's sheet, and on no other" {
-  plan = example.planned([("2,Ibrahim,en", "11,Hassan,en")])
+  plan = example.planned([("Okafor,2,Ibrahim", "Okafor,11,Hassan")])
   expect text(plan, "Hassan") == """
     Coral Crescent Resort: run sheet for Hassan
 

@@ -2,6 +2,7 @@
 import csv
 import ./clocks { Instant, Minutes, Offset, TravelDate, WallClock }
 import ./fields { Mistakes, Name, TypedTime }
+import ./language { Language }
 import ./resort { Resort }
 import ./rows { Row }
 import ./schedule { Daylight, Flight, Guests, Length, Mode, Party, Place, Run, Schedule, Seats }
@@ -41,6 +42,7 @@ data PartyRow is csv.Csv {
   name: Name,
   guests: Guests,
   host: Name,
+  language: Language,
   flight: Name,
   flight_date: TravelDate,
 }
@@ -172,7 +174,7 @@ fn to_parties(
 ) -> List<Party> {
   var parties = List<Party>(), seen = Set<(Text, Text, Int)>(), hosts = fields.Spellings {}
   for row in table {
-    PartyRow { villa, name, guests, host, flight_date, .. } = row.cells
+    PartyRow { villa, name, guests, host, language, flight_date, .. } = row.cells
     if not seen.add((fields.code(villa), fields.code(name), flight_date.day_number())) {
       row.reject(edit mistakes, "{name} in villa {villa} is listed twice for {flight_date}")
     }
@@ -182,7 +184,7 @@ fn to_parties(
       continue
     }
 
-    parties.push(Party { villa, name, guests, host: hosts.first(host), flight })
+    parties.push(Party { villa, name, guests, host: hosts.first(host), language, flight })
   }
 
   parties

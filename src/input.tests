@@ -16,7 +16,7 @@ fn tables(
     ),
     runs: file("run,mode,from,to,date,leaves,clock,minutes,seats", runs),
     daylight: file("date,first_light,last_light,clock\n2027-01-10,07:00,19:00,island", daylight),
-    parties: file("villa,name,guests,host,flight,flight_date", parties),
+    parties: file("villa,name,guests,host,language,flight,flight_date", parties),
   }
 }
 
@@ -36,7 +36,7 @@ test "each time is read on the clock that its row names" {
         "B1,boat,resort,airport,2027-01-11,00:30,island,60,8",
         "B2,boat,resort,airport,2027-01-10,9:00,airport,60,8",
       ],
-      parties: ["1,Ann,2,Ali,EK 653,2027-01-10"],
+      parties: ["1,Ann,2,Ali,en,EK 653,2027-01-10"],
     )
   )
   expect day.runs.map(run => run.leaves) == [at("23:30"), at("09:00")]
@@ -51,7 +51,7 @@ test "names match whatever their case and spacing" {
         "B1,boat,Resort,North Reef,2027-01-10,9:00,island,9,8",
         "B2,boat,north  reef,AIRPORT,2027-01-10,9:30,island,9,8",
       ],
-      parties: ["1,Ann,2,Ali,ek653,2027-01-10", "2,Bo,2,ALI,EK 653,2027-01-10"],
+      parties: ["1,Ann,2,Ali,en,ek653,2027-01-10", "2,Bo,2,ALI,en,EK 653,2027-01-10"],
     )
   )
   expect day.runs.map(run => (run.from, run.to))
@@ -60,7 +60,7 @@ test "names match whatever their case and spacing" {
 }
 
 test "a file is read as a spreadsheet saves it" {
-  parties = "\u{feff}Name; Villa;Notes;Guests;Host;Flight;Flight_Date\r\nAnn, Bo;1;VIP; 2 ;Ali;EK 653;2027-01-10\r\n;;;;;;\r\n"
+  parties = "\u{feff}Name; Villa;Notes;Guests;Host;Language;Flight;Flight_Date\r\nAnn, Bo;1;VIP; 2 ;Ali;de;EK 653;2027-01-10\r\n;;;;;;;\r\n"
   expect parsed(Tables { ..tables(), parties }).parties.map(party => party.name) == ["Ann, Bo"]
 }
 
@@ -77,7 +77,7 @@ test "every cell that's wrong is reported, with its line" {
         "B2,boat,resort,airport,2027-01-10,9,island,60,8",
       ],
       daylight: ["2027-01-11,07:00"],
-      parties: ["1,Ann,0,Ali,EK 653,2027-01-10", "2,,2,Ali,EK 653,2027-01-10"],
+      parties: ["1,Ann,0,Ali,en,EK 653,2027-01-10", "2,,2,Ali,en,EK 653,2027-01-10"],
     )
   )
     == [
@@ -106,7 +106,7 @@ test "rows that contradict each other are reported" {
         "B1,seaplane,resort,airport,2027-01-12,9:00,island,60,8",
       ],
       daylight: ["2027-01-10,06:00,06:00,airport"],
-      parties: ["1,Ann,2,Ali,EK 653,2027-01-11", "1,ann,2,Ali,EK 653,2027-01-11"],
+      parties: ["1,Ann,2,Ali,en,EK 653,2027-01-11", "1,ann,2,Ali,en,EK 653,2027-01-11"],
     )
   )
     == [

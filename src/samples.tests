@@ -35,7 +35,7 @@ pub fn flight(check_in_by: Str) -> Flight {
 }
 
 pub fn party(guests: Guests, check_in_by: Str) -> Party {
-  Party { villa: "1", name: "Ann", guests, host: "Ali", flight: flight(check_in_by) }
+  Party { villa: "1", name: "Ann", guests, host: "Ali", language: :en, flight: flight(check_in_by) }
 }
 
 pub fn day(take runs: List<Run>, take parties: List<Party> = []) -> Schedule {

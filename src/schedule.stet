@@ -1,6 +1,7 @@
 // What the planner is given: the resort's ways, the runs, the daylight and the departing parties.
 import json { Json }
 import ./clocks { Instant, Minutes, Offset }
+import ./language { Language }
 
 pub type Mode = boat | seaplane
 
@@ -28,7 +29,14 @@ pub data Daylight { first_light: Instant, last_light: Instant }
 
 pub data Flight { name: Text, departs: Instant, check_in_by: Instant }
 
-pub data Party { villa: Text, name: Text, guests: Guests, host: Text, flight: Flight }
+pub data Party {
+  villa: Text,
+  name: Text,
+  guests: Guests,
+  host: Text,
+  language: Language,
+  flight: Flight,
+}
 
 pub data TransferTimes is Json {
   connection_minutes: Minutes,            // from one run's arrival to the next one's departure

@@ -1,16 +1,29 @@
 // A party's departure letter, as a page to print.
 import markup
 import ../clocks { Instant, Offset, WallClock }
+import ../language { Language }
 import ../plan { Departure, Plan }
 import ../timeline { Step }
 import ./english
+import ./french
+import ./german
+import ./italian
 import ./phrases { Phrase }
+import ./spanish
 
 const style: Html = embed "style.html"
 
-type Writer { offset: Offset }
+type Writer { language: Language, offset: Offset }
 
-fn Writer.say(self, phrase: Phrase) -> Text { english.say(phrase) }
+fn Writer.say(self, phrase: Phrase) -> Text {
+  match @language {
+    :en => english.say(phrase)
+    :de => german.say(phrase)
+    :es => spanish.say(phrase)
+    :fr => french.say(phrase)
+    :it => italian.say(phrase)
+  }
+}
 
 fn Writer.date(self, at: Instant, clock: WallClock) -> Text {
   @say(:date(at.on(clock, @offset).date))
@@ -39,7 +52,7 @@ fn Writer.about_clocks(self, arrival: Instant) -> Text {
 
 pub fn page(plan: Plan, departure: Departure) -> Html {
   party = departure.party
-  writer = Writer { offset: plan.schedule().offset }
+  writer = Writer { language: party.language, offset: plan.schedule().offset }
   steps = timeline.preparations(departure) + timeline.journey(plan, departure)
   ready = departure.preparations.leaves_villa
   arrival = plan.runs_of(departure)[departure.legs.size - 1].arrives()
@@ -47,7 +60,7 @@ pub fn page(plan: Plan, departure: Departure) -> Html {
 
   """
     <!doctype html>
-    <html lang="en">
+    <html lang="{party.language.name}">
     <meta charset="utf-8">
     <meta name="viewport" content="width=device-width">
     <title>{title}</title>

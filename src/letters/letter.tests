@@ -52,3 +52,23 @@ test "nobody is told to change their watch if the clocks agree" {
 test "a name can't add markup" {
   expect lines_for("104", [("Mr and Mrs", "<b>Jo &")])[1] == "Dear &lt;b&gt;Jo &amp; Okafor,"
 }
+
+table be_ready(language: Language) -> Str {
+  :en => "Please be ready to leave your villa on Sunday 10 January 2027 · 10:50 island time"
+  :de => "Bitte seien Sie in Ihrer Villa abreisebereit am Sonntag, 10. Januar 2027 · 10:50 Inselzeit"
+  :es => "Le rogamos que tenga todo listo para dejar su villa el domingo, 10 de enero de 2027 · 10:50 hora de la isla"
+  :fr => "Merci de vous préparer à quitter votre villa le dimanche 10 janvier 2027 · 10:50 heure de l’île"
+  :it => "Vi preghiamo di essere pronti a lasciare la villa domenica 10 gennaio 2027 · 10:50 ora dell’isola"
+}
+
+test "a letter is in its party's language" {
+  language = each(Language.all)
+  expect lines_for("203", [(",de,", ",{language.name},")])[3] == be_ready(language)
+}
+
+test "each language tells every date and both clocks apart" {
+  writer = Writer { language: each(Language.all), offset: 60 }
+  dates = List.filled_by(366, day => writer.date(WallClock.island.instant(day, 0, 60), :island))
+  expect Set.of(dates).size == 366
+  expect writer.say(:island_time) != writer.say(:airport_time)
+}
