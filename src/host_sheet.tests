@@ -22,7 +22,7 @@ test "a host's sheet merges their parties' tasks, and then gives each journey" {
       11:00 island time  Villa 203  Be at the jetty
 
     Villa 101 (5 guests): عائلة المنصوري
-      The letter is in English.
+      The letter is in Arabic.
       Sun 2027-01-10 06:15 island time   B1 (boat) leaves the resort
       Sun 2027-01-10 07:05 airport time  B1 reaches the airport
       Sun 2027-01-10 07:15 airport time  Guests reach the check-in desks

@@ -4,11 +4,15 @@ import ../clocks { Instant, Offset, WallClock }
 import ../language { Language }
 import ../plan { Departure, Plan }
 import ../timeline { Step }
+import ./arabic
+import ./chinese
 import ./english
 import ./french
 import ./german
 import ./italian
+import ./japanese
 import ./phrases { Phrase }
+import ./russian
 import ./spanish
 
 const style: Html = embed "style.html"
@@ -17,11 +21,15 @@ type Writer { language: Language, offset: Offset }
 
 fn Writer.say(self, phrase: Phrase) -> Text {
   match @language {
-    :en => english.say(phrase)
+    :ar => arabic.say(phrase)
     :de => german.say(phrase)
+    :en => english.say(phrase)
     :es => spanish.say(phrase)
     :fr => french.say(phrase)
     :it => italian.say(phrase)
+    :ja => japanese.say(phrase)
+    :ru => russian.say(phrase)
+    :zh => chinese.say(phrase)
   }
 }
 
@@ -60,7 +68,7 @@ pub fn page(plan: Plan, departure: Departure) -> Html {
 
   """
     <!doctype html>
-    <html lang="{party.language.name}">
+    <html lang="{party.language.name}" dir="{party.language.direction}">
     <meta charset="utf-8">
     <meta name="viewport" content="width=device-width">
     <title>{title}</title>

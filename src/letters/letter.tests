@@ -59,6 +59,10 @@ table be_ready(language: Language) -> Str {
   :es => "Le rogamos que tenga todo listo para dejar su villa el domingo, 10 de enero de 2027 · 10:50 hora de la isla"
   :fr => "Merci de vous préparer à quitter votre villa le dimanche 10 janvier 2027 · 10:50 heure de l’île"
   :it => "Vi preghiamo di essere pronti a lasciare la villa domenica 10 gennaio 2027 · 10:50 ora dell’isola"
+  :ar => "يُرجى الاستعداد لمغادرة الفيلا يوم الأحد 10 يناير 2027 · 10:50 بتوقيت الجزيرة"
+  :ja => "下記の時刻までに、ヴィラでご出発の準備をお願いいたします。 2027年1月10日（日） · 10:50 リゾート時間"
+  :ru => "Пожалуйста, будьте готовы покинуть виллу: воскресенье, 10 января 2027 г. · 10:50 по времени острова"
+  :zh => "请于以下时间在别墅做好出发准备： 2027年1月10日 星期日 · 10:50 岛上时间"
 }
 
 test "a letter is in its party's language" {
@@ -71,4 +75,9 @@ test "each language tells every date and both clocks apart" {
   dates = List.filled_by(366, day => writer.date(WallClock.island.instant(day, 0, 60), :island))
   expect Set.of(dates).size == 366
   expect writer.say(:island_time) != writer.say(:airport_time)
+}
+
+test "an Arabic letter runs from right to left" {
+  plan = example.planned()
+  expect page(plan, plan.departures()[0]).text().contains(`<html lang="ar" dir="rtl">`)
 }
