@@ -49,7 +49,7 @@ test "a party with no transfer is at the top of its host's sheet, and on no othe
 
     NO TRANSFER for Villa 104 (11 guests): Mr and Mrs Okafor
       Flight BA 060, check in by Sun 2027-01-10 10:40 airport time
-      Reason: the party is larger than any transfer that reaches check-in in time
+      Reason: the party is larger than any transfer that it could take
 
     """
   expect not text(plan, "Ibrahim").contains("Okafor")

@@ -45,6 +45,7 @@ data PartyRow is csv.Csv {
   language: Language,
   flight: Name,
   flight_date: TravelDate,
+  keep_runs: Name?,
 }
 
 // A flight or a run on some date. The same name may be used again on another.
@@ -59,7 +60,7 @@ pub fn parse(tables: Tables, resort: Resort) -> Schedule {
   flight_rows = rows.read_all<FlightRow>("flights.csv", tables.flights, edit mistakes)
   run_rows = rows.read_all<RunRow>("runs.csv", tables.runs, edit mistakes)
   daylight_rows = rows.read_all<DaylightRow>("daylight.csv", tables.daylight, edit mistakes)
-  party_rows = rows.read_all<PartyRow>("parties.csv", tables.parties, edit mistakes)
+  party_rows = rows.read_all<PartyRow>("parties.csv", tables.parties, edit mistakes, ["keep_runs"])
 
   // A row that was dropped would make those that refer to it look wrong too.
   if not mistakes.messages.is_empty() { fail mistakes }
@@ -174,7 +175,7 @@ fn to_parties(
 ) -> List<Party> {
   var parties = List<Party>(), seen = Set<(Text, Text, Int)>(), hosts = fields.Spellings {}
   for row in table {
-    PartyRow { villa, name, guests, host, language, flight_date, .. } = row.cells
+    PartyRow { villa, name, guests, host, language, flight_date, keep_runs, .. } = row.cells
     if not seen.add((fields.code(villa), fields.code(name), flight_date.day_number())) {
       row.reject(edit mistakes, "{name} in villa {villa} is listed twice for {flight_date}")
     }
@@ -184,7 +185,15 @@ fn to_parties(
       continue
     }
 
-    parties.push(Party { villa, name, guests, host: hosts.first(host), language, flight })
+    parties.push(Party {
+      villa,
+      name,
+      guests,
+      host: hosts.first(host),
+      language,
+      flight,
+      keep_runs,
+    })
   }
 
   parties

@@ -1,3 +1,5 @@
+import ./papers
+import ./plan
 import ./samples { at }
 
 const settings: Str = embed "../example/resort.json"
@@ -120,4 +122,50 @@ test "rows that contradict each other are reported" {
       "parties.csv: line 3: ann in villa 1 is listed twice for 2027-01-11",
       "parties.csv: line 3: flights.csv has no EK 653 on 2027-01-11",
     ]
+}
+
+test "keep_runs may be filled in for some parties" {
+  parties = """
+    villa,name,guests,host,language,flight,flight_date,keep_runs
+    1,Ann,2,Ali,en,EK 653,2027-01-10,D1+S2
+    2,Bo,2,Ali,en,EK 653,2027-01-10,
+    """
+  expect parsed(Tables { ..tables(), parties }).parties.map(party => party.keep_runs)
+    == [some("D1+S2"), none]
+}
+
+test "a language that has no letter is refused" {
+  expect mistakes_in(tables(parties: ["1,Ann,2,Ali,ko,EK 653,2027-01-10"])) == [
+    "parties.csv: line 2: language must be one of the allowed values (ar, de, en, es, fr, it, ja, ru, zh)",
+  ]
+}
+
+const example = embed "../example/"
+
+test "a damaged file is refused or planned, and never crashes the program" (
+  which: u8,
+  position: u16,
+  typed: Char?,
+) {
+  var files = Map.of(example, ((name, bytes)) => (Text(name), bytes.utf8_lossy()))
+  edit damaged = files[files.keys()[Int(which) % files.size]]
+  var chars = damaged.char_list()
+  at = Int(position) % chars.size
+  if typed is some(char) { chars[at] = char } else { chars.truncate(at) }
+  damaged = chars.map(char => "{char}").join("")
+
+  given = Tables {
+    flights: files["flights.csv"],
+    runs: files["runs.csv"],
+    daylight: files["daylight.csv"],
+    parties: files["parties.csv"],
+  }
+
+  place = resort.parse(files["resort.json"]) catch _ { return }
+  day = parse(given, place) catch e {
+    expect not e.messages.is_empty()
+    return
+  }
+
+  expect papers.for_plan(plan.Plan(place, day))[0].name == "jetty.txt"
 }

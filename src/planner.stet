@@ -1,6 +1,7 @@
 // Chooses each party's transfer. Safety is Seating's job, and this module's is to choose well.
 import random
 import ./clocks { Instant }
+import ./fields
 import ./schedule { Party, Schedule }
 import ./seating { Seating }
 import ./transfers { Transfer }
@@ -8,8 +9,9 @@ import ./transfers { Transfer }
 // Why a party has no transfer.
 pub table Obstacle | message: Str {
   no_runs          | "no confirmed runs reach check-in in time, within daylight and the longest journey"
-  too_large        | "the party is larger than any transfer that reaches check-in in time"
-  full             | "no room was found on the runs that reach check-in in time"
+  not_kept         | "the runs in keep_runs aren't a transfer that it can take for this flight"
+  too_large        | "the party is larger than any transfer that it could take"
+  full             | "no room was found on any transfer that it could take"
 }
 
 // Fitting parties into runs is bin packing, so a search that has to end can miss a way. This is how
@@ -37,17 +39,29 @@ pub fn plan(schedule: Schedule) -> Seating {
 pub fn obstacle(schedule: Schedule, party: Party) -> Obstacle {
   in_time = transfers.for_flight(schedule, party.flight)
   if in_time.is_empty() { return :no_runs }
-  if in_time.any(legs => can_hold(schedule, legs, party)) { :full } else { :too_large }
+  allowed = in_time.filter(legs => is_allowed(schedule, legs, party))
+  if allowed.is_empty() { return :not_kept }
+  if allowed.any(legs => can_hold(schedule, legs, party)) { :full } else { :too_large }
+}
+
+fn is_allowed(schedule: Schedule, legs: [Size], party: Party) -> Bool {
+  kept = party.keep_runs else return true
+  fields.code(transfers.name(schedule, legs)) == fields.code(kept)
 }
 
 fn can_hold(schedule: Schedule, legs: [Size], party: Party) -> Bool {
   legs.all(leg => schedule.runs[leg].seats >= party.guests)
 }
 
-// The earliest check-in comes first, and then the largest party, which is the hardest to fit.
+// Parties that are kept on their runs come first, as they may have their letters already. Then
+// comes the earliest check-in, and then the largest party, which is the hardest to fit.
 fn in_order_of_priority(parties: [Party]) -> List<Size> {
   var order = List.filled_by(parties.size, index => Size(index))
-  order.sort_by(index => (parties[index].flight.check_in_by.minute, -parties[index].guests))
+  order.sort_by(index => {
+    party = parties[index]
+    (party.keep_runs is none, party.flight.check_in_by.minute, -party.guests)
+  })
+
   order
 }
 
@@ -58,7 +72,9 @@ fn Planner.new(schedule: Schedule) -> Planner {
       transfers.for_flight(schedule, party.flight)
     })
 
-    choices.push(in_time.filter(legs => can_hold(schedule, legs, party)))
+    choices.push(
+      in_time.filter(legs => is_allowed(schedule, legs, party) and can_hold(schedule, legs, party))
+    )
   }
 
   var may_ride = List.filled(schedule.runs.size, List<Size>())

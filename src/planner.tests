@@ -75,3 +75,24 @@ test "parties don't trade runs if one of them wouldn't fit" {
   runs = [seaplane("14:00", seats: 3), seaplane("16:00", seats: 2)]
   expect plan(day(runs, [party(3, "23:00"), party(2, "19:00")])).bookings == [[0], [1]]
 }
+
+fn kept_on(runs: Str, check_in_by: Str) -> Party {
+  Party { ..party(2, check_in_by), keep_runs: runs }
+}
+
+test "a party stays on the runs that it's kept on, though there's a later one" {
+  runs = [boat("09:00", 20, to: platform), seaplane("10:00", from: platform), boat("10:30")]
+  expect plan(day(runs, [kept_on("b0900 + S1000", "12:00")])).bookings == [[0, 1]]
+}
+
+test "a kept party doesn't lose its seats to an earlier check-in" {
+  runs = [boat("10:00", seats: 2)]
+  expect plan(day(runs, [party(2, "12:00"), kept_on("B1000", "13:00")])).bookings == [[], [0]]
+}
+
+test "a party can't be kept on a run that's late, dark or unknown" {
+  kept = kept_on(each("B1130", "S0530", "B9"), "12:00")
+  risky = day([boat("10:00"), boat("11:30"), seaplane("05:30")], [kept])
+  expect plan(risky).bookings == [[]]
+  expect obstacle(risky, kept) == :not_kept
+}

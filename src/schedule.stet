@@ -36,6 +36,8 @@ pub data Party {
   host: Text,
   language: Language,
   flight: Flight,
+  // The only runs that it may take, as in "D1+S2", if its host has said so.
+  keep_runs: Text? = none,
 }
 
 pub data TransferTimes is Json {

@@ -9,13 +9,12 @@ pub fn text(plan: Plan) -> Text {
   var table: List<List<Text>> = [["Villa", "Guests", "Flight", "Runs", "Leaves"]]
   for departure in plan.departures() {
     party = departure.party
-    runs = plan.runs_of(departure)
     table.push([
       party.villa,
       "{party.guests}",
       party.flight.name,
-      runs.map(run => run.name).join("+"),
-      staff.date_and_time_on(plan, runs[0].leaves, :island),
+      transfers.name(plan.schedule(), departure.legs),
+      staff.date_and_time_on(plan, plan.runs_of(departure)[0].leaves, :island),
     ])
   }
 

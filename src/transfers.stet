@@ -82,6 +82,11 @@ pub fn works(schedule: Schedule, flight: Flight, legs: [Size]) -> Bool {
     and at_check_in(schedule, last).minute <= flight.check_in_by.minute
 }
 
+// What the staff call a transfer, as in "D1+S2".
+pub fn name(schedule: Schedule, legs: [Size]) -> Text {
+  legs.map(leg => schedule.runs[leg].name).join("+")
+}
+
 // Every transfer that works for a flight and doesn't start too long before it. The best come
 // first: those that leave the resort last, then those with the fewest changes, then the quickest.
 pub fn for_flight(schedule: Schedule, flight: Flight) -> List<Transfer> {
