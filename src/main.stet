@@ -53,7 +53,7 @@ fn main() -> u8 {
       output.NotOurs(file) => report(3, [
         "nothing was written, as OUTPUT holds \"{file.name}\", which isn't one of this program's papers",
       ])
-      else => report(3, ["couldn't save the papers: {e}"])
+      else => report(3, ["couldn't save the papers in {options.output.path()}: {e}"])
     }
   }
 

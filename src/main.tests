@@ -134,3 +134,12 @@ test "two runs at once don't mix their papers" with scenarios {
     check_concurrent("in out", "other out", busy: ["busy"])
   })
 }
+
+test "a folder that can't be made is named" with scenarios {
+  with_example(() => {
+    expect run_command("in no/such") == CommandResult {
+      exit_code: 3,
+      stderr: "departures: couldn't save the papers in no/such: no such file or folder\n",
+    }
+  })
+}
