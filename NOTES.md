@@ -5,7 +5,9 @@
   in a row, such as a boat to a seaplane platform and then a seaplane, with time to change.
 - **Which transfer is best?** It's taken to be the one that leaves the island last.
 - **Who stays behind when seats run out?** Parties with an earlier check-in are seated first, since
-  there's less time to find them another run. A party with no transfer gets no letter.
+  there's less time to find them another run. Only a party with `keep_runs` comes before them.
+- **Which languages?** The spec names none. Nine are built in, and any other code is refused as a
+  mistake, so that nobody gets English without their host choosing it.
 
 ## Rules that must always hold
 1. Nobody is sent on a transfer that reaches the airport after their check-in time, or that has a
@@ -17,3 +19,26 @@
 6. No party is forgotten: each has a letter, or the staff are told that it has no transfer, and why.
 7. Guests can do all that their letter asks: the meal and the bill fall within opening hours, don't
    overlap, and are over before the luggage is collected.
+
+## Other rules
+- Every limit includes its last minute: guests may reach the desks at the check-in time, and a
+  seaplane may land at last light.
+- Of parties with the same check-in time, the larger is seated first, and then the one listed first.
+- A party may be moved to an earlier run to make room for another, but never left with none.
+- Two parties trade transfers where that gives the later flight the later run, and both fit.
+- Of transfers that leave together, the one with the fewest changes is best, and then the quickest.
+- The same input always gives the same papers.
+- A seaplane that's outside daylight, or a run to or from a stop that connects with nothing, is left
+  unused with a warning. That alone doesn't change the exit code.
+- Each guest takes one seat. A run goes from one place to one other, with no calls on the way.
+- The bill is settled just before the luggage pickup, or at the desk's last opening before that,
+  which may be the evening before. The meal is the latest that fits around it.
+- A venue's hours are the same each day, and end by 24:00.
+- Times are on the island's clock until guests reach the airport, and on the airport's from then on.
+  One offset covers the whole input.
+- The staff's papers are in English. A letter's file has the island date on which the party leaves
+  its villa, and a second party from that villa that day gets `_2`.
+- Names of flights, runs, hosts and stops match whatever their case and spacing.
+- A flight or a run can be listed once for each date, and so can a guest's name in a villa.
+- Lengths of time are at most a week, parties and seats at most 9,999, and the offset under a day.
+- Edits to the saved papers are lost at the next run. The output folder's parent has to exist.
