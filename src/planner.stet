@@ -88,6 +88,8 @@ fn Planner.new(schedule: Schedule) -> Planner {
 // Seats a party on its best transfer that has room, and returns false if none has.
 fn Planner.seat_on_best(edit self, party: Size) -> Bool {
   legs = @choices[party].first_where(choice => @seating.has_room(party, choice)) else return false
+
+  // allow(slow-guard): every booking is meant to be checked.
   @seating.seat(party, legs)
   true
 }
@@ -120,6 +122,7 @@ fn Planner.add(edit self, newcomer: Size) {
       }
     }
 
+    // allow(slow-guard): every booking is meant to be checked.
     @seating.seat(party, legs)
   }
 
@@ -136,6 +139,7 @@ fn Planner.easiest_to_move(edit self, run: Size, setbacks: Map<Size, Int>) -> Si
 fn Planner.rebook(edit self, bookings: Map<Size, Transfer>) {
   for party, _ in bookings { @seating.unseat(party) }
   for party, legs in bookings {
+    // allow(slow-guard): every booking is meant to be checked.
     if not legs.is_empty() { @seating.seat(party, legs) }
   }
 }
