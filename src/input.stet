@@ -48,27 +48,108 @@ data PartyRow is csv.Csv {
   keep_runs: Name?,
 }
 
+data Rows {
+  flights: List<Row<FlightRow>>,
+  runs: List<Row<RunRow>>,
+  daylight: List<Row<DaylightRow>>,
+  parties: List<Row<PartyRow>>,
+}
+
 // A flight or a run on some date. The same name may be used again on another.
 data Key { code: Text, day: Int }
 
 fn Key.new(name: Str, date: TravelDate) -> Key {
+  claim result.day == date.day_number() and result.code == fields.code(name)
+
   Key { code: fields.code(name), day: date.day_number() }
 }
 
 pub fn parse(tables: Tables, resort: Resort) -> Schedule {
   var mistakes = Mistakes { messages: [] }
-  flight_rows = rows.read_all<FlightRow>("flights.csv", tables.flights, edit mistakes)
-  run_rows = rows.read_all<RunRow>("runs.csv", tables.runs, edit mistakes)
-  daylight_rows = rows.read_all<DaylightRow>("daylight.csv", tables.daylight, edit mistakes)
-  party_rows = rows.read_all<PartyRow>("parties.csv", tables.parties, edit mistakes, ["keep_runs"])
+  given = Rows {
+    flights: rows.read_all<FlightRow>("flights.csv", tables.flights, edit mistakes),
+    runs: rows.read_all<RunRow>("runs.csv", tables.runs, edit mistakes),
+    daylight: rows.read_all<DaylightRow>("daylight.csv", tables.daylight, edit mistakes),
+    parties: rows.read_all<PartyRow>("parties.csv", tables.parties, edit mistakes, ["keep_runs"]),
+  }
 
   // A row that was dropped would make those that refer to it look wrong too.
   if not mistakes.messages.is_empty() { fail mistakes }
+  to_schedule(given, resort)
+}
 
-  flights = to_flights(flight_rows, resort.offset, edit mistakes)
-  daylight = to_daylight(daylight_rows, resort.offset, edit mistakes)
-  runs = to_runs(run_rows, daylight, resort.offset, edit mistakes)
-  parties = to_parties(party_rows, flights, edit mistakes)
+// These spec functions say what a row means, apart from the code that reads it.
+
+// The clock shows that date and time at this instant.
+spec fn shows(
+  clock: WallClock,
+  date: TravelDate,
+  typed: TypedTime,
+  at: Instant,
+  offset: Int,
+) -> Bool {
+  date.day_number() * 1440 + typed.minute == at.minute + if clock == :island { offset } else { 0 }
+}
+
+spec fn FlightRow.means(self, flight: Flight, offset: Int) -> Bool {
+  flight.name == @flight
+    and shows(@clock, @date, @departs, flight.departs, offset)
+    and flight.departs.minute - flight.check_in_by.minute == @check_in_minutes
+}
+
+spec fn RunRow.means(self, run: Run, offset: Int) -> Bool {
+  run.name == @run
+    and run.mode == @mode
+    and shows(@clock, @date, @leaves, run.leaves, offset)
+    and run.minutes == @minutes
+    and run.seats == @seats
+}
+
+spec fn DaylightRow.means(self, day: Daylight, offset: Int) -> Bool {
+  shows(@clock, @date, @first_light, day.first_light, offset)
+    and shows(@clock, @date, @last_light, day.last_light, offset)
+}
+
+// This leaves out the host, whose name may be respelled, and the flight, which has its own row.
+spec fn PartyRow.means(self, party: Party) -> Bool {
+  party.villa == @villa
+    and party.name == @name
+    and party.guests == @guests
+    and party.language == @language
+    and party.keep_runs == @keep_runs
+}
+
+fn to_schedule(given: Rows, resort: Resort) -> Schedule {
+  claim if succeeds {
+    result.offset == resort.offset and result.times == resort.times
+  }
+
+  claim if succeeds {
+    result.runs.size == given.runs.size
+      and every index, row in given.runs { row.cells.means(result.runs[index], resort.offset) }
+  }
+
+  claim if succeeds {
+    every day in result.daylight {
+      any row in given.daylight { row.cells.means(day, resort.offset) }
+    }
+  }
+
+  // No party is dropped, and each has the flight of the name and date that it gave.
+  claim if succeeds {
+    result.parties.size == given.parties.size and every index, row in given.parties {
+      row.cells.means(result.parties[index]) and any listed in given.flights {
+        Key(listed.cells.flight, listed.cells.date) == Key(row.cells.flight, row.cells.flight_date)
+          and listed.cells.means(result.parties[index].flight, resort.offset)
+      }
+    }
+  }
+
+  var mistakes = Mistakes { messages: [] }
+  flights = to_flights(given.flights, resort.offset, edit mistakes)
+  daylight = to_daylight(given.daylight, resort.offset, edit mistakes)
+  runs = to_runs(given.runs, daylight, resort.offset, edit mistakes)
+  parties = to_parties(given.parties, flights, edit mistakes)
   if not mistakes.messages.is_empty() { fail mistakes }
 
   Schedule {
@@ -89,6 +170,12 @@ fn to_flights(
   offset: Offset,
   edit mistakes: Mistakes,
 ) -> Map<Key, Flight> {
+  claim every key, flight in result {
+    any row in table {
+      Key(row.cells.flight, row.cells.date) == key and row.cells.means(flight, offset)
+    }
+  }
+
   var flights = Map<Key, Flight>()
   for row in table {
     FlightRow { flight: name, date, departs: typed, clock, check_in_minutes } = row.cells
@@ -109,6 +196,10 @@ fn to_daylight(
   offset: Offset,
   edit mistakes: Mistakes,
 ) -> Map<TravelDate, Daylight> {
+  claim every _, day in result {
+    any row in table { row.cells.means(day, offset) }
+  }
+
   var by_date = Map<TravelDate, Daylight>()
   for row in table {
     DaylightRow { date, first_light, last_light, clock } = row.cells
@@ -132,6 +223,9 @@ fn to_runs(
   offset: Offset,
   edit mistakes: Mistakes,
 ) -> List<Run> {
+  claim result.size == table.size
+  claim every index, row in table { row.cells.means(result[index], offset) }
+
   var runs = List<Run>(), seen = Set<Key>(), stops = fields.Spellings {}
   for row in table {
     RunRow { run: name, mode, date, leaves, clock, minutes, seats, .. } = row.cells
@@ -173,6 +267,13 @@ fn to_parties(
   flights: Map<Key, Flight>,
   edit mistakes: Mistakes,
 ) -> List<Party> {
+  claim if mistakes.messages.is_empty() {
+    result.size == table.size and every index, row in table {
+      row.cells.means(result[index])
+        and flights.get(Key(row.cells.flight, row.cells.flight_date)) == result[index].flight
+    }
+  }
+
   var parties = List<Party>(), seen = Set<(Text, Text, Int)>(), hosts = fields.Spellings {}
   for row in table {
     PartyRow { villa, name, guests, host, language, flight_date, keep_runs, .. } = row.cells

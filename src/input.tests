@@ -46,6 +46,40 @@ test "each time is read on the clock that its row names" {
   expect day.parties[0].flight == samples.flight("12:00")
 }
 
+// Noon on the island's clock, and what the airport's shows then, for some offsets.
+const island_noons: List<(Offset, Text)> = [(60, "11:00"), (-90, "13:30"), (0, "12:00")]
+
+test "each file's rows may be on either clock, whichever is ahead" {
+  (offset, island_noon) = each(island_noons)
+  (flight_clock, run_clock, light_clock) =
+    (each(WallClock.all), each(WallClock.all), each(WallClock.all))
+  day = parse(
+    tables(
+      flights: ["QR 1,2027-01-11,12:00,{flight_clock.name},90"],
+      runs: ["S1,seaplane,resort,airport,2027-01-11,12:00,{run_clock.name},35,8"],
+      daylight: ["2027-01-11,12:00,18:00,{light_clock.name}"],
+      parties: ["1,Ann,2,Ali,en,QR 1,2027-01-11"],
+    ),
+    Resort { ..resort.parse(settings), offset },
+  )
+
+  noons =
+    WallClock.all.map(clock => at(if clock == :island { island_noon } else { "12:00" }).plus(1440))
+  departs = noons[Int(flight_clock)]
+  first_light = noons[Int(light_clock)]
+  expect day.parties[0].flight == Flight { name: "QR 1", departs, check_in_by: departs.minus(90) }
+  expect day.runs[0].leaves == noons[Int(run_clock)]
+  expect day.daylight[1] == Daylight { first_light, last_light: first_light.plus(360) }
+}
+
+test "a party gets the flight of its own date" {
+  day = parsed(tables(flights: ["EK 653,2027-01-11,00:30,island,60"], parties: [
+    "1,Ann,2,Ali,en,EK 653,2027-01-11",
+    "2,Bo,2,Ali,en,EK 653,2027-01-10",
+  ]))
+  expect day.parties.map(party => party.flight.check_in_by) == [at("22:30"), at("12:00")]
+}
+
 test "names match whatever their case and spacing" {
   day = parsed(
     tables(
