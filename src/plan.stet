@@ -21,29 +21,39 @@ pub type Outcome = leaving(Departure) | stranded(Stranded)
 
 pub type Plan {
   pub readonly resort_name: Text,
+  pub readonly routine: Routine,
   pub readonly seating: Seating,
   pub readonly outcomes: List<Outcome>,
 }
   // No party is forgotten, and each is told about the seats that it really has.
   claim @outcomes.size == @seating.schedule.parties.size
-  claim every party, outcome in @outcomes { describes(outcome, @seating, party) }
+  claim every party, outcome in @outcomes { describes(outcome, @seating, party, @routine) }
 
-spec fn describes(outcome: Outcome, seating: Seating, index: Int) -> Bool {
-  party = seating.schedule.parties[index]
+spec fn describes(outcome: Outcome, seating: Seating, index: Int, routine: Routine) -> Bool {
+  schedule = seating.schedule
+  party = schedule.parties[index]
   legs = seating.bookings[index]
   match outcome {
     :stranded(stranded) => stranded.party == party and legs.is_empty()
     :leaving(departure) => departure.party == party
       and departure.legs == legs
-      and transfers.is_safe(seating.schedule, party.flight, legs)
+      and transfers.is_safe(schedule, party.flight, legs)
+      // The times are worked back from the party's own first run, on the island's real clock.
+      and routine.is_followed_by(
+        departure.preparations,
+        schedule.runs[legs[0]].leaves,
+        schedule.offset,
+      )
+      and departure.at_check_in.minute
+        == transfers.reaches_desks(schedule, schedule.runs[legs[legs.size - 1]])
       // Nobody is asked to come for a run that has gone, or to reach a desk that has closed.
-      and departure.preparations.at_jetty.minute <= seating.schedule.runs[legs[0]].leaves.minute
+      and departure.preparations.at_jetty.minute <= schedule.runs[legs[0]].leaves.minute
       and departure.at_check_in.minute <= party.flight.check_in_by.minute
   }
 }
 
 pub fn Plan.new(resort: Resort, schedule: Schedule) -> Plan {
-  claim identical(result.seating.schedule, schedule)
+  claim identical(result.seating.schedule, schedule) and result.routine == resort.routine
 
   seating = planner.plan(schedule)
   var outcomes = List<Outcome>()
@@ -51,11 +61,11 @@ pub fn Plan.new(resort: Resort, schedule: Schedule) -> Plan {
     outcomes.push(outcome_for(seating, party, resort.routine))
   }
 
-  Plan { resort_name: resort.name, seating, outcomes }
+  Plan { resort_name: resort.name, routine: resort.routine, seating, outcomes }
 }
 
 fn outcome_for(seating: Seating, index: Size, routine: Routine) -> Outcome {
-  claim describes(result, seating, index)
+  claim describes(result, seating, index, routine)
 
   schedule = seating.schedule
   party = schedule.parties[index]

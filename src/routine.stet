@@ -65,19 +65,30 @@ fn Service.last_sitting(self, bill: Visit, luggage: Instant, offset: Offset) -> 
   Sitting { meal: @meal, visit: @venue.last_visit(bill.starts, offset) }
 }
 
+// The times keep the resort's allowances, and guests can do all that they're asked to.
+pub spec fn Routine.is_followed_by(
+  self,
+  before: Preparations,
+  run_leaves: Instant,
+  offset: Int,
+) -> Bool {
+  Preparations { sitting, bill, luggage, leaves_villa, at_jetty } = before
+  run_leaves.minute - at_jetty.minute == @allowances.boarding_minutes
+    and at_jetty.minute - leaves_villa.minute == @allowances.villa_to_jetty_minutes
+    and leaves_villa.minute - luggage.minute == @allowances.luggage_minutes
+    and bill.venue == @bill_desk
+    and can_be_made(bill, offset)
+    and bill.ends.minute <= luggage.minute
+    and if sitting is some(Sitting { meal, visit }) {
+      @services.has(Service { meal, venue: visit.venue })
+        and can_be_made(visit, offset)
+        and visit.ends.minute <= luggage.minute
+        and (visit.ends.minute <= bill.starts.minute or bill.ends.minute <= visit.starts.minute)
+    }
+}
+
 pub fn Routine.work_back(self, run_leaves: Instant, offset: Offset) -> Preparations {
-  claim run_leaves.minute - result.at_jetty.minute == @allowances.boarding_minutes
-  claim result.at_jetty.minute - result.leaves_villa.minute == @allowances.villa_to_jetty_minutes
-  claim result.leaves_villa.minute - result.luggage.minute == @allowances.luggage_minutes
-  claim result.bill.venue == @bill_desk and can_be_made(result.bill, offset)
-  claim result.bill.ends.minute <= result.luggage.minute
-  claim if result.sitting is some(Sitting { meal, visit }) {
-    @services.has(Service { meal, venue: visit.venue })
-      and can_be_made(visit, offset)
-      and visit.ends.minute <= result.luggage.minute
-      and (visit.ends.minute <= result.bill.starts.minute
-        or result.bill.ends.minute <= visit.starts.minute)
-  }
+  claim @is_followed_by(result, run_leaves, offset)
 
   at_jetty = run_leaves.minus(@allowances.boarding_minutes)
   leaves_villa = at_jetty.minus(@allowances.villa_to_jetty_minutes)

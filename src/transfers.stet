@@ -53,7 +53,20 @@ pub fn flies_in_the_dark(schedule: Schedule, run: Run) -> Bool {
 }
 
 // When guests who reach the airport on this run get to the check-in desks.
+pub spec fn reaches_desks(schedule: Schedule, last: Run) -> Int {
+  times = schedule.times
+  last.leaves.minute
+    + last.minutes
+    + if last.mode == :boat {
+      times.boat_to_check_in_minutes
+    } else {
+      times.seaplane_to_check_in_minutes
+    }
+}
+
 pub fn at_check_in(schedule: Schedule, last: Run) -> Instant {
+  claim result.minute == reaches_desks(schedule, last)
+
   last.arrives().plus(match last.mode {
     :boat => schedule.times.boat_to_check_in_minutes
     :seaplane => schedule.times.seaplane_to_check_in_minutes
