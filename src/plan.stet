@@ -38,18 +38,19 @@ spec fn describes(outcome: Outcome, seating: Seating, index: Int, routine: Routi
     :leaving(departure) => departure.party == party
       and departure.legs == legs
       and transfers.is_safe(schedule, party.flight, legs)
-      // The times are worked back from the party's own first run, on the island's real clock.
-      and routine.is_followed_by(
-        departure.preparations,
-        schedule.runs[legs[0]].leaves,
-        schedule.offset,
-      )
-      and departure.at_check_in.minute
-        == transfers.reaches_desks(schedule, schedule.runs[legs[legs.size - 1]])
-      // Nobody is asked to come for a run that has gone, or to reach a desk that has closed.
-      and departure.preparations.at_jetty.minute <= schedule.runs[legs[0]].leaves.minute
-      and departure.at_check_in.minute <= party.flight.check_in_by.minute
+      and has_right_times(departure, schedule, routine)
   }
+}
+
+spec fn has_right_times(departure: Departure, schedule: Schedule, routine: Routine) -> Bool {
+  Departure { party, legs, preparations, at_check_in } = departure
+  leaves = schedule.runs[legs[0]].leaves
+  routine.is_followed_by(preparations, leaves, schedule.offset)
+    and routine.allows_nothing_later(preparations, leaves, schedule.offset)
+    and at_check_in.minute == transfers.reaches_desks(schedule, schedule.runs[legs[legs.size - 1]])
+    // Nobody is asked to come for a run that has gone, or to reach a desk that has closed.
+    and preparations.at_jetty.minute <= leaves.minute
+    and at_check_in.minute <= party.flight.check_in_by.minute
 }
 
 pub fn Plan.new(resort: Resort, schedule: Schedule) -> Plan {

@@ -32,18 +32,27 @@ pub data Preparations {
   at_jetty: Instant,
 }
 
+// The venue is open for the whole of a visit that starts at this minute.
+spec fn Venue.has_time_from(self, start: Int, offset: Int) -> Bool {
+  minute_of_day = (start + offset).floor_mod(minutes_per_day)
+  @opens <= minute_of_day and minute_of_day + @minutes <= @closes
+}
+
 // The visit is as long as it has to be, and the venue is open for all of it.
 spec fn can_be_made(visit: Visit, offset: Int) -> Bool {
-  start = (visit.starts.minute + offset).floor_mod(minutes_per_day)
   visit.ends.minute - visit.starts.minute == visit.venue.minutes
-    and visit.venue.opens <= start
-    and start + visit.venue.minutes <= visit.venue.closes
+    and visit.venue.has_time_from(visit.starts.minute, offset)
 }
 
 // The last visit that's over by the deadline, which may be on the day before.
 fn Venue.last_visit(self, deadline: Instant, offset: Offset) -> Visit {
   claim result.venue == self and can_be_made(result, offset)
   claim result.ends.minute <= deadline.minute
+  claim every start: Int {
+    if @has_time_from(start, offset) and start + @minutes <= deadline.minute {
+      start <= result.starts.minute
+    }
+  }
 
   today = deadline.day(:island, offset)
   closes = WallClock.island.instant(today, @closes, offset)
@@ -58,8 +67,20 @@ fn Venue.last_visit(self, deadline: Instant, offset: Offset) -> Visit {
   Visit { venue: self, starts: ends.minus(@minutes), ends }
 }
 
+// A meal that starts at this minute would be served, and would fit around the bill and the luggage.
+spec fn Service.fits(self, start: Int, bill: Visit, luggage: Instant, offset: Int) -> Bool {
+  end = start + @venue.minutes
+  @venue.has_time_from(start, offset)
+    and end <= luggage.minute
+    and (end <= bill.starts.minute or bill.ends.minute <= start)
+}
+
 // The last sitting that's over by the luggage pickup and leaves the time for the bill free.
 fn Service.last_sitting(self, bill: Visit, luggage: Instant, offset: Offset) -> Sitting {
+  claim every start: Int {
+    if @fits(start, bill, luggage, offset) { start + @venue.minutes <= result.visit.ends.minute }
+  }
+
   visit = @venue.last_visit(luggage, offset)
   if visit.starts.minute >= bill.ends.minute { return Sitting { meal: @meal, visit } }
   Sitting { meal: @meal, visit: @venue.last_visit(bill.starts, offset) }
@@ -83,12 +104,38 @@ pub spec fn Routine.is_followed_by(
       @services.has(Service { meal, venue: visit.venue })
         and can_be_made(visit, offset)
         and visit.ends.minute <= luggage.minute
+        and run_leaves.minute - visit.ends.minute <= @allowances.longest_meal_gap_minutes
         and (visit.ends.minute <= bill.starts.minute or bill.ends.minute <= visit.starts.minute)
+    }
+}
+
+// The bill and the meal couldn't be later, and the meal is only a packed one if no other fits.
+pub spec fn Routine.allows_nothing_later(
+  self,
+  before: Preparations,
+  run_leaves: Instant,
+  offset: Int,
+) -> Bool {
+  Preparations { sitting, bill, luggage, .. } = before
+  every start: Int {
+    if @bill_desk.has_time_from(start, offset) and start + @bill_desk.minutes <= luggage.minute {
+      start <= bill.starts.minute
+    }
+  }
+    and every service in @services {
+      every start: Int {
+        end = start + service.venue.minutes
+        if service.fits(start, bill, luggage, offset)
+            and run_leaves.minute - end <= @allowances.longest_meal_gap_minutes {
+          sitting is some(chosen) and end <= chosen.visit.ends.minute
+        }
+      }
     }
 }
 
 pub fn Routine.work_back(self, run_leaves: Instant, offset: Offset) -> Preparations {
   claim @is_followed_by(result, run_leaves, offset)
+  claim @allows_nothing_later(result, run_leaves, offset)
 
   at_jetty = run_leaves.minus(@allowances.boarding_minutes)
   leaves_villa = at_jetty.minus(@allowances.villa_to_jetty_minutes)
