@@ -1,11 +1,14 @@
 // Which chains of runs get a party to its flight. Seats are left to seating.stet.
+part proofs/transfers
+
 import ./clocks { Instant }
 import ./schedule { Flight, Place, Run, Schedule }
 
 // The runs that a party takes, in order, as positions in the schedule's list.
 pub type Transfer = List<Size>
 
-// The next three are the spec's rules, stated for claims and apart from the code that applies them.
+// The spec functions here are the rules, stated for claims and apart from the code that applies
+// them.
 
 pub spec fn is_unbroken(schedule: Schedule, legs: [Size]) -> Bool {
   runs = schedule.runs
@@ -42,6 +45,32 @@ pub spec fn is_safe(schedule: Schedule, flight: Flight, legs: [Size]) -> Bool {
   is_unbroken(schedule, legs)
     and is_in_time(schedule, flight, schedule.runs[legs[legs.size - 1]])
     and every leg in legs { has_enough_light(schedule, schedule.runs[leg]) }
+}
+
+// A party may be sent on these runs: they're safe, don't start too long before check-in, and never
+// come back to a place.
+pub spec fn is_suitable(schedule: Schedule, flight: Flight, legs: [Size]) -> Bool {
+  is_safe(schedule, flight, legs) and wastes_no_time(schedule, flight, legs)
+}
+
+spec fn wastes_no_time(schedule: Schedule, flight: Flight, legs: [Size]) -> Bool {
+  runs = schedule.runs
+  legs.size > 0
+    and every leg in legs { leg < runs.size and runs[leg].to != :resort }
+    and flight.check_in_by.minute - runs[legs[0]].leaves.minute
+      <= schedule.times.longest_journey_minutes
+    and every i in 0..legs.size {
+      every j in 0..i { runs[legs[j]].to != runs[legs[i]].to }
+    }
+}
+
+// When a transfer starts. The 0 is for lists that aren't transfers.
+pub spec fn leaves_resort(schedule: Schedule, legs: [Size]) -> Int {
+  if legs.first() is some(leg) and leg < schedule.runs.size {
+    schedule.runs[leg].leaves.minute
+  } else {
+    0
+  }
 }
 
 pub fn flies_in_the_dark(schedule: Schedule, run: Run) -> Bool {
@@ -103,34 +132,86 @@ pub fn name(schedule: Schedule, legs: [Size]) -> Text {
 // Every transfer that works for a flight and doesn't start too long before it. The best come
 // first: those that leave the resort last, then those with the fewest changes, then the quickest.
 pub fn for_flight(schedule: Schedule, flight: Flight) -> List<Transfer> {
+  claim every legs in result { is_suitable(schedule, flight, legs) }
+
+  // None is missed.
+  claim every legs: Transfer {
+    if is_suitable(schedule, flight, legs) { result.has(legs) }
+  }
+
+  claim every i in 0..result.size {
+    every j in 0..i {
+      leaves_resort(schedule, result[i]) <= leaves_resort(schedule, result[j])
+    }
+  }
+
   runs = schedule.runs
   earliest = flight.check_in_by.minus(schedule.times.longest_journey_minutes)
   var usable = List<Size>(), unfinished = List<Transfer>(), found = List<Transfer>()
   for index, run in runs {
+    invariant every legs in unfinished { wastes_no_time(schedule, flight, legs) }
+    invariant every next in usable { next < runs.size and runs[next].to != :resort }
+    invariant every i in 0..index {
+      if is_within_reach(schedule, flight, runs[i]) {
+        if runs[i].from == :resort { unfinished.has([i]) } else { usable.has(i) }
+      }
+    }
+
     if run.leaves < earliest or run.leaves > flight.check_in_by or run.to == :resort { continue }
     if run.from == :resort { unfinished.push([index]) } else { usable.push(index) }
   }
 
+  prove every whole: Transfer {
+    if is_suitable(schedule, flight, whole) {
+      unfinished.has([whole[0]]) and every i in 1..whole.size { usable.has(whole[i]) }
+    }
+  } by {
+    all_within_reach(schedule, flight, whole)
+  }
+
   while unfinished.pop() is some(legs) {
+    invariant every begun in unfinished { wastes_no_time(schedule, flight, begun) }
+    invariant every whole in found { is_suitable(schedule, flight, whole) }
+
+    // Each suitable transfer has been found, or its first runs are waiting to be extended.
+    invariant every whole: Transfer {
+      if is_suitable(schedule, flight, whole) { found.has(whole) or is_begun(unfinished, whole) }
+    }
+
     last = runs[legs[legs.size - 1]]
     if last.to == :airport {
+      prove every whole: Transfer {
+        if is_suitable(schedule, flight, whole) and legs.is_prefix_of(whole) { whole == legs }
+      } by {
+        ends_at_the_airport(schedule, flight, legs, whole)
+      }
+
       if works(schedule, flight, legs) { found.push(legs) }
       continue
     }
 
-    for next in usable {
-      if connects(schedule, last, runs[next]) and not visits(runs, legs, runs[next].to) {
-        unfinished.push(legs + [next])
+    longer = usable.filter(next => can_go_on(schedule, legs, next)).map(next => legs + [next])
+    prove every whole: Transfer {
+      if is_suitable(schedule, flight, whole) and legs.is_prefix_of(whole) {
+        is_begun(longer, whole)
       }
+    } by {
+      goes_on(schedule, flight, legs, whole)
+      prove usable.has(whole[legs.size])
+      prove can_go_on(schedule, legs, whole[legs.size])
+      prove longer.has(legs + [whole[legs.size]])
     }
+
+    unfinished.append(longer)
   }
 
-  found.sorted_by(legs => {
-    arrives = at_check_in(schedule, runs[legs[legs.size - 1]])
-    (-runs[legs[0]].leaves.minute, legs.size, arrives.minute, legs)
-  })
+  found
+    .sorted_by(legs => (legs.size, at_check_in(schedule, runs[legs[legs.size - 1]]).minute, legs))
+    .sorted_by(legs => -runs[legs[0]].leaves.minute)
 }
 
-fn visits(runs: [Run], legs: [Size], place: Place) -> Bool {
-  legs.any(leg => runs[leg].to == place)
+fn can_go_on(schedule: Schedule, legs: [Size], next: Size) -> Bool {
+  runs = schedule.runs
+  connects(schedule, runs[legs[legs.size - 1]], runs[next])
+    and not legs.any(leg => runs[leg].to == runs[next].to)
 }
