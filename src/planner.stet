@@ -2,7 +2,7 @@
 import random
 import ./clocks { Instant }
 import ./fields
-import ./schedule { Party, Schedule }
+import ./schedule { Flight, Party, Schedule }
 import ./seating { Seating }
 import ./transfers { Transfer }
 
@@ -24,9 +24,39 @@ type Planner {
   may_ride: List<List<Size>>,  // for each run, the parties that have it among their choices
   rng: random.Rng,  // Its seed is fixed, so the same input always gives the same plan.
 }
+  claim @choices.size == @seating.schedule.parties.size
+  claim every party, own in @choices {
+    are_choices(@seating.schedule, @seating.schedule.parties[party], own)
+  }
+  claim every party, legs in @seating.bookings { legs.is_empty() or @choices[party].has(legs) }
+
+// A party may take these runs if they have room.
+pub spec fn may_take(schedule: Schedule, party: Party, legs: [Size]) -> Bool {
+  transfers.is_suitable(schedule, party.flight, legs)
+    and if party.keep_runs is some(kept) { is_named(schedule, legs, kept) }
+}
+
+spec fn is_large_enough(schedule: Schedule, party: Party, legs: [Size]) -> Bool {
+  every leg in legs {
+    leg < schedule.runs.size and schedule.runs[leg].seats >= party.guests
+  }
+}
+
+spec fn are_choices(schedule: Schedule, party: Party, choices: [Transfer]) -> Bool {
+  transfers.is_latest_first(schedule, choices)
+    and every legs in choices { may_take(schedule, party, legs) }
+    and every legs: Transfer {
+      if may_take(schedule, party, legs) and is_large_enough(schedule, party, legs) {
+        choices.has(legs)
+      }
+    }
+}
 
 pub fn plan(schedule: Schedule) -> Seating {
   claim identical(result.schedule, schedule)
+  claim every party, legs in result.bookings {
+    legs.is_empty() or may_take(schedule, schedule.parties[party], legs)
+  }
 
   var planner = Planner.new(schedule)
   order = in_order_of_priority(schedule.parties)
@@ -46,7 +76,11 @@ pub fn obstacle(schedule: Schedule, party: Party) -> Obstacle {
 
 fn is_allowed(schedule: Schedule, legs: [Size], party: Party) -> Bool {
   kept = party.keep_runs else return true
-  fields.code(transfers.name(schedule, legs)) == fields.code(kept)
+  is_named(schedule, legs, kept)
+}
+
+fn is_named(schedule: Schedule, legs: [Size], name: Str) -> Bool {
+  fields.code(transfers.name(schedule, legs)) == fields.code(name)
 }
 
 fn can_hold(schedule: Schedule, legs: [Size], party: Party) -> Bool {
@@ -66,15 +100,26 @@ fn in_order_of_priority(parties: [Party]) -> List<Size> {
 }
 
 fn Planner.new(schedule: Schedule) -> Planner {
+  claim identical(result.seating.schedule, schedule)
+
   var by_check_in = Map<Int, List<Transfer>>(), choices = List<List<Transfer>>()
-  for party in schedule.parties {
+  for index, party in schedule.parties {
+    invariant every minute, listed in by_check_in {
+      transfers.is_latest_first(schedule, listed) and every flight: Flight {
+        if flight.check_in_by.minute == minute {
+          transfers.lists_all_suitable(schedule, flight, listed)
+        }
+      }
+    }
+
+    invariant choices.size == index
+    invariant every i, own in choices { are_choices(schedule, schedule.parties[i], own) }
+
     in_time = by_check_in.get_or_insert_by(party.flight.check_in_by.minute, () => {
       transfers.for_flight(schedule, party.flight)
     })
 
-    choices.push(
-      in_time.filter(legs => is_allowed(schedule, legs, party) and can_hold(schedule, legs, party))
-    )
+    choices.push(choices_among(schedule, party, in_time))
   }
 
   var may_ride = List.filled(schedule.runs.size, List<Size>())
@@ -83,6 +128,14 @@ fn Planner.new(schedule: Schedule) -> Planner {
   }
 
   Planner { seating: Seating.new(schedule), choices, may_ride, rng: random.new(1) }
+}
+
+fn choices_among(schedule: Schedule, party: Party, in_time: [Transfer]) -> List<Transfer> {
+  proved require transfers.lists_all_suitable(schedule, party.flight, in_time)
+  proved require transfers.is_latest_first(schedule, in_time)
+  claim are_choices(schedule, party, result)
+
+  in_time.filter(legs => is_allowed(schedule, legs, party) and can_hold(schedule, legs, party))
 }
 
 // Seats a party on its best transfer that has room, and returns false if none has.
@@ -104,10 +157,16 @@ fn Planner.aboard(self, run: Size) -> List<Size> {
 // A party that finds no room takes the seats of others, who then look for room in turn. Those that
 // have found none most often are the last to be moved, which steers the search out of circles.
 fn Planner.add(edit self, newcomer: Size) {
+  claim identical(@seating.schedule, old @seating.schedule)
+
   if @choices[newcomer].is_empty() { return }
   var waiting: List<Size> = [newcomer], setbacks = Map<Size, Int>()
   var before = Map<Size, Transfer>.of_pairs([(newcomer, [])])
   for _ in 0..max_moves {
+    invariant every party, legs in before {
+      party < @choices.size and (legs.is_empty() or @choices[party].has(legs))
+    }
+
     party = waiting.pop() else return
     if @seat_on_best(party) { continue }
 
@@ -137,6 +196,10 @@ fn Planner.easiest_to_move(edit self, run: Size, setbacks: Map<Size, Int>) -> Si
 }
 
 fn Planner.rebook(edit self, bookings: Map<Size, Transfer>) {
+  proved require every party, legs in bookings {
+    party < @choices.size and (legs.is_empty() or @choices[party].has(legs))
+  }
+
   for party, _ in bookings { @seating.unseat(party) }
   for party, legs in bookings {
     // allow(slow-guard): every booking is meant to be checked.

@@ -30,6 +30,7 @@ spec fn guests_aboard(parties: [Party], bookings: [Transfer], run: Int) -> Int {
 
 pub fn Seating.new(take schedule: Schedule) -> Seating {
   claim identical(result.schedule, old schedule)
+  claim every legs in result.bookings { legs.is_empty() }
 
   bookings = List.filled(schedule.parties.size, List<Size>())
   free = schedule.runs.map(run => Int(run.seats))
@@ -45,7 +46,8 @@ pub fn Seating.seat(edit self, party: Size, legs: Transfer) {
   require party < @bookings.size and @bookings[party].is_empty()
   require transfers.works(@schedule, @schedule.parties[party].flight, legs)
   require @has_room(party, legs)
-  claim identical(@schedule, old @schedule) and @bookings[party] == legs
+  claim identical(@schedule, old @schedule)
+    and @bookings == (old @bookings).with_item_at(party, legs)
 
   add_seats(edit @free, legs, -@schedule.parties[party].guests)
   @bookings[party] = legs
@@ -53,7 +55,7 @@ pub fn Seating.seat(edit self, party: Size, legs: Transfer) {
 
 // Gives up a party's seats, if it has any.
 pub fn Seating.unseat(edit self, party: Size) {
-  claim identical(@schedule, old @schedule) and @bookings[party].is_empty()
+  claim identical(@schedule, old @schedule) and @bookings == (old @bookings).with_item_at(party, [])
 
   add_seats(edit @free, @bookings[party], @schedule.parties[party].guests)
   @bookings[party] = []

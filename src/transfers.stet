@@ -73,6 +73,20 @@ pub spec fn leaves_resort(schedule: Schedule, legs: [Size]) -> Int {
   }
 }
 
+pub spec fn lists_all_suitable(schedule: Schedule, flight: Flight, list: [Transfer]) -> Bool {
+  every legs in list { is_suitable(schedule, flight, legs) } and every legs: Transfer {
+    if is_suitable(schedule, flight, legs) { list.has(legs) }
+  }
+}
+
+pub spec fn is_latest_first(schedule: Schedule, list: [Transfer]) -> Bool {
+  every i in 0..list.size {
+    every j in 0..i {
+      leaves_resort(schedule, list[i]) <= leaves_resort(schedule, list[j])
+    }
+  }
+}
+
 pub fn flies_in_the_dark(schedule: Schedule, run: Run) -> Bool {
   claim result == not has_enough_light(schedule, run)
 
@@ -132,18 +146,7 @@ pub fn name(schedule: Schedule, legs: [Size]) -> Text {
 // Every transfer that works for a flight and doesn't start too long before it. The best come
 // first: those that leave the resort last, then those with the fewest changes, then the quickest.
 pub fn for_flight(schedule: Schedule, flight: Flight) -> List<Transfer> {
-  claim every legs in result { is_suitable(schedule, flight, legs) }
-
-  // None is missed.
-  claim every legs: Transfer {
-    if is_suitable(schedule, flight, legs) { result.has(legs) }
-  }
-
-  claim every i in 0..result.size {
-    every j in 0..i {
-      leaves_resort(schedule, result[i]) <= leaves_resort(schedule, result[j])
-    }
-  }
+  claim lists_all_suitable(schedule, flight, result) and is_latest_first(schedule, result)
 
   runs = schedule.runs
   earliest = flight.check_in_by.minus(schedule.times.longest_journey_minutes)
