@@ -28,6 +28,8 @@ pub type Plan {
   // No party is forgotten, and each is told about the seats that it really has.
   claim @outcomes.size == @seating.schedule.parties.size
   claim every party, outcome in @outcomes { describes(outcome, @seating, party, @routine) }
+  // Nobody is left behind, or sent early, while a transfer that would suit them better has room.
+  claim every party in 0..@outcomes.size { planner.has_best_with_room(@seating, party) }
 
 spec fn describes(outcome: Outcome, seating: Seating, index: Int, routine: Routine) -> Bool {
   schedule = seating.schedule
@@ -38,6 +40,7 @@ spec fn describes(outcome: Outcome, seating: Seating, index: Int, routine: Routi
     :leaving(departure) => departure.party == party
       and departure.legs == legs
       and transfers.is_safe(schedule, party.flight, legs)
+      and planner.may_take(schedule, party, legs)
       and has_right_times(departure, schedule, routine)
   }
 }
@@ -66,6 +69,9 @@ pub fn Plan.new(resort: Resort, schedule: Schedule) -> Plan {
 }
 
 fn outcome_for(seating: Seating, index: Size, routine: Routine) -> Outcome {
+  proved require index < seating.bookings.size
+  proved require seating.bookings[index].is_empty()
+    or planner.may_take(seating.schedule, seating.schedule.parties[index], seating.bookings[index])
   claim describes(result, seating, index, routine)
 
   schedule = seating.schedule

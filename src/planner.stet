@@ -52,11 +52,26 @@ spec fn are_choices(schedule: Schedule, party: Party, choices: [Transfer]) -> Bo
     }
 }
 
+// If any transfer that the party may take has room for it, the party has one that leaves no
+// earlier.
+pub spec fn has_best_with_room(seating: Seating, party: Int) -> Bool {
+  schedule = seating.schedule
+  own = seating.bookings[party]
+  every legs: Transfer {
+    if may_take(schedule, schedule.parties[party], legs) and seating.could_carry(party, legs) {
+      not own.is_empty()
+        and transfers.leaves_resort(schedule, legs) <= transfers.leaves_resort(schedule, own)
+    }
+  }
+}
+
 pub fn plan(schedule: Schedule) -> Seating {
   claim identical(result.schedule, schedule)
   claim every party, legs in result.bookings {
     legs.is_empty() or may_take(schedule, schedule.parties[party], legs)
   }
+
+  claim every party in 0..schedule.parties.size { has_best_with_room(result, party) }
 
   var planner = Planner.new(schedule)
   order = in_order_of_priority(schedule.parties)
@@ -90,6 +105,8 @@ fn can_hold(schedule: Schedule, legs: [Size], party: Party) -> Bool {
 // Parties that are kept on their runs come first, as they may have their letters already. Then
 // comes the earliest check-in, and then the largest party, which is the hardest to fit.
 fn in_order_of_priority(parties: [Party]) -> List<Size> {
+  claim every party in 0..parties.size { result.has(party) }
+
   var order = List.filled_by(parties.size, index => Size(index))
   order.sort_by(index => {
     party = parties[index]
@@ -140,11 +157,43 @@ fn choices_among(schedule: Schedule, party: Party, in_time: [Transfer]) -> List<
 
 // Seats a party on its best transfer that has room, and returns false if none has.
 fn Planner.seat_on_best(edit self, party: Size) -> Bool {
-  legs = @choices[party].first_where(choice => @seating.has_room(party, choice)) else return false
+  require party < @choices.size and @seating.bookings[party].is_empty()
+  claim identical(@seating.schedule, old @seating.schedule) and @choices == old @choices
+  claim @seating.bookings == (old @seating.bookings).with_item_at(party, @seating.bookings[party])
+  claim result == not @seating.bookings[party].is_empty()
+  claim every legs: Transfer {
+    if may_take(@seating.schedule, @seating.schedule.parties[party], legs)
+        and (old @seating).could_carry(party, legs) {
+      result
+        and transfers.leaves_resort(@seating.schedule, legs)
+          <= transfers.leaves_resort(@seating.schedule, @seating.bookings[party])
+    }
+  }
+
+  legs = first_with_room(@seating, party, @choices[party]) else return false
 
   // allow(slow-guard): every booking is meant to be checked.
   @seating.seat(party, legs)
   true
+}
+
+fn first_with_room(seating: Seating, party: Size, choices: [Transfer]) -> read Transfer? {
+  proved require party < seating.bookings.size and seating.bookings[party].is_empty()
+  proved require are_choices(seating.schedule, seating.schedule.parties[party], choices)
+  spec schedule = seating.schedule
+  claim if result is some(best) { choices.has(best) }
+  claim every legs: Transfer {
+    if may_take(schedule, schedule.parties[party], legs) and seating.could_carry(party, legs) {
+      result is some(best)
+        and transfers.leaves_resort(schedule, legs) <= transfers.leaves_resort(schedule, best)
+    }
+  }
+
+  prove every legs: Transfer {
+    if seating.could_carry(party, legs) { is_large_enough(schedule, schedule.parties[party], legs) }
+  }
+
+  choices.first_where(choice => seating.has_room(party, choice))
 }
 
 fn Planner.aboard(self, run: Size) -> List<Size> {
@@ -200,8 +249,34 @@ fn Planner.rebook(edit self, bookings: Map<Size, Transfer>) {
     party < @choices.size and (legs.is_empty() or @choices[party].has(legs))
   }
 
-  for party, _ in bookings { @seating.unseat(party) }
+  claim identical(@seating.schedule, old @seating.schedule)
+  claim every party, legs in @seating.bookings {
+    legs == (bookings.get(party) else (old @seating.bookings)[party])
+  }
+
+  for party, _ in bookings {
+    invariant every other, own in @seating.bookings {
+      own
+        == if bookings.has(other) and not _rest.has(other) {
+          []
+        } else {
+          (old @seating.bookings)[other]
+        }
+    }
+
+    @seating.unseat(party)
+  }
+
   for party, legs in bookings {
+    invariant every other, own in @seating.bookings {
+      own
+        == if _rest.has(other) {
+          []
+        } else {
+          bookings.get(other) else (old @seating.bookings)[other]
+        }
+    }
+
     // allow(slow-guard): every booking is meant to be checked.
     if not legs.is_empty() { @seating.seat(party, legs) }
   }
@@ -210,21 +285,66 @@ fn Planner.rebook(edit self, bookings: Map<Size, Transfer>) {
 // Moving parties about can leave room on a better transfer, so each takes the best that it can now.
 // This ends, because a change either betters one party's transfer or puts two in order.
 fn Planner.improve(edit self, order: [Size]) {
-  var has_changed = true
-  while has_changed {
-    has_changed = false
-    for party in order {
-      had = @seating.bookings[party]
-      @seating.unseat(party)
-      if @seat_on_best(party) { @trade_up(party) }
-      if @seating.bookings[party] != had { has_changed = true }
-    }
+  claim identical(@seating.schedule, old @seating.schedule)
+  claim every party in order {
+    party < @choices.size and has_best_with_room(@seating, party)
   }
+
+  loop {
+    var has_changed = false
+    for done, party in order {
+      invariant if not has_changed {
+        every i in 0..done {
+          order[i] < @choices.size and has_best_with_room(@seating, order[i])
+        }
+      }
+
+      if @reseat(party) { has_changed = true }
+    }
+
+    if not has_changed { return }
+  }
+}
+
+// Returns whether the party has moved.
+fn Planner.reseat(edit self, party: Size) -> Bool {
+  claim identical(@seating.schedule, old @seating.schedule) and party < @choices.size
+  claim if not result {
+    identical(@seating, old @seating) and has_best_with_room(@seating, party)
+  }
+
+  had = @seating.bookings[party]
+  spec before = @seating
+  @seating.unseat(party)
+  spec emptied = @seating
+  prove every legs: Transfer {
+    if before.could_carry(party, legs) { emptied.could_carry(party, legs) }
+  }
+
+  prove before.could_carry(party, had)
+  if @seat_on_best(party) {
+    spec seated = @seating
+    prove if not had.is_empty() {
+      transfers.leaves_resort(@seating.schedule, had)
+        <= transfers.leaves_resort(@seating.schedule, @seating.bookings[party])
+    }
+
+    @trade_up(party)
+  }
+
+  prove if @seating.bookings[party] == had { @seating.bookings == before.bookings }
+  prove if @seating.bookings[party] == had { @seating.free == before.free }
+  @seating.bookings[party] != had
 }
 
 // Trades transfers with a party that leaves later than this one though its check-in is earlier, if
 // both can. That evens out their waits at the airport.
 fn Planner.trade_up(edit self, party: Size) {
+  claim identical(@seating.schedule, old @seating.schedule)
+  claim identical(@seating, old @seating)
+    or transfers.leaves_resort(@seating.schedule, @seating.bookings[party])
+      > transfers.leaves_resort(@seating.schedule, (old @seating.bookings)[party])
+
   own = @seating.bookings[party]
   for legs in @choices[party] {
     if @leaves(legs) <= @leaves(own) { return }

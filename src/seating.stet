@@ -28,6 +28,14 @@ spec fn guests_aboard(parties: [Party], bookings: [Transfer], run: Int) -> Int {
   })
 }
 
+// Each of these runs could carry the party, given who else is on it.
+pub spec fn Seating.could_carry(self, party: Int, legs: [Size]) -> Bool {
+  every run in legs {
+    run < @free.size
+      and (@bookings[party].has(run) or @free[run] >= @schedule.parties[party].guests)
+  }
+}
+
 pub fn Seating.new(take schedule: Schedule) -> Seating {
   claim identical(result.schedule, old schedule)
   claim every legs in result.bookings { legs.is_empty() }
@@ -56,6 +64,11 @@ pub fn Seating.seat(edit self, party: Size, legs: Transfer) {
 // Gives up a party's seats, if it has any.
 pub fn Seating.unseat(edit self, party: Size) {
   claim identical(@schedule, old @schedule) and @bookings == (old @bookings).with_item_at(party, [])
+  claim every run, left in @free {
+    left
+      == (old @free)[run]
+        + if (old @bookings)[party].has(run) { @schedule.parties[party].guests } else { 0 }
+  }
 
   add_seats(edit @free, @bookings[party], @schedule.parties[party].guests)
   @bookings[party] = []
