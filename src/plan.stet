@@ -36,7 +36,8 @@ spec fn describes(outcome: Outcome, seating: Seating, index: Int, routine: Routi
   party = schedule.parties[index]
   legs = seating.bookings[index]
   match outcome {
-    :stranded(stranded) => stranded.party == party and legs.is_empty()
+    :stranded(stranded) =>
+      stranded.party == party and legs.is_empty() and stranded.obstacle.holds(schedule, party)
     :leaving(departure) => departure.party == party
       and departure.legs == legs
       and transfers.is_safe(schedule, party.flight, legs)

@@ -80,8 +80,26 @@ pub fn plan(schedule: Schedule) -> Seating {
   planner.seating
 }
 
+// What the staff are told is true of the party's transfers.
+pub spec fn Obstacle.holds(self, schedule: Schedule, party: Party) -> Bool {
+  has_runs = any legs: Transfer { transfers.is_suitable(schedule, party.flight, legs) }
+  may_go = any legs: Transfer { may_take(schedule, party, legs) }
+  could_fit = any legs: Transfer {
+    may_take(schedule, party, legs) and is_large_enough(schedule, party, legs)
+  }
+
+  match self {
+    :no_runs => not has_runs
+    :not_kept => has_runs and not may_go
+    :too_large => may_go and not could_fit
+    :full => could_fit
+  }
+}
+
 // For a party that `plan` left without seats.
 pub fn obstacle(schedule: Schedule, party: Party) -> Obstacle {
+  claim result.holds(schedule, party)
+
   in_time = transfers.for_flight(schedule, party.flight)
   if in_time.is_empty() { return :no_runs }
   allowed = in_time.filter(legs => is_allowed(schedule, legs, party))
@@ -200,13 +218,20 @@ fn Planner.aboard(self, run: Size) -> List<Size> {
   @may_ride[run].filter(party => @seating.bookings[party].has(run))
 }
 
+spec fn keeps_seats(earlier: [Transfer], later: [Transfer]) -> Bool {
+  earlier.size == later.size
+    and every party, legs in earlier { legs.is_empty() or not later[party].is_empty() }
+}
+
 // Seats one more party, moving others to different runs if that makes room. If it doesn't, everyone
 // goes back to where they were, so a party that has seats never ends up with none.
 //
 // A party that finds no room takes the seats of others, who then look for room in turn. Those that
 // have found none most often are the last to be moved, which steers the search out of circles.
 fn Planner.add(edit self, newcomer: Size) {
+  require @seating.bookings[newcomer].is_empty()
   claim identical(@seating.schedule, old @seating.schedule)
+  claim keeps_seats(old @seating.bookings, @seating.bookings)
 
   if @choices[newcomer].is_empty() { return }
   var waiting: List<Size> = [newcomer], setbacks = Map<Size, Int>()
@@ -216,13 +241,19 @@ fn Planner.add(edit self, newcomer: Size) {
       party < @choices.size and (legs.is_empty() or @choices[party].has(legs))
     }
 
+    invariant is_on_record(old @seating.bookings, @seating.bookings, before, waiting)
+
     party = waiting.pop() else return
     if @seat_on_best(party) { continue }
 
     setbacks.increment(party)
     legs = @choices[party][@rng.below(@choices[party].size)]
     for run in legs {
+      invariant is_on_record(old @seating.bookings, @seating.bookings, before, waiting + [party])
+
       while not @seating.has_room(party, [run]) {
+        invariant is_on_record(old @seating.bookings, @seating.bookings, before, waiting + [party])
+
         other = @easiest_to_move(run, setbacks)
         if not before.has(other) { before[other] = @seating.bookings[other] }
         @seating.unseat(other)
@@ -235,6 +266,22 @@ fn Planner.add(edit self, newcomer: Size) {
   }
 
   if not waiting.is_empty() { @rebook(before) }
+}
+
+// Partway through `add`, `before` has the first booking of each party that has moved, and each
+// party that has lost its seats is waiting for others.
+spec fn is_on_record(
+  first: [Transfer],
+  now: [Transfer],
+  before: Map<Size, Transfer>,
+  waiting: [Size],
+) -> Bool {
+  first.size == now.size
+    and every party in waiting { before.has(party) }
+    and every party, legs in first {
+      legs == (before.get(party) else now[party])
+        and (legs.is_empty() or not now[party].is_empty() or waiting.has(party))
+    }
 }
 
 // Draws lots, in which each of a party's setbacks makes it less likely to be picked.
@@ -285,6 +332,7 @@ fn Planner.rebook(edit self, bookings: Map<Size, Transfer>) {
 // Moving parties about can leave room on a better transfer, so each takes the best that it can now.
 // This ends, because a change either betters one party's transfer or puts two in order.
 fn Planner.improve(edit self, order: [Size]) {
+  claim keeps_seats(old @seating.bookings, @seating.bookings)
   claim identical(@seating.schedule, old @seating.schedule)
   claim every party in order {
     party < @choices.size and has_best_with_room(@seating, party)
@@ -308,6 +356,7 @@ fn Planner.improve(edit self, order: [Size]) {
 
 // Returns whether the party has moved.
 fn Planner.reseat(edit self, party: Size) -> Bool {
+  claim keeps_seats(old @seating.bookings, @seating.bookings)
   claim identical(@seating.schedule, old @seating.schedule) and party < @choices.size
   claim if not result {
     identical(@seating, old @seating) and has_best_with_room(@seating, party)
@@ -340,6 +389,7 @@ fn Planner.reseat(edit self, party: Size) -> Bool {
 // Trades transfers with a party that leaves later than this one though its check-in is earlier, if
 // both can. That evens out their waits at the airport.
 fn Planner.trade_up(edit self, party: Size) {
+  claim keeps_seats(old @seating.bookings, @seating.bookings)
   claim identical(@seating.schedule, old @seating.schedule)
   claim identical(@seating, old @seating)
     or transfers.leaves_resort(@seating.schedule, @seating.bookings[party])
