@@ -1,0 +1,191 @@
+// Compares every date and time in the papers with a model of what each should say, on days that
+// cross midnight on either clock. The model starts from the Plan, whose times are proved, and
+// shares no code with the timeline, the clocks' readings or the papers.
+import time
+import ./clocks { Instant, Offset, WallClock }
+import ./example
+import ./papers
+import ./plan { Departure, Plan }
+import ./resort { Resort }
+import ./routine { Allowances, Routine }
+import ./summary
+
+// The example in English, with its runs, flights and daylight all moved by `shift` minutes. That
+// changes nobody's transfer, so every party has a letter to check.
+fn moved_example(shift: Int, offset: Offset, allowances: Allowances? = none) -> Plan {
+  usual = example.planned()
+  var day = copy usual.schedule()
+  day.offset = offset
+  for edit run in day.runs { run.leaves = run.leaves.plus(shift) }
+  for edit light in day.daylight {
+    light.first_light = light.first_light.plus(shift)
+    light.last_light = light.last_light.plus(shift)
+  }
+
+  for edit party in day.parties {
+    party.language = :en
+    party.flight.departs = party.flight.departs.plus(shift)
+    party.flight.check_in_by = party.flight.check_in_by.plus(shift)
+  }
+
+  ways = Routine { ..usual.routine, allowances: allowances else usual.routine.allowances }
+  Plan(Resort { name: "Resort", offset, times: day.times, routine: ways }, day)
+}
+
+data Stamp { date: time.Date, time: Text }
+
+fn stamp(plan: Plan, at: Instant, clock: WallClock) -> Stamp {
+  shown = at.minute + if clock == :island { plan.schedule().offset } else { 0 }
+  minute = shown.floor_mod(1440)
+  Stamp {
+    date: time.Date.from_day_number(shown.floor_div(1440)),
+    time: "{(minute / 60).zero_pad(2)}:{(minute % 60).zero_pad(2)} {clock.name} time",
+  }
+}
+
+const weekdays = ["Monday", "Tuesday", "Wednesday", "Thursday", "Friday", "Saturday", "Sunday"]
+
+fn Stamp.guest_date(self) -> Text {
+  "{weekdays[@date.weekday() - 1]} {@date.day} {time.month_names[@date.month - 1]} {@date.year}"
+}
+
+fn Stamp.staff_date(self) -> Text { "{weekdays[@date.weekday() - 1][..3]} {@date}" }
+
+fn Stamp.for_staff(self) -> Text { "{@staff_date()} {@time}" }
+
+// Something that happens, with words that its line has to have for the guests and for their host.
+data Event { at: Instant, clock: WallClock, guest_words: Text, host_words: Text }
+
+fn Event.new(at: Instant, clock: WallClock, guest_words: Str, host_words: Str) -> Event {
+  Event { at, clock, guest_words, host_words }
+}
+
+fn tasks(departure: Departure) -> List<Event> {
+  before = departure.preparations
+  events: List<Event> = [
+    Event(before.bill.starts, :island, "bill at Palm Lounge", "bill at Palm Lounge"),
+    Event(before.luggage, :island, "your luggage", "the luggage"),
+    Event(before.leaves_villa, :island, "meets you", "Meet the guests"),
+    Event(before.at_jetty, :island, "the jetty", "the jetty"),
+    match before.sitting {
+      some(meal) => Event(meal.visit.starts, :island, meal.visit.venue.name, meal.meal.name)
+      none => Event(before.at_jetty, :island, "packed meal", "packed meal")
+    },
+  ]
+  events.sorted_by(event => event.at)
+}
+
+fn journey(plan: Plan, departure: Departure) -> List<Event> {
+  var events = List<Event>()
+  for leg in departure.legs {
+    run = plan.schedule().runs[leg]
+    arrives = run.leaves.plus(run.minutes)
+    events.push(Event(run.leaves, :island, "{run.name} departs", "{run.name} ({run.mode.name})"))
+    events.push(match run.to {
+      :stop(stop) => Event(arrives, :island, "change at {stop}", "{run.name} reaches {stop}")
+      else => Event(arrives, :airport, "at the airport", "{run.name} reaches the airport")
+    })
+  }
+
+  flight = departure.party.flight
+  events + [
+    Event(departure.at_check_in, :airport, "check-in desks", "check-in desks"),
+    Event(flight.check_in_by, :airport, "Latest check-in", "Latest check-in"),
+    Event(flight.departs, :airport, "{flight.name} departs", "{flight.name} departs"),
+  ]
+}
+
+// A text's lines, each with single spaces and no indent.
+fn lines_of(text: Str) -> List<Text> { text.lines().map(line => line.words().list().join(" ")) }
+
+fn section(text: Str, start: Str) -> List<Text> {
+  lines_of(
+    text.split_text("\n\n").first_where(part => part.starts_with(start)) else panic("no {start}")
+  )
+}
+
+fn check_letter(plan: Plan, departure: Departure, letter: Str) {
+  ready = stamp(plan, departure.preparations.leaves_villa, :island)
+  expect letter.contains("<strong>{ready.guest_date()} · {ready.time}</strong>")
+
+  events = tasks(departure) + journey(plan, departure)
+  rows = letter.lines().filter(line => line.starts_with("<tr>"))
+  expect rows.size == events.size
+  for index, event in events {
+    shown = stamp(plan, event.at, event.clock)
+    expect rows[index].cut_text("</th>").0 == "<tr><td>{shown.guest_date()}</td><th>{shown.time}"
+    expect rows[index].contains(event.guest_words)
+  }
+}
+
+fn check_tasks(plan: Plan, departure: Departure, sheet: Str) {
+  // Each of the party's tasks, after the heading that it's under.
+  var rows = List<Text>(), heading = ""
+  for line in sheet.lines() {
+    if not line.starts_with(" ") { heading = line }
+    if line.contains("  Villa {departure.party.villa}  ") { rows.push("{heading} {line.trim()}") }
+  }
+
+  check_staff_rows(plan, rows, tasks(departure))
+}
+
+fn check_staff_rows(plan: Plan, rows: [Text], events: [Event]) {
+  expect rows.size == events.size
+  for index, event in events {
+    expect rows[index].starts_with(stamp(plan, event.at, event.clock).for_staff())
+    expect rows[index].contains(event.host_words)
+  }
+}
+
+fn check_jetty(plan: Plan, departure: Departure, jetty: Str) {
+  Departure { party, legs, preparations: before, .. } = departure
+  run = plan.schedule().runs[legs[0]]
+  lines = section(jetty, "{run.name} (")
+  expect lines[1..4] == [
+    "Leaves {stamp(plan, run.leaves, :island).for_staff()}, which is {stamp(plan, run.leaves, :airport).for_staff()}",
+    "Luggage is collected {stamp(plan, before.luggage, :island).for_staff()}",
+    "Guests are at the jetty {stamp(plan, before.at_jetty, :island).for_staff()}",
+  ]
+
+  onward = if legs.size == 1 { "-" } else { plan.schedule().runs[legs[1]].name }
+  packed = if before.sitting is none { "yes" } else { "no" }
+  row =
+    "{party.villa} {party.guests} {party.host} {onward} {party.flight.name} {packed} {party.name}"
+  expect lines.has(row)
+  expect lines_of(jetty).count(line => line == row) == 1
+}
+
+fn check_papers(plan: Plan) {
+  printed = Map.of(papers.for_plan(plan), paper => (paper.name, paper.text))
+  expect plan.stranded().is_empty()
+  for outcome in plan.outcomes {
+    :leaving(departure) = outcome else continue
+    party = departure.party
+    ready = stamp(plan, departure.preparations.leaves_villa, :island)
+    check_letter(plan, departure, printed["letters/{ready.date}-villa-{party.villa}.html"])
+
+    sheet = printed["hosts/{party.host.lower_ascii()}.txt"]
+    check_tasks(plan, departure, sheet)
+    check_staff_rows(plan, section(sheet, "Villa {party.villa} (")[2..], journey(plan, departure))
+    check_jetty(plan, departure, printed["jetty.txt"])
+
+    leaves = stamp(plan, plan.schedule().runs[departure.legs[0]].leaves, :island)
+    expect summary.text(plan)
+      .lines()
+      .any(line => line.starts_with(party.villa) and line.ends_with(leaves.for_staff()))
+  }
+}
+
+test "every date and time is right, whichever hour the day's runs start at" {
+  check_papers(moved_example(60 * each(0..24), each(-90, 0, 60)))
+}
+
+type Shift = Int where 0 <= it <= 2 * 366 * 1440
+
+test "every date and time is right, on any day, for any offset and allowances" (
+  shift: Shift,
+  offset: Offset,
+  allowances: Allowances,
+) {
+  check_papers(moved_example(shift, offset, allowances))
+}
