@@ -108,6 +108,12 @@ fn check_letter(plan: Plan, departure: Departure, letter: Str) {
   ready = stamp(plan, departure.preparations.leaves_villa, :island)
   expect letter.contains("<strong>{ready.guest_date()} · {ready.time}</strong>")
 
+  arrives = plan.schedule().runs[departure.legs[departure.legs.size - 1]].arrives()
+  on_both = "{stamp(plan, arrives, :island).time} is {stamp(plan, arrives, :airport).time}"
+  clocks_agree = plan.schedule().offset == 0
+  expect letter.contains("keeps the same time") == clocks_agree
+  expect letter.contains("change your watch on the way: {on_both}.") == not clocks_agree
+
   events = tasks(departure) + journey(plan, departure)
   rows = letter.lines().filter(line => line.starts_with("<tr>"))
   expect rows.size == events.size

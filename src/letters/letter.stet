@@ -53,9 +53,11 @@ fn Writer.rows(self, steps: [Step], clock: WallClock) -> List<Html> {
   rows
 }
 
-fn Writer.about_clocks(self, arrival: Instant) -> Text {
-  if @offset == 0 { return @say(:clocks_agree) }
-  @say(:clocks_differ(@time(arrival, :island), @time(arrival, :airport)))
+fn Writer.about_clocks(self, arrival: Instant) -> Phrase {
+  claim (result is :clocks_agree) == (@offset == 0)
+
+  if @offset == 0 { return :clocks_agree }
+  :clocks_differ(@time(arrival, :island), @time(arrival, :airport))
 }
 
 pub fn page(plan: Plan, departure: Departure) -> Html {
@@ -78,7 +80,7 @@ pub fn page(plan: Plan, departure: Departure) -> Html {
     <p class="ready">{writer.say(:be_ready)} <strong>{writer.date(ready, :island)} · {writer.time(ready, :island)}</strong></p>
     <table>
     {writer.rows(steps, :island)}</table>
-    <p class="clocks">{writer.about_clocks(arrival)}</p>
+    <p class="clocks">{writer.say(writer.about_clocks(arrival))}</p>
     <table>
     {writer.rows(steps, :airport)}</table>
     <p>{writer.say(:closing)}</p>

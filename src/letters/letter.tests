@@ -49,6 +49,19 @@ test "nobody is told to change their watch if the clocks agree" {
     .has("The airport keeps the same time as the island.")
 }
 
+test "guests are told to change their watch if the clocks differ by a minute, either way" {
+  // Villa 101's boat is put on the airport's clock, so that it's in time whatever the offset.
+  (offset, on_island) = each((1, "07:06"), (-1, "07:04"), (-60, "06:05"))
+  lines = lines_for("101", [
+    (`airport": 60`, "airport\": {offset}"),
+    ("06:15,island", "05:15,airport"),
+    (",ar,", ",en,"),
+  ])
+  expect lines.has(
+    "Please change your watch on the way: {on_island} island time is 07:05 airport time."
+  )
+}
+
 test "a name can't add markup" {
   expect lines_for("104", [("Mr and Mrs", "<b>Jo &")])[1] == "Dear &lt;b&gt;Jo &amp; Okafor,"
 }
