@@ -17,10 +17,8 @@ import ./spanish
 
 const style: Html = embed "style.html"
 
-type Writer { language: Language, offset: Offset }
-
-fn Writer.say(self, phrase: Phrase) -> Text {
-  match @language {
+pub fn say(language: Language, phrase: Phrase) -> Text {
+  match language {
     :ar => arabic.say(phrase)
     :de => german.say(phrase)
     :en => english.say(phrase)
@@ -32,6 +30,10 @@ fn Writer.say(self, phrase: Phrase) -> Text {
     :zh => chinese.say(phrase)
   }
 }
+
+type Writer { language: Language, offset: Offset }
+
+fn Writer.say(self, phrase: Phrase) -> Text { say(@language, phrase) }
 
 fn Writer.date(self, at: Instant, clock: WallClock) -> Text {
   @say(:date(at.on(clock, @offset).date))
