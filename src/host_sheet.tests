@@ -54,3 +54,10 @@ test "a party with no transfer is at the top of its host's sheet, and on no othe
     """
   expect not text(plan, "Ibrahim").contains("Okafor")
 }
+
+test "a host doesn't get the parties of another whose name starts with theirs" {
+  plan = example.planned([("Ibrahim", "Ali"), ("Shifa", "Ali Rasheed"), ("一家,4", "一家,11")])
+  villas = plan.schedule().parties.map(party => party.villa)
+  expect villas.filter(villa => text(plan, "Ali").contains("Villa {villa}"))
+    == ["104", "203", "215"]
+}

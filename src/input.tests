@@ -95,6 +95,11 @@ test "names match whatever their case and spacing" {
   expect day.parties.map(party => party.host) == ["Ali", "Ali"]
 }
 
+test "a stop isn't the airport or the resort because its name starts that way" {
+  day = parsed(tables(runs: ["B1,boat,Resort Reef,Airport Hotel,2027-01-10,9:00,island,9,8"]))
+  expect (day.runs[0].from, day.runs[0].to) == (:stop("Resort Reef"), :stop("Airport Hotel"))
+}
+
 test "a file is read as a spreadsheet saves it" {
   parties = "\u{feff}Name; Villa;Notes;Guests;Host;Language;Flight;Flight_Date\r\nAnn, Bo;1;VIP; 2 ;Ali;de;EK 653;2027-01-10\r\n;;;;;;;\r\n"
   expect parsed(Tables { ..tables(), parties }).parties.map(party => party.name) == ["Ann, Bo"]

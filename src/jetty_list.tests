@@ -24,6 +24,16 @@ test "a run lists its parties, and what they change to" {
     """
 }
 
+test "a party that changes twice has both of its later runs listed" {
+  plan = example.planned([
+    (
+      "resort,Lagoon Platform,2027-01-10,11:15,island,20,12",
+      "resort,Reef,2027-01-10,10:30,island,20,12\nD2,boat,Reef,Lagoon Platform,2027-01-10,11:15,island,20,12",
+    ),
+  ])
+  expect section(plan, "D1").contains("203    3       Ibrahim  D2+S2  SU 321")
+}
+
 test "a seaplane that would fly in the dark isn't to be boarded" {
   expect section(example.planned(), "S4").ends_with("DO NOT BOARD: it would fly outside daylight")
 }

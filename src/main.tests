@@ -51,6 +51,45 @@ test "a party with no transfer is named, and the exit code is 1" with scenarios 
   })
 }
 
+test "every party with no transfer is reported everywhere, each with its own reason"
+    with scenarios {
+  with_example(() => {
+    write_file("in/flights.csv", "{contents("in/flights.csv")}TK 1,2027-01-10,02:30,island,120\n")
+    write_file(
+      "in/parties.csv",
+      """
+        villa,name,guests,host,language,flight,flight_date,keep_runs
+        1,Ann,10,Ali,en,EK 653,2027-01-10,
+        2,Bo,2,Ali,en,EK 653,2027-01-10,
+        3,Cy,11,Ali,en,EK 653,2027-01-10,
+        4,Di,2,Ali,en,EK 653,2027-01-10,S1
+        5,Ed,2,Ali,en,TK 1,2027-01-10,
+        """,
+    )
+    outcome = run_command("in out")
+    expect outcome.exit_code == 1
+    for text in [outcome.stderr, contents("out/hosts/ali.txt"), contents("out/jetty.txt")] {
+      expect text.lines().filter(
+        line => ["NO TRANSFER", "  Flight", "  Reason"].any(start => line.starts_with(start))
+      )
+        == [
+          "NO TRANSFER for Villa 2 (2 guests): Bo",
+          "  Flight EK 653, check in by Sun 2027-01-10 07:55 airport time",
+          "  Reason: no room was found on any transfer that it could take",
+          "NO TRANSFER for Villa 3 (11 guests): Cy",
+          "  Flight EK 653, check in by Sun 2027-01-10 07:55 airport time",
+          "  Reason: the party is larger than any transfer that it could take",
+          "NO TRANSFER for Villa 4 (2 guests): Di",
+          "  Flight EK 653, check in by Sun 2027-01-10 07:55 airport time",
+          "  Reason: the runs in keep_runs aren't a transfer that it can take for this flight",
+          "NO TRANSFER for Villa 5 (2 guests): Ed",
+          "  Flight TK 1, check in by Sat 2027-01-09 23:30 airport time",
+          "  Reason: no confirmed runs reach check-in in time, within daylight and the longest journey",
+        ]
+    }
+  })
+}
+
 test "a misspelled stop is pointed out" with scenarios {
   with_example(() => {
     change("in/runs.csv", "resort,Lagoon", "resort,Lagon")
@@ -72,6 +111,16 @@ test "input that's wrong or missing ends the command with 2" with scenarios {
     remove_file("in/runs.csv")
     expect run_command("in out")
       == CommandResult { exit_code: 2, stderr: "departures: in/runs.csv: no such file or folder\n" }
+  })
+}
+
+test "input that's wrong leaves the earlier papers as they were" with scenarios {
+  with_example(() => {
+    _ = run_command("in out")
+    earlier = contents("out/jetty.txt")
+    change("in/parties.csv", "BA 060", "BA 061")
+    expect run_command("in out").exit_code == 2
+    expect read_file("out/jetty.txt") == earlier
   })
 }
 

@@ -78,3 +78,9 @@ test "a letter, its host's sheet and the jetty list give the same times" (
 fn time_of(tasks: [Str], words: Str) -> Text {
   times_in(tasks.first_where(line => line.contains(words)) else panic("no {words}"))[0]
 }
+
+test "two hosts whose names make the same file name each get a sheet" {
+  papers = for_plan(example.planned([("Ibrahim", "Ali R"), ("Shifa", "Ali R.")]))
+  expect paper(papers, "hosts/ali-r.txt").contains("run sheet for Ali R\n")
+  expect paper(papers, "hosts/ali-r_2.txt").contains("run sheet for Ali R.\n")
+}

@@ -105,6 +105,9 @@ fn section(text: Str, start: Str) -> List<Text> {
 }
 
 fn check_letter(plan: Plan, departure: Departure, letter: Str) {
+  expect letter.contains("<p>Dear {departure.party.name},</p>")
+  expect letter.contains("<p>{departure.party.host}, your villa host</p>")
+
   ready = stamp(plan, departure.preparations.leaves_villa, :island)
   expect letter.contains("<strong>{ready.guest_date()} · {ready.time}</strong>")
 

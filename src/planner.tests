@@ -85,6 +85,12 @@ test "a party stays on the runs that it's kept on, though there's a later one" {
   expect plan(day(runs, [kept_on("b0900 + S1000", "12:00")])).bookings == [[0, 1]]
 }
 
+test "keep_runs has to name the whole transfer" {
+  runs = [boat("09:00", 20, to: platform), seaplane("10:00", from: platform)]
+  kept = kept_on(each("B0900", "S1000", "S1000+B0900", "B0900+S100"), "12:00")
+  expect plan(day(runs, [kept])).bookings == [[]]
+}
+
 test "a kept party doesn't lose its seats to an earlier check-in" {
   runs = [boat("10:00", seats: 2)]
   expect plan(day(runs, [party(2, "12:00"), kept_on("B1000", "13:00")])).bookings == [[], [0]]

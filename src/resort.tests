@@ -15,6 +15,19 @@ test "the example is read" {
     == [(:breakfast, 390), (:lunch, 720), (:dinner, 1110)]
 }
 
+test "each meal has its own venue, hours and length" {
+  expect parse(example).routine.services.map(each => each.venue) == [
+    Venue { name: "Lagoon Terrace", opens: 390, closes: 630, minutes: 45 },
+    Venue { name: "Beach Grill", opens: 720, closes: 900, minutes: 60 },
+    Venue { name: "Reef House", opens: 1110, closes: 1350, minutes: 75 },
+  ]
+}
+
+test "the island's clock may be behind, or the same" {
+  offset = each(-60, 0)
+  expect parse(example.replace(`airport": 60`, "airport\": {offset}")).offset == offset
+}
+
 test "each mistake says where it is" {
   expect mistake(`"07:00"`, `"7am"`)
     == `resort.json: "bill.opens": must be a time on the 24-hour clock, such as 09:30`
