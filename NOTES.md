@@ -8,6 +8,9 @@
   there's less time to find them another run. Only a party with `keep_runs` comes before them.
 - **Which languages?** The spec names none. Nine are built in, and any other code is refused as a
   mistake, so that nobody gets English without their host choosing it.
+- **Should `keep_runs` take a date?** It has only names. If yesterday's B1 and today's both suit a
+  flight, a party kept on B1 can still be moved between them. For now that's a warning, which
+  doesn't change the exit code.
 
 ## Rules that must always hold
 1. Nobody is sent on a transfer that reaches the airport after their check-in time, or that has a

@@ -42,6 +42,7 @@ which clock its date and times are on.
   checked the wording in src/letters/ yet.
 - **Changing the input can move other parties to other runs.** Once a party has its letter, put its
   runs in `keep_runs`, as in `D1+S2`. It's then seated first, and on those runs or not at all.
+  If runs of those names would do on two dates, it may get either, and a warning says so.
 
 `resort.json` has the resort's `name`, and these:
 

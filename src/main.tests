@@ -90,6 +90,29 @@ test "every party with no transfer is reported everywhere, each with its own rea
   })
 }
 
+test "keep_runs that fits runs on two dates is pointed out" with scenarios {
+  with_example(() => {
+    write_file(
+      "in/parties.csv",
+      """
+        villa,name,guests,host,language,flight,flight_date,keep_runs
+        1,Ann,2,Ali,en,EK 653,2027-01-10,B1
+        2,Bo,2,Ali,en,EK 653,2027-01-10,
+        """,
+    )
+    expect run_command("in out").stderr.lines()[1..] == []
+
+    write_file(
+      "in/runs.csv",
+      "{contents("in/runs.csv")}B1,boat,resort,airport,2027-01-09,23:00,island,110,10\n",
+    )
+    outcome = run_command("in out")
+    expect outcome.exit_code == 0
+    expect outcome.stderr.lines()[1..]
+      == ["Check the letter for Villa 1 (2 guests): Ann: its keep_runs fits more than one date"]
+  })
+}
+
 test "a misspelled stop is pointed out" with scenarios {
   with_example(() => {
     change("in/runs.csv", "resort,Lagoon", "resort,Lagon")

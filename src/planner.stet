@@ -107,6 +107,12 @@ pub fn obstacle(schedule: Schedule, party: Party) -> Obstacle {
   if allowed.any(legs => can_hold(schedule, legs, party)) { :full } else { :too_large }
 }
 
+// keep_runs has no dates, so it can't hold a party in place if those names are used on two of them.
+pub fn is_kept_loosely(schedule: Schedule, party: Party) -> Bool {
+  kept = party.keep_runs else return false
+  transfers.for_flight(schedule, party.flight).count(legs => is_named(schedule, legs, kept)) > 1
+}
+
 fn is_allowed(schedule: Schedule, legs: [Size], party: Party) -> Bool {
   kept = party.keep_runs else return true
   is_named(schedule, legs, kept)

@@ -1,6 +1,7 @@
 // What the command prints: a line for each party, and anything that somebody has to look into.
 import unicode
 import ./plan { Plan }
+import ./planner
 import ./schedule { Run }
 import ./staff
 import ./transfers
@@ -33,6 +34,14 @@ pub fn warnings(plan: Plan) -> Text {
       text.add(not_used(plan, run, "no run goes on from {name}"))
     } else if run.from is :stop(name) and not ends.has(run.from) {
       text.add(not_used(plan, run, "no run goes to {name}"))
+    }
+  }
+
+  for outcome in plan.outcomes {
+    if outcome is :leaving(departure) and planner.is_kept_loosely(schedule, departure.party) {
+      text.add(
+        "Check the letter for {staff.party(departure.party)}: its keep_runs fits more than one date\n"
+      )
     }
   }
 
