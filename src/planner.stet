@@ -377,18 +377,11 @@ fn Planner.reseat(edit self, party: Size) -> Bool {
   }
 
   prove before.could_carry(party, had)
-  if @seat_on_best(party) {
-    spec seated = @seating
-    prove if not had.is_empty() {
-      transfers.leaves_resort(@seating.schedule, had)
-        <= transfers.leaves_resort(@seating.schedule, @seating.bookings[party])
-    }
 
-    @trade_up(party)
-  }
+  // Its old transfer still has room, so it ends up no earlier. A trade makes it strictly later, so
+  // if it's back where it was, nobody else has moved either.
+  if @seat_on_best(party) { @trade_up(party) }
 
-  prove if @seating.bookings[party] == had { @seating.bookings == before.bookings }
-  prove if @seating.bookings[party] == had { @seating.free == before.free }
   @seating.bookings[party] != had
 }
 

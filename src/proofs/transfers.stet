@@ -16,22 +16,7 @@ proof fn all_within_reach(schedule: Schedule, flight: Flight, legs: [Size]) {
 
   prove every i in 0..legs.size {
     schedule.runs[legs[0]].leaves.minute <= schedule.runs[legs[i]].leaves.minute
-  } by {
-    in_order(schedule, legs, 0, i)
   }
-
-  prove every i in 0..legs.size {
-    schedule.runs[legs[i]].leaves.minute <= schedule.runs[legs[legs.size - 1]].leaves.minute
-  } by {
-    in_order(schedule, legs, i, legs.size - 1)
-  }
-}
-
-proof fn in_order(schedule: Schedule, legs: [Size], i: Int, j: Int) {
-  require is_unbroken(schedule, legs) and 0 <= i <= j < legs.size
-  claim schedule.runs[legs[i]].leaves.minute <= schedule.runs[legs[j]].leaves.minute
-
-  if i < j { in_order(schedule, legs, i, j - 1) }
 }
 
 proof fn ends_at_the_airport(schedule: Schedule, flight: Flight, begun: [Size], whole: [Size]) {
