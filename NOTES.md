@@ -18,10 +18,11 @@
 2. Nobody is on a seaplane before first light or after last light.
 3. A party travels together, and no run carries more guests than it has seats.
 4. The guest's letter, the host's run sheet and the jetty list agree to the minute.
-5. Every printed time says which clock it uses, and is right on that clock.
+5. Every printed time says which clock it uses, and it and its date are right on that clock.
 6. No party is forgotten: each has a letter, or the staff are told that it has no transfer, and why.
 7. Guests can do all that their letter asks: the meal and the bill fall within opening hours, don't
    overlap, and are over before the luggage is collected.
+8. No party is left behind while a transfer that it may take has room for it.
 
 ## Other rules
 - Every limit includes its last minute: guests may reach the desks at the check-in time, and a

@@ -39,7 +39,7 @@ which clock its date and times are on.
 
 - `from` and `to` are `resort`, `airport`, or the name of a stop where guests change runs.
 - `language` is `ar`, `de`, `en`, `es`, `fr`, `it`, `ja`, `ru` or `zh`. No native speaker has
-  checked the wording in src/letters/ yet.
+  checked the wording yet. It's in src/letters/wording/, with each phrase beside its English.
 - **Changing the input can move other parties to other runs.** Once a party has its letter, put its
   runs in `keep_runs`, as in `D1+S2`. It's then seated first, and on those runs or not at all.
   If runs of those names would do on two dates, it may get either, and a warning says so.
@@ -65,21 +65,42 @@ past it:
   connection, and each seaplane leg is within daylight.
 - A party has one booking for all its guests, and no run has more guests than seats.
 
-**Proved:**
-- The plan has an entry for every party, with the runs that it's booked on, or with none.
-- Working back from a run keeps the resort's allowances. The bill and the meal fall within opening
-  hours, don't overlap, and end by the luggage pickup.
+**Proved, from the files' rows to the plan:**
+- Each flight, run and day's light that's planned with has the times that its row gives, on the
+  clock that the row names. Each row of parties.csv becomes a party, with the flight of that name and
+  date.
+- The plan has an entry for every party, with the runs that it's booked on, or with none and a
+  reason that's true of its runs. "No room" means as the other parties are seated.
+- No party is left behind while a transfer that it may take has room for it, and none is on an
+  earlier transfer while a later one has room. Moving parties to make room leaves none of them without
+  seats.
+- A transfer keeps to the longest journey, never comes back to a place, and has the names in
+  `keep_runs`.
+- In the plan, each party's times are worked back from its own first run by the resort's allowances.
+  The bill and the meal fall within opening hours on the island's clock, don't overlap, and end by
+  the luggage pickup. The bill is as late as it can be, and so is the meal around it. A meal is packed
+  only if no other fits.
+
+**Proved of the printing,** and no more than this:
 - An instant is converted to the right date and minute on either clock, and the function that
   prints a time ends it with that clock's name.
+- The function that picks a letter's sentence about the clocks says that they agree exactly when the
+  offset is zero.
+
+The proofs are about runs of the program that finish. None says that it won't crash or loop.
 
 **Only tested:**
-- Reading the input, and the text of the papers. That includes that the letters, run sheets and jetty
-  list agree to the minute, and that every time in them names its clock.
-- That a party gets a transfer when there is one, and the latest that has room. Fitting parties into
-  runs is a search that gives up in the end, so on a very full day it could miss a way. It matches an
-  exhaustive search on small days, and fills every seat on 300 sold-out ones.
-- That the meal and the bill are as late as they can be.
+- Turning the files' text into rows, reading resort.json, and that no day's light is overlooked.
+- Which names match: of flights, hosts, places, and the runs in `keep_runs`.
+- The text of the papers. Every date and time of a departure in the letters, run sheets and jetty
+  list is compared with the plan, for any offset and at every hour of the day. Every time names its
+  clock, and each party with no transfer is reported with its reason.
+- That each phrase in each language is the one in src/letters/wording/.
+- That room is made for a party by moving others, who comes first when seats run out, and which of
+  two transfers that leave together is taken. Fitting parties into runs is a search that gives up in
+  the end, so on a very full day it could miss a way. It matches an exhaustive search on small days,
+  and fills every seat on 300 sold-out ones.
 - That a crash, a power cut or a second run leaves the papers all old or all new.
-- That a folder with other files in it is left alone.
+- That a folder with other files in it is left alone, and so are the papers when the input is wrong.
 
 Twelve weeks of a large resort, with 5,500 parties, take about a second.
