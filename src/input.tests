@@ -163,6 +163,15 @@ test "rows that contradict each other are reported" {
     ]
 }
 
+test "a boat that's listed twice is refused, however its rows write the time" {
+  again = each("2027-01-10,23:00,airport", "2027-01-10,24:00,island")
+  given = tables(runs: [
+    "B9,boat,resort,airport,2027-01-11,00:00,island,60,6",
+    "B9,boat,resort,airport,{again},60,6",
+  ])
+  expect mistakes_in(given) == ["runs.csv: line 3: B9 on 2027-01-10 is listed twice"]
+}
+
 test "keep_runs may be filled in for some parties" {
   parties = """
     villa,name,guests,host,language,flight,flight_date,keep_runs
