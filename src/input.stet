@@ -119,6 +119,15 @@ spec fn PartyRow.means(self, party: Party) -> Bool {
     and party.keep_runs == @keep_runs
 }
 
+// No trip is there twice, which would double its seats.
+spec fn are_different_trips(runs: [Run]) -> Bool {
+  every i in 0..runs.size {
+    every j in 0..i {
+      fields.code(runs[i].name) != fields.code(runs[j].name) or runs[i].leaves != runs[j].leaves
+    }
+  }
+}
+
 fn to_schedule(given: Rows, resort: Resort) -> Schedule {
   claim if succeeds {
     result.offset == resort.offset and result.times == resort.times
@@ -128,6 +137,8 @@ fn to_schedule(given: Rows, resort: Resort) -> Schedule {
     result.runs.size == given.runs.size
       and every index, row in given.runs { row.cells.means(result.runs[index], resort.offset) }
   }
+
+  claim if succeeds { are_different_trips(result.runs) }
 
   claim if succeeds {
     every day in result.daylight {

@@ -1,3 +1,4 @@
+import time
 import ./papers
 import ./plan
 import ./samples { at }
@@ -170,6 +171,46 @@ test "a boat that's listed twice is refused, however its rows write the time" {
     "B9,boat,resort,airport,{again},60,6",
   ])
   expect mistakes_in(given) == ["runs.csv: line 3: B9 on 2027-01-10 is listed twice"]
+}
+
+// Minutes after a midnight on the airport's clock.
+type NearMidnight = Int where -100 <= it <= 100
+data Drawn { minute: NearMidnight, clock: WallClock }
+
+// The date and the time of day that its clock shows.
+fn Drawn.cells(self, offset: Offset) -> (time.Date, Text) {
+  shown = @minute + if @clock == :island { offset } else { 0 }
+  minute = shown.floor_mod(1440)
+  date = time.Date.from_day_number(21_000 + shown.floor_div(1440))
+  (date, "{minute / 60}:{(minute % 60).zero_pad(2)}")
+}
+
+test "a flight's or a run's second row is refused just if it has the first's date, or overlaps it" (
+  first: Drawn,
+  second: Drawn,
+  offset: Offset,
+) {
+  var given = tables()
+  for row in [first, second] {
+    (date, starts) = row.cells(offset)
+    given.flights.add("QR 1,{date},{starts},{row.clock.name},60\n")
+    given.runs.add("B1,boat,resort,airport,{date},{starts},{row.clock.name},60,6\n")
+  }
+
+  is_repeat =
+    first.cells(offset).0 == second.cells(offset).0 or (first.minute - second.minute).abs() < 60
+  _ = parse(given, Resort { ..resort.parse(settings), offset }) catch e {
+    expect is_repeat
+    expect e.messages.size == 2 and e.messages.all(message => message.contains("is listed twice"))
+    return
+  }
+
+  expect not is_repeat
+}
+
+test "a day's light can't be given once on each clock" {
+  given = tables(daylight: ["2027-01-09,08:00,21:00,airport"])
+  expect parse(given, Resort { ..resort.parse(settings), offset: 23 * 60 }) fails Mistakes { .. }
 }
 
 test "keep_runs may be filled in for some parties" {
