@@ -69,6 +69,7 @@ past it:
 - Each flight, run and day's light that's planned with has the times that its row gives, on the
   clock that the row names. Each row of parties.csv becomes a party, with the flight of that name and
   date.
+- No two runs of one name leave at the same moment, whichever clocks their rows use.
 - The plan has an entry for every party, with the runs that it's booked on, or with none and a
   reason that's true of its runs. "No room" means as the other parties are seated.
 - No party is left behind while a transfer that it may take has room for it, and none is on an

@@ -3,6 +3,7 @@ import csv
 import ./clocks { Instant, Minutes, Offset, TravelDate, WallClock }
 import ./fields { Mistakes, Name, TypedTime }
 import ./language { Language }
+import ./listings { Listing, Listings }
 import ./resort { Resort }
 import ./rows { Row }
 import ./schedule { Daylight, Flight, Guests, Length, Mode, Party, Place, Run, Schedule, Seats }
@@ -187,16 +188,16 @@ fn to_flights(
     }
   }
 
-  var flights = Map<Key, Flight>()
+  var flights = Map<Key, Flight>(), seen = Listings {}
   for row in table {
     FlightRow { flight: name, date, departs: typed, clock, check_in_minutes } = row.cells
-    key = Key(name, date)
-    if flights.has(key) {
-      row.reject(edit mistakes, "{name} on {date} is listed twice")
+    departs = instant(date, typed, clock, offset)
+    check_in_by = departs.minus(check_in_minutes)
+    if seen.add(name, Listing { date, starts: check_in_by, ends: departs }) is some(mistake) {
+      row.reject(edit mistakes, "{name} on {date} {mistake}")
     }
 
-    departs = instant(date, typed, clock, offset)
-    flights[key] = Flight { name, departs, check_in_by: departs.minus(check_in_minutes) }
+    flights[Key(name, date)] = Flight { name, departs, check_in_by }
   }
 
   flights
@@ -211,18 +212,20 @@ fn to_daylight(
     any row in table { row.cells.means(day, offset) }
   }
 
-  var by_date = Map<TravelDate, Daylight>()
+  var by_date = Map<TravelDate, Daylight>(), seen = Listings {}
   for row in table {
     DaylightRow { date, first_light, last_light, clock } = row.cells
-    if by_date.has(date) { row.reject(edit mistakes, "{date} is listed twice") }
+    starts = instant(date, first_light, clock, offset)
+    ends = instant(date, last_light, clock, offset)
+    if seen.add("daylight", Listing { date, starts, ends }) is some(mistake) {
+      row.reject(edit mistakes, "{date} {mistake}")
+    }
+
     if last_light.minute <= first_light.minute {
       row.reject(edit mistakes, "last_light has to be after first_light")
     }
 
-    by_date[date] = Daylight {
-      first_light: instant(date, first_light, clock, offset),
-      last_light: instant(date, last_light, clock, offset),
-    }
+    by_date[date] = Daylight { first_light: starts, last_light: ends }
   }
 
   by_date
@@ -236,14 +239,20 @@ fn to_runs(
 ) -> List<Run> {
   claim result.size == table.size
   claim every index, row in table { row.cells.means(result[index], offset) }
+  claim if mistakes.messages.is_empty() { are_different_trips(result) }
 
-  var runs = List<Run>(), seen = Set<Key>(), stops = fields.Spellings {}
+  var runs = List<Run>(), seen = Listings {}, stops = fields.Spellings {}
   for row in table {
-    RunRow { run: name, mode, date, leaves, clock, minutes, seats, .. } = row.cells
+    invariant every run in runs { seen.has(fields.code(run.name), run.leaves) }
+    invariant if mistakes.messages.is_empty() { are_different_trips(runs) }
+
+    RunRow { run: name, mode, date, leaves: typed, clock, minutes, seats, .. } = row.cells
     from = to_place(row.cells.from, edit stops)
     to = to_place(row.cells.to, edit stops)
-    if not seen.add(Key(name, date)) {
-      row.reject(edit mistakes, "{name} on {date} is listed twice")
+    leaves = instant(date, typed, clock, offset)
+    listing = Listing { date, starts: leaves, ends: leaves.plus(minutes) }
+    if seen.add(name, listing) is some(mistake) {
+      row.reject(edit mistakes, "{name} on {date} {mistake}")
     }
 
     if from == to { row.reject(edit mistakes, "{name} ends where it starts") }
@@ -251,15 +260,7 @@ fn to_runs(
       row.reject(edit mistakes, "{name} is a seaplane, and daylight.csv has no row for {date}")
     }
 
-    runs.push(Run {
-      name,
-      mode,
-      from,
-      to,
-      leaves: instant(date, leaves, clock, offset),
-      minutes,
-      seats,
-    })
+    runs.push(Run { name, mode, from, to, leaves, minutes, seats })
   }
 
   runs

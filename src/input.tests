@@ -170,7 +170,8 @@ test "a boat that's listed twice is refused, however its rows write the time" {
     "B9,boat,resort,airport,2027-01-11,00:00,island,60,6",
     "B9,boat,resort,airport,{again},60,6",
   ])
-  expect mistakes_in(given) == ["runs.csv: line 3: B9 on 2027-01-10 is listed twice"]
+  expect mistakes_in(given)
+    == ["runs.csv: line 3: B9 on 2027-01-10 is listed twice: it overlaps the row for 2027-01-11"]
 }
 
 // Minutes after a midnight on the airport's clock.
