@@ -106,6 +106,17 @@ test "a file is read as a spreadsheet saves it" {
   expect parsed(Tables { ..tables(), parties }).parties.map(party => party.name) == ["Ann, Bo"]
 }
 
+test "ditto marks in a column of notes don't hide a party" {
+  parties = """
+    villa,name,guests,host,language,flight,flight_date,notes
+    1,Ann,2,Ali,en,EK 653,2027-01-10,VIP
+    2,Bo,2,Ali,en,EK 653,2027-01-10,"
+    3,Cy,2,Ali,en,EK 653,2027-01-10,"
+    """
+  expect mistakes_in(Tables { ..tables(), parties })
+    == [`parties.csv: line 3: a quotation mark (") joins this row to the next`]
+}
+
 test "every cell that's wrong is reported, with its line" {
   expect mistakes_in(
     tables(
