@@ -1,6 +1,10 @@
-// Reads a CSV file as a spreadsheet saves it, and collects every mistake rather than the first.
+// Reads a CSV file as a spreadsheet saves it, and collects a mistake from each row that has one. A
+// row that can't be split into the header's columns ends the reading.
 import csv
+import time
 import ./fields { Mistakes }
+
+const joined_rows = `a quotation mark (") joins this row to the next`
 
 pub data Row<T> { file: Text, line: Int, cells: T }
 
@@ -17,8 +21,13 @@ pub fn read_all<T: csv.Csv + Owned>(
 ) -> List<Row<T>> {
   var rows = List<Row<T>>()
   {
-    var reader = csv.named_reader(text, csv.guess_separator(text))
+    separator = csv.guess_separator(text)
+    var reader = csv.named_reader(text, separator)
     reader.rename_columns(name => name.trim().lower_ascii())
+    if count_rows(reader.names, separator) > 0 {
+      mistakes.messages.push("{file}: line {reader.line}: {joined_rows}")
+    }
+
     missing =
       csv.column_names<T>().filter(name => not reader.names.has(name) and not optional.has(name))
     for name in missing {
@@ -27,6 +36,11 @@ pub fn read_all<T: csv.Csv + Owned>(
 
     while missing.is_empty() and reader.next() {
       if reader.row.all(cell => cell.is_blank()) { continue }
+      if count_rows(reader.row, separator) > 1 {
+        mistakes.messages.push("{file}: line {reader.line}: {joined_rows}")
+        continue
+      }
+
       cells = reader.decode<T>(csv.RecordOptions {
         trim_cells: true,
         allow_missing: optional,
@@ -43,4 +57,13 @@ pub fn read_all<T: csv.Csv + Owned>(
   }
 
   rows
+}
+
+// Two stray quotes, such as ditto marks, make one cell of all the lines between them. This counts
+// the lines that were typed as rows. A long note's aren't, as a row has every column and a date.
+fn count_rows(cells: [Text], separator: csv.Separator) -> Int {
+  cells.join("{Char(separator)}").lines().count(line => {
+    parts = line.split(separator).list()
+    parts.size >= cells.size and parts.any(part => time.Date.parse(part.trim()) is not none)
+  })
 }
