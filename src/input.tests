@@ -235,6 +235,15 @@ test "keep_runs may be filled in for some parties" {
     == [some("D1+S2"), none]
 }
 
+test "a misspelled keep_runs heading isn't taken for a column of notes" {
+  parties = """
+    villa,name,guests,host,language,flight,flight_date,Keep runs
+    1,Ann,2,Ali,en,EK 653,2027-01-10,B1
+    """
+  expect mistakes_in(Tables { ..tables(), parties })
+    == [`parties.csv: the column "keep runs" looks like a misspelling of "keep_runs"`]
+}
+
 test "a language that has no letter is refused" {
   expect mistakes_in(tables(parties: ["1,Ann,2,Ali,ko,EK 653,2027-01-10"])) == [
     "parties.csv: line 2: language must be one of the allowed values (ar, de, en, es, fr, it, ja, ru, zh)",
