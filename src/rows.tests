@@ -1,6 +1,10 @@
 import time
 
-data Stay is csv.Csv { villa: Int, date: time.Date }
+data Stay is csv.Csv { villa: Int, date: time.Date, keep_runs: Text? }
+
+fn read_stays(text: Str, edit mistakes: Mistakes) -> List<Row<Stay>> {
+  read_all<Stay>("stays.csv", text, edit mistakes, ["keep_runs"])
+}
 
 // A file with a row for each note, which is typed as it stands into the column at that position.
 fn with_notes(heading: Str, notes: [Str], position: Size, separator: Str) -> Text {
@@ -21,7 +25,7 @@ test "wherever quotes are typed, every row is read or the file is refused" {
   notes = [each(typed_notes), each(typed_notes), each(typed_notes)]
   text = with_notes(each("notes", `"notes`), notes, each(0..3), each(",", ";"))
   var mistakes = Mistakes { messages: [] }
-  rows = read_all<Stay>("stays.csv", text, edit mistakes)
+  rows = read_stays(text, edit mistakes)
   expect rows.map(row => row.cells.villa) == [0, 1, 2] or not mistakes.messages.is_empty()
 }
 
@@ -29,6 +33,31 @@ test "a note may have several lines, as a spreadsheet saves it" {
   note = each("\"VIP\nno nuts, eggs, milk, fish\"", "\"Birthday\n2027-01-09\"")
   text = with_notes("notes", [note, ""], each(0..3), ",")
   var mistakes = Mistakes { messages: [] }
-  expect read_all<Stay>("stays.csv", text, edit mistakes).size == 2
+  expect read_stays(text, edit mistakes).size == 2
   expect mistakes.messages == []
+}
+
+// The file is accepted, though nothing under this heading is read.
+fn is_ignored(heading: Str) -> Bool {
+  var mistakes = Mistakes { messages: [] }
+  rows = read_stays(with_notes(heading, ["B1"], 2, ","), edit mistakes)
+  mistakes.messages.is_empty() and rows.all(row => row.cells.keep_runs is none)
+}
+
+// A character is dropped, added or changed.
+data Slip { position: u8, drops: Bool, adds: Char? }
+
+test "an optional column isn't ignored for two slips in its heading" (first: Slip, second: Slip) {
+  var chars = each("keep_runs", "Keep Runs", "KEEPRUNS", "keep - runs\u{a0}").char_list()
+  for slip in [first, second] {
+    at = Int(slip.position) % (chars.size + 1)
+    if slip.drops and at < chars.size { _ = chars.remove(at) }
+    if slip.adds is some(char) { chars.insert(at, char) }
+  }
+
+  expect not is_ignored(chars.map(char => "{char}").join(""))
+}
+
+test "the staff's own columns are ignored" {
+  expect is_ignored(each("", "notes", "housekeeping", "keep bags", "run", "runs", "arrival run"))
 }
