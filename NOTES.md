@@ -46,6 +46,8 @@
 - A flight or a run can be listed once for each date, and so can a guest's name in a villa.
 - Two rows for one run, one flight or daylight can't overlap in time, whatever their dates and clocks.
   A flight's row lasts from its check-in time to its departure.
+- A heading in parties.csv that's within two letters of `keep_runs` is refused as a misspelling. One
+  that's further off, such as `keep`, is an extra column, and is ignored.
 - A quoted cell may have several lines, but a file is refused if such a cell takes in what looks like
   another row, with every column and a date.
 - Lengths of time are at most a week, parties and seats at most 9,999, and the offset under a day.

@@ -34,6 +34,14 @@ pub fn read_all<T: csv.Csv + Owned>(
       mistakes.messages.push("{file}: the column \"{name}\" is missing")
     }
 
+    for heading in reader.names {
+      if optional.first_where(name => is_misspelling(heading, name)) is some(name) {
+        mistakes.messages.push(
+          "{file}: the column \"{heading}\" looks like a misspelling of \"{name}\""
+        )
+      }
+    }
+
     while missing.is_empty() and reader.next() {
       if reader.row.all(cell => cell.is_blank()) { continue }
       if count_rows(reader.row, separator) > 1 {
@@ -66,4 +74,21 @@ fn count_rows(cells: [Text], separator: csv.Separator) -> Int {
     parts = line.split(separator).list()
     parts.size >= cells.size and parts.any(part => time.Date.parse(part.trim()) is not none)
   })
+}
+
+// A misspelled optional column would otherwise be ignored, as the staff's notes are.
+fn is_misspelling(heading: Str, name: Str) -> Bool {
+  heading != name and is_close(letters(heading), letters(name), slips: 2)
+}
+
+fn letters(text: Str) -> List<u8> { text.bytes.filter(byte => byte.is_letter()) }
+
+// Each slip drops, adds or changes a letter.
+fn is_close(typed: [u8], meant: [u8], slips: Size) -> Bool {
+  if typed.is_empty() or meant.is_empty() { return typed.size + meant.size <= slips }
+  if typed[0] == meant[0] { return is_close(typed[1..], meant[1..], slips) }
+  if slips == 0 { return false }
+  is_close(typed, meant[1..], slips - 1)
+    or is_close(typed[1..], meant, slips - 1)
+    or is_close(typed[1..], meant[1..], slips - 1)
 }
