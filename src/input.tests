@@ -244,6 +244,11 @@ test "a misspelled keep_runs heading isn't taken for a column of notes" {
     == [`parties.csv: the column "keep runs" looks like a misspelling of "keep_runs"`]
 }
 
+test "a run can't have the name of a chain of runs" {
+  expect mistakes_in(tables(runs: ["D1+S2,boat,resort,airport,2027-01-10,11:30,island,60,6"]))
+    == ["runs.csv: line 2: run can't hold a +, which joins the names of connecting runs"]
+}
+
 test "a language that has no letter is refused" {
   expect mistakes_in(tables(parties: ["1,Ann,2,Ali,ko,EK 653,2027-01-10"])) == [
     "parties.csv: line 2: language must be one of the allowed values (ar, de, en, es, fr, it, ja, ru, zh)",
