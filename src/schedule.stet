@@ -1,6 +1,7 @@
 // What the planner is given: the resort's ways, the runs, the daylight and the departing parties.
 import json { Json }
 import ./clocks { Instant, Minutes, Offset }
+import ./fields { Name }
 import ./language { Language }
 
 pub type Mode = boat | seaplane
@@ -12,9 +13,12 @@ pub type Guests = Int where 1 <= it <= 9999
 pub type Seats = Int where 0 <= it <= 9999
 pub type Length = Minutes where it > 0, "must be at least 1"
 
+pub type RunName = Name
+  where not it.contains("+"), "can't hold a +, which joins the names of connecting runs"
+
 // One confirmed trip of a boat or a seaplane, with the seats that the resort has on it.
 pub data Run {
-  name: Text,
+  name: RunName,
   mode: Mode,
   from: Place,
   to: Place,
