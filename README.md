@@ -38,6 +38,7 @@ which clock its date and times are on.
 | `parties.csv` | `villa`, `name` (as the letter greets them), `guests`, `host`, `language`, `flight`, `flight_date`, and if you like `keep_runs` |
 
 - `from` and `to` are `resort`, `airport`, or the name of a stop where guests change runs.
+- A run's name can't have a `+`, which joins the names of connecting runs.
 - `language` is `ar`, `de`, `en`, `es`, `fr`, `it`, `ja`, `ru` or `zh`. No native speaker has
   checked the wording yet. It's in src/letters/wording/, with each phrase beside its English.
 - **Changing the input can move other parties to other runs.** Once a party has its letter, put its

@@ -6,7 +6,9 @@ import ./language { Language }
 import ./listings { Listing, Listings }
 import ./resort { Resort }
 import ./rows { Row }
-import ./schedule { Daylight, Flight, Guests, Length, Mode, Party, Place, Run, Schedule, Seats }
+import ./schedule {
+  Daylight, Flight, Guests, Length, Mode, Party, Place, Run, RunName, Schedule, Seats,
+}
 
 // The contents of the files.
 pub data Tables { flights: Text, runs: Text, daylight: Text, parties: Text }
@@ -20,7 +22,7 @@ data FlightRow is csv.Csv {
 }
 
 data RunRow is csv.Csv {
-  run: Name,
+  run: RunName,
   mode: Mode,
   from: Name,
   to: Name,
