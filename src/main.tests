@@ -90,6 +90,16 @@ test "every party with no transfer is reported everywhere, each with its own rea
   })
 }
 
+test "when every run is canceled, each host is told, and the exit code is 1" with scenarios {
+  with_example(() => {
+    write_file("in/runs.csv", contents("in/runs.csv").lines()[0])
+    expect run_command("in out").exit_code == 1
+    for host in ["aminath", "ibrahim", "shifa"] {
+      expect contents("out/hosts/{host}.txt").count("NO TRANSFER") == 3
+    }
+  })
+}
+
 test "keep_runs that fits runs on two dates is pointed out" with scenarios {
   with_example(() => {
     write_file(

@@ -12,6 +12,11 @@ test "opening hours are kept on the island's clock when it's behind the airport'
   expect (sitting.meal, shown(sitting.visit.starts)) == (:lunch, "2027-01-10 13:30 island")
 }
 
+test "departures are in the order in which they leave" {
+  plan = example.planned([("ar,EK 653", "ar,SQ 437"), ("ja,SQ 437", "ja,EK 653")])
+  expect plan.departures().map(each => plan.runs_of(each)[0].leaves).is_sorted()
+}
+
 fn shown(instant: Instant) -> Text {
   reading = instant.on(:island, -60)
   "{reading.date} {reading.labeled("island", "airport")}"
