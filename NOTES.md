@@ -10,7 +10,19 @@
   mistake, so that nobody gets English without their host choosing it.
 - **Should `keep_runs` take a date?** It has only names. If yesterday's B1 and today's both suit a
   flight, a party kept on B1 can still be moved between them. For now that's a warning, which
-  doesn't change the exit code.
+  doesn't change the exit code. If today's is canceled, the party is moved to yesterday's with no
+  warning. Requiring a date would stop both, but hosts would have to add it to every entry.
+- **Should the bill move to make room for a meal?** It doesn't. With the example's hours, a party on a
+  20:40 boat gets a packed meal, though dinner would fit if the bill were settled before it.
+- **Is `flight_date` the date on the ticket?** It's taken to be the date in flights.csv. A 23:25 flight
+  that's listed as 00:25 island time has the next day's, so the ticket's date picks the night before's
+  flight, if that's listed. Always using the airport's date would change what such files mean.
+- **Do guests and hosts need time to get about?** None is allowed between the meal, the bill and the
+  luggage pickup, and a host may be due at several villas in the same minute.
+- **Is the command run again during the day?** It doesn't know the time, so it may put a party that
+  isn't kept on a run that has already left.
+- **Must a sold-out day always be packed perfectly?** The search gives up after 10,000 moves for a
+  party, and reports that no room was found. Searching longer finds more ways, but is much slower.
 
 ## Rules that must always hold
 1. Nobody is sent on a transfer that reaches the airport after their check-in time, or that has a

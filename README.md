@@ -39,11 +39,14 @@ which clock its date and times are on.
 
 - `from` and `to` are `resort`, `airport`, or the name of a stop where guests change runs.
 - A run's name can't have a `+`, which joins the names of connecting runs.
+- `flight_date` is the `date` of the flight's row in flights.csv. If that row is on the island's clock,
+  a flight near midnight may have a different date on the ticket.
 - `language` is `ar`, `de`, `en`, `es`, `fr`, `it`, `ja`, `ru` or `zh`. No native speaker has
   checked the wording yet. It's in src/letters/wording/, with each phrase beside its English.
 - **Changing the input can move other parties to other runs.** Once a party has its letter, put its
-  runs in `keep_runs`, as in `D1+S2`. It's then seated first, and on those runs or not at all.
-  If runs of those names would do on two dates, it may get either, and a warning says so.
+  runs in `keep_runs`, as in `D1+S2`. It's then seated first, on runs of those names or not at all.
+  If they would do on two dates, it may get either, and a warning says so. There's no warning if its
+  runs are retimed, or if they no longer suit and another date's do, so check its letter then.
 
 `resort.json` has the resort's `name`, and these:
 
@@ -66,7 +69,7 @@ past it:
   connection, and each seaplane leg is within daylight.
 - A party has one booking for all its guests, and no run has more guests than seats.
 
-**Proved, from the files' rows to the plan:**
+**Proved, from the files' rows to the plan,** for any input that's accepted:
 - Each flight, run and day's light that's planned with has the times that its row gives, on the
   clock that the row names. Each row of parties.csv becomes a party, with the flight of that name and
   date.
@@ -81,7 +84,7 @@ past it:
 - In the plan, each party's times are worked back from its own first run by the resort's allowances.
   The bill and the meal fall within opening hours on the island's clock, don't overlap, and end by
   the luggage pickup. The bill is as late as it can be, and so is the meal around it. A meal is packed
-  only if no other fits.
+  only if no other fits around that time for the bill.
 
 **Proved of the printing,** and no more than this:
 - An instant is converted to the right date and minute on either clock, and the function that
@@ -93,6 +96,7 @@ The proofs are about runs of the program that finish. None says that it won't cr
 
 **Only tested:**
 - Turning the files' text into rows, reading resort.json, and that no day's light is overlooked.
+- Which input is accepted and which is refused, and that each run has its row's `from` and `to`.
 - Which names match: of flights, hosts, places, and the runs in `keep_runs`.
 - The text of the papers. Every date and time of a departure in the letters, run sheets and jetty
   list is compared with the plan, for any offset and at every hour of the day. Every time names its
@@ -100,9 +104,12 @@ The proofs are about runs of the program that finish. None says that it won't cr
 - That each phrase in each language is the one in src/letters/wording/.
 - That room is made for a party by moving others, who comes first when seats run out, and which of
   two transfers that leave together is taken. Fitting parties into runs is a search that gives up in
-  the end, so on a very full day it could miss a way. It matches an exhaustive search on small days,
-  and fills every seat on 300 sold-out ones.
+  the end, so on a very full day it can miss a way. It matches an exhaustive search on small days,
+  and fills every seat on 300 sold-out ones with direct runs and mostly small parties. On sold-out days
+  with many connections or large parties, it does leave out parties that could have been seated.
 - That a crash, a power cut or a second run leaves the papers all old or all new.
 - That a folder with other files in it is left alone, and so are the papers when the input is wrong.
 
-Twelve weeks of a large resort, with 5,500 parties, take about a second.
+Twelve weeks of a large resort, with 5,500 parties, take about a second. Every chain of runs is
+tried, so time grows steeply with stops that all connect to each other: with hourly boats, a day takes
+a second for six such stops, and over a minute for eight.
