@@ -17,6 +17,18 @@ fn contents(path: Str) -> Text { read_file(path) else panic("{path} is missing")
 
 fn change(path: Str, from: Str, to: Str) { write_file(path, contents(path).replace(from, to)) }
 
+// Replaces the example's CSV files with these rows. `more_columns` ends the header of parties.csv.
+fn write_day(flights: [Str], runs: [Str], parties: [Str], more_columns: Str = "") {
+  write_rows("in/flights.csv", flights)
+  write_rows("in/runs.csv", runs)
+  write_rows("in/daylight.csv", [])
+  write_rows("in/parties.csv", parties, more_columns)
+}
+
+fn write_rows(path: Str, rows: [Str], more_columns: Str = "") {
+  write_file(path, "{contents(path).lines()[0]}{more_columns}\n{rows.join("\n")}\n")
+}
+
 test "the example's plan" with scenarios {
   with_example(() => {
     expect run_command("in out") == CommandResult {
@@ -96,6 +108,95 @@ test "when every run is canceled, each host is told, and the exit code is 1" wit
     expect run_command("in out").exit_code == 1
     for host in ["aminath", "ibrahim", "shifa"] {
       expect contents("out/hosts/{host}.txt").count("NO TRANSFER") == 3
+    }
+  })
+}
+
+test "a kept party whose boat is canceled isn't put on the day before's" with scenarios {
+  with_example(() => {
+    write_day(
+      flights: ["EK 653,2027-01-10,09:55,airport,120"],
+      runs: ["B1,boat,resort,airport,2027-01-09,21:00,island,110,10"],
+      parties: [
+        "101,Mr and Mrs Okafor,2,Ibrahim,en,EK 653,2027-01-10,B1,2027-01-10",
+        "102,Familie Brandt,3,Ibrahim,de,EK 653,2027-01-10,,",
+      ],
+      more_columns: ",keep_runs,keep_date",
+    )
+    expect run_command("in out") == CommandResult {
+      exit_code: 1,
+      stdout: """
+        Villa  Guests  Flight  Runs  Leaves
+        102         3  EK 653  B1    Sat 2027-01-09 21:00 island time
+
+        """,
+      stderr: """
+        NO TRANSFER for Villa 101 (2 guests): Mr and Mrs Okafor
+          Flight EK 653, check in by Sun 2027-01-10 07:55 airport time
+          Reason: the runs in keep_runs aren't a transfer that it can take for this flight
+
+        """,
+    }
+  })
+}
+
+test "keep_date is the island's date, whichever clock the run is listed on" with scenarios {
+  with_example(() => {
+    write_day(
+      flights: ["EK 653,2027-01-10,09:55,airport,120"],
+      runs: [
+        "B1,boat,resort,airport,2027-01-09,21:00,island,110,10",
+        "B1,boat,resort,airport,2027-01-10,06:15,island,110,10",
+        "B9,boat,resort,airport,2027-01-09,23:30,airport,110,6",
+      ],
+      parties: [
+        "101,Mr and Mrs Okafor,2,Ibrahim,en,EK 653,2027-01-10,B1,2027-01-10",
+        "102,Familie Brandt,3,Ibrahim,de,EK 653,2027-01-10,B1,2027-01-09",
+        "103,Famiglia Conti,4,Shifa,it,EK 653,2027-01-10,B9,2027-01-10",
+        "104,Familia Ortega,2,Shifa,es,EK 653,2027-01-10,B9,2027-01-09",
+      ],
+      more_columns: ",keep_runs,keep_date",
+    )
+    expect run_command("in out") == CommandResult {
+      exit_code: 1,
+      stdout: """
+        Villa  Guests  Flight  Runs  Leaves
+        102         3  EK 653  B1    Sat 2027-01-09 21:00 island time
+        103         4  EK 653  B9    Sun 2027-01-10 00:30 island time
+        101         2  EK 653  B1    Sun 2027-01-10 06:15 island time
+
+        """,
+      stderr: """
+        NO TRANSFER for Villa 104 (2 guests): Familia Ortega
+          Flight EK 653, check in by Sun 2027-01-10 07:55 airport time
+          Reason: the runs in keep_runs aren't a transfer that it can take for this flight
+
+        """,
+    }
+  })
+}
+
+// The last columns of parties.csv, and a row's cells in them.
+const half_kept: List<(Text, Text)> = [
+  (",keep_runs", "B1"),
+  (",Kept run,keep_date", "B1,2027-01-10"),
+  (",keep_runs,Keep date", "B1,2027-01-10"),
+  (",keep_runs,keep_date", "B1, "),
+  (",keep_runs,keep_date", ",2027-01-10"),
+]
+
+test "a row with only one of keep_runs and keep_date is refused" with scenarios {
+  (more_columns, cells) = each(half_kept)
+  with_example(() => {
+    write_day(
+      flights: ["EK 653,2027-01-10,09:55,airport,120"],
+      runs: ["B1,boat,resort,airport,2027-01-10,06:15,island,110,10"],
+      parties: ["101,Mr and Mrs Okafor,2,Ibrahim,en,EK 653,2027-01-10,{cells}"],
+      more_columns: more_columns,
+    )
+    expect run_command("in out") == CommandResult {
+      exit_code: 2,
+      stderr: "departures: parties.csv: line 2: fill in both keep_runs and keep_date, or neither\n",
     }
   })
 }
