@@ -7,7 +7,7 @@ import ./listings { Listing, Listings }
 import ./resort { Resort }
 import ./rows { Row }
 import ./schedule {
-  Daylight, Flight, Guests, Length, Mode, Party, Place, Run, RunName, Schedule, Seats,
+  Daylight, Flight, Guests, Kept, Length, Mode, Party, Place, Run, RunName, Schedule, Seats,
 }
 
 // The contents of the files.
@@ -49,6 +49,7 @@ data PartyRow is csv.Csv {
   flight: Name,
   flight_date: TravelDate,
   keep_runs: Name?,
+  keep_date: TravelDate?,
 }
 
 data Rows {
@@ -73,7 +74,15 @@ pub fn parse(tables: Tables, resort: Resort) -> Schedule {
     flights: rows.read_all<FlightRow>("flights.csv", tables.flights, edit mistakes),
     runs: rows.read_all<RunRow>("runs.csv", tables.runs, edit mistakes),
     daylight: rows.read_all<DaylightRow>("daylight.csv", tables.daylight, edit mistakes),
-    parties: rows.read_all<PartyRow>("parties.csv", tables.parties, edit mistakes, ["keep_runs"]),
+    parties: rows.read_all<PartyRow>(
+      "parties.csv",
+      tables.parties,
+      edit mistakes,
+      optional: ["keep_runs", "keep_date"],
+      // keep_date is too like the staff's own headings, such as dep_date. If it's misspelled, each
+      // row with keep_runs is refused anyway.
+      spell_checked: ["keep_runs"],
+    ),
   }
 
   // A row that was dropped would make those that refer to it look wrong too.
@@ -119,7 +128,8 @@ spec fn PartyRow.means(self, party: Party) -> Bool {
     and party.name == @name
     and party.guests == @guests
     and party.language == @language
-    and party.keep_runs == @keep_runs
+    and party.kept?.runs == @keep_runs
+    and party.kept?.date == @keep_date
 }
 
 // No trip is there twice, which would double its seats.
@@ -290,9 +300,13 @@ fn to_parties(
 
   var parties = List<Party>(), seen = Set<(Text, Text, Int)>(), hosts = fields.Spellings {}
   for row in table {
-    PartyRow { villa, name, guests, host, language, flight_date, keep_runs, .. } = row.cells
+    PartyRow { villa, name, guests, host, language, flight_date, .. } = row.cells
     if not seen.add((fields.code(villa), fields.code(name), flight_date.day_number())) {
       row.reject(edit mistakes, "{name} in villa {villa} is listed twice for {flight_date}")
+    }
+
+    if (row.cells.keep_runs is none) != (row.cells.keep_date is none) {
+      row.reject(edit mistakes, "fill in both keep_runs and keep_date, or neither")
     }
 
     flight = flights.get(Key(row.cells.flight, flight_date)) else {
@@ -307,9 +321,11 @@ fn to_parties(
       host: hosts.first(host),
       language,
       flight,
-      keep_runs,
+      kept: row.cells.kept(),
     })
   }
 
   parties
 }
+
+fn PartyRow.kept(self) -> Kept? { Kept { runs: try @keep_runs, date: try @keep_date } }

@@ -227,12 +227,20 @@ test "a day's light can't be given once on each clock" {
 
 test "keep_runs may be filled in for some parties" {
   parties = """
-    villa,name,guests,host,language,flight,flight_date,keep_runs
-    1,Ann,2,Ali,en,EK 653,2027-01-10,D1+S2
-    2,Bo,2,Ali,en,EK 653,2027-01-10,
+    villa,name,guests,host,language,flight,flight_date,keep_runs,keep_date
+    1,Ann,2,Ali,en,EK 653,2027-01-10,D1+S2,2027-01-09
+    2,Bo,2,Ali,en,EK 653,2027-01-10,,
     """
-  expect parsed(Tables { ..tables(), parties }).parties.map(party => party.keep_runs)
-    == [some("D1+S2"), none]
+  expect parsed(Tables { ..tables(), parties }).parties.map(party => party.kept)
+    == [some(Kept { runs: "D1+S2", date: samples.date("2027-01-09") }), none]
+}
+
+test "a column of the staff's own isn't taken for a misspelled keep_date" {
+  parties = """
+    villa,name,guests,host,language,flight,flight_date,dep_date
+    1,Ann,2,Ali,en,EK 653,2027-01-10,2027-01-10
+    """
+  expect parsed(Tables { ..tables(), parties }).parties[0].kept is none
 }
 
 test "a misspelled keep_runs heading isn't taken for a column of notes" {

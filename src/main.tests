@@ -70,12 +70,12 @@ test "every party with no transfer is reported everywhere, each with its own rea
     write_file(
       "in/parties.csv",
       """
-        villa,name,guests,host,language,flight,flight_date,keep_runs
-        1,Ann,10,Ali,en,EK 653,2027-01-10,
-        2,Bo,2,Ali,en,EK 653,2027-01-10,
-        3,Cy,11,Ali,en,EK 653,2027-01-10,
-        4,Di,2,Ali,en,EK 653,2027-01-10,S1
-        5,Ed,2,Ali,en,TK 1,2027-01-10,
+        villa,name,guests,host,language,flight,flight_date,keep_runs,keep_date
+        1,Ann,10,Ali,en,EK 653,2027-01-10,,
+        2,Bo,2,Ali,en,EK 653,2027-01-10,,
+        3,Cy,11,Ali,en,EK 653,2027-01-10,,
+        4,Di,2,Ali,en,EK 653,2027-01-10,S1,2027-01-10
+        5,Ed,2,Ali,en,TK 1,2027-01-10,,
         """,
     )
     outcome = run_command("in out")
@@ -206,9 +206,9 @@ test "keep_runs that fits runs on two dates is pointed out" with scenarios {
     write_file(
       "in/parties.csv",
       """
-        villa,name,guests,host,language,flight,flight_date,keep_runs
-        1,Ann,2,Ali,en,EK 653,2027-01-10,B1
-        2,Bo,2,Ali,en,EK 653,2027-01-10,
+        villa,name,guests,host,language,flight,flight_date,keep_runs,keep_date
+        1,Ann,2,Ali,en,EK 653,2027-01-10,B1,2027-01-10
+        2,Bo,2,Ali,en,EK 653,2027-01-10,,
         """,
     )
     expect run_command("in out").stderr.lines()[1..] == []

@@ -33,7 +33,10 @@ type Planner {
 // A party may take these runs if they have room.
 pub spec fn may_take(schedule: Schedule, party: Party, legs: [Size]) -> Bool {
   transfers.is_suitable(schedule, party.flight, legs)
-    and if party.keep_runs is some(kept) { is_named(schedule, legs, kept) }
+    and if party.kept is some(kept) {
+      on_island = transfers.leaves_resort(schedule, legs) + schedule.offset
+      is_named(schedule, legs, kept.runs) and 0 <= on_island - kept.date.day_number() * 1440 < 1440
+    }
 }
 
 spec fn is_large_enough(schedule: Schedule, party: Party, legs: [Size]) -> Bool {
@@ -109,13 +112,14 @@ pub fn obstacle(schedule: Schedule, party: Party) -> Obstacle {
 
 // keep_runs has no dates, so it can't hold a party in place if those names are used on two of them.
 pub fn is_kept_loosely(schedule: Schedule, party: Party) -> Bool {
-  kept = party.keep_runs else return false
-  transfers.for_flight(schedule, party.flight).count(legs => is_named(schedule, legs, kept)) > 1
+  kept = party.kept else return false
+  transfers.for_flight(schedule, party.flight).count(legs => is_named(schedule, legs, kept.runs))
+    > 1
 }
 
 fn is_allowed(schedule: Schedule, legs: [Size], party: Party) -> Bool {
-  kept = party.keep_runs else return true
-  is_named(schedule, legs, kept)
+  kept = party.kept else return true
+  is_named(schedule, legs, kept.runs)
 }
 
 fn is_named(schedule: Schedule, legs: [Size], name: Str) -> Bool {
@@ -134,7 +138,7 @@ fn in_order_of_priority(parties: [Party]) -> List<Size> {
   var order = List.filled_by(parties.size, index => Size(index))
   order.sort_by(index => {
     party = parties[index]
-    (party.keep_runs is none, party.flight.check_in_by.minute, -party.guests)
+    (party.kept is none, party.flight.check_in_by.minute, -party.guests)
   })
 
   order

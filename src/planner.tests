@@ -77,7 +77,7 @@ test "parties don't trade runs if one of them wouldn't fit" {
 }
 
 fn kept_on(runs: Str, check_in_by: Str) -> Party {
-  Party { ..party(2, check_in_by), keep_runs: runs }
+  Party { ..party(2, check_in_by), kept: schedule.Kept { runs, date: samples.date("2027-01-10") } }
 }
 
 test "a party stays on the runs that it's kept on, though there's a later one" {

@@ -12,12 +12,14 @@ pub fn Row.reject(self, edit mistakes: Mistakes, message: Str) {
   mistakes.messages.push("{@file}: line {@line}: {message}")
 }
 
-// Returns the rows that are right. Columns that T doesn't have are left for the staff's own notes.
+// Returns the rows that are right. Columns that T doesn't have are left for the staff's own notes,
+// unless one's heading is nearly a name in `spell_checked`.
 pub fn read_all<T: csv.Csv + Owned>(
   file: Str,
   text: Str,
   edit mistakes: Mistakes,
   optional: [Str] = [],
+  spell_checked: [Str] = [],
 ) -> List<Row<T>> {
   var rows = List<Row<T>>()
   {
@@ -35,7 +37,7 @@ pub fn read_all<T: csv.Csv + Owned>(
     }
 
     for heading in reader.names {
-      if optional.first_where(name => is_misspelling(heading, name)) is some(name) {
+      if spell_checked.first_where(name => is_misspelling(heading, name)) is some(name) {
         mistakes.messages.push(
           "{file}: the column \"{heading}\" looks like a misspelling of \"{name}\""
         )

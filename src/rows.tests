@@ -3,7 +3,7 @@ import time
 data Stay is csv.Csv { villa: Int, date: time.Date, keep_runs: Text? }
 
 fn read_stays(text: Str, edit mistakes: Mistakes) -> List<Row<Stay>> {
-  read_all<Stay>("stays.csv", text, edit mistakes, ["keep_runs"])
+  read_all<Stay>("stays.csv", text, edit mistakes, ["keep_runs"], spell_checked: ["keep_runs"])
 }
 
 // A file with a row for each note, which is typed as it stands into the column at that position.

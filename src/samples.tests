@@ -1,10 +1,13 @@
 // Small schedules for the tests. Times are on the airport's clock, on 10 January 2027.
-import ./clocks { Instant, WallClock }
+import time
+import ./clocks { Instant, TravelDate, WallClock }
 import ./schedule { Daylight, Flight, Guests, Length, Party, Place, Run, Schedule, Seats }
 
 pub fn at(text: Str) -> Instant {
   WallClock.airport.instant(20_828, clocks.parse_time(text) else panic("that's a time"), 0)
 }
+
+pub fn date(text: Str) -> TravelDate { time.Date.parse(text) else panic("that's a date") }
 
 pub const platform: Place = :stop("Platform")
 

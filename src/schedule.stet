@@ -1,6 +1,6 @@
 // What the planner is given: the resort's ways, the runs, the daylight and the departing parties.
 import json { Json }
-import ./clocks { Instant, Minutes, Offset }
+import ./clocks { Instant, Minutes, Offset, TravelDate }
 import ./fields { Name }
 import ./language { Language }
 
@@ -33,6 +33,9 @@ pub data Daylight { first_light: Instant, last_light: Instant }
 
 pub data Flight { name: Text, departs: Instant, check_in_by: Instant }
 
+// The names of some runs, as in "D1+S2", and the island date on which the first of them leaves.
+pub data Kept { runs: Text, date: TravelDate }
+
 pub data Party {
   villa: Text,
   name: Text,
@@ -40,8 +43,8 @@ pub data Party {
   host: Text,
   language: Language,
   flight: Flight,
-  // The only runs that it may take, as in "D1+S2", if its host has said so.
-  keep_runs: Text? = none,
+  // The only runs that it may take, if its host has said so.
+  kept: Kept? = none,
 }
 
 pub data TransferTimes is Json {
