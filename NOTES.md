@@ -8,10 +8,9 @@
   there's less time to find them another run. Only a party with `keep_runs` comes before them.
 - **Which languages?** The spec names none. Nine are built in, and any other code is refused as a
   mistake, so that nobody gets English without their host choosing it.
-- **Should `keep_runs` take a date?** It has only names. If yesterday's B1 and today's both suit a
-  flight, a party kept on B1 can still be moved between them. For now that's a warning, which
-  doesn't change the exit code. If today's is canceled, the party is moved to yesterday's with no
-  warning. Requiring a date would stop both, but hosts would have to add it to every entry.
+- **What if a kept party's first run leaves twice on its `keep_date`?** A B9 listed for the 9th at
+  23:30 airport time and one listed for the 10th at 06:00 can both leave on the island's 10th. If both
+  suit its flight, the party may get either, with no warning, as only a later run gets one.
 - **Should the bill move to make room for a meal?** It doesn't. With the example's hours, a party on a
   20:40 boat gets a packed meal, though dinner would fit if the bill were settled before it.
 - **Is `flight_date` the date on the ticket?** It's taken to be the date in flights.csv. A 23:25 flight
@@ -35,6 +34,8 @@
 7. Guests can do all that their letter asks: the meal and the bill fall within opening hours, don't
    overlap, and are over before the luggage is collected.
 8. No party is left behind while a transfer that it may take has room for it.
+9. A kept party leaves on its kept runs on its kept date, or the staff are told that it has no
+   transfer.
 
 ## Other rules
 - Every limit includes its last minute: guests may reach the desks at the check-in time, and a
@@ -59,7 +60,10 @@
 - Two rows for one run, one flight or daylight can't overlap in time, whatever their dates and clocks.
   A flight's row lasts from its check-in time to its departure.
 - A heading in parties.csv that's within two letters of `keep_runs` is refused as a misspelling. One
-  that's further off, such as `keep`, is an extra column, and is ignored.
+  that's further off, such as `keep`, is an extra column, and is ignored. So is one that's only close
+  to `keep_date`, such as `dep_date`.
+- A kept party with no transfer gets the reason about `keep_runs` only if other runs would reach its
+  flight. If none would, or its own are full or too small, it gets that reason instead.
 - A quoted cell may have several lines, but a file is refused if such a cell takes in what looks like
   another row, with every column and a date.
 - Lengths of time are at most a week, parties and seats at most 9,999, and the offset under a day.

@@ -35,7 +35,7 @@ which clock its date and times are on.
 | `flights.csv` | `flight`, `date`, `departs`, `clock`, and `check_in_minutes`: how long before departure guests have to be at the desks |
 | `runs.csv` | `run`, `mode` (`boat` or `seaplane`), `from`, `to`, `date`, `leaves`, `clock`, `minutes` that it takes, and `seats` that the resort has on it |
 | `daylight.csv` | `date`, `first_light`, `last_light`, `clock`, for each date that has a seaplane |
-| `parties.csv` | `villa`, `name` (as the letter greets them), `guests`, `host`, `language`, `flight`, `flight_date`, and if you like `keep_runs` |
+| `parties.csv` | `villa`, `name` (as the letter greets them), `guests`, `host`, `language`, `flight`, `flight_date`, and if you like `keep_runs` and `keep_date` |
 
 - `from` and `to` are `resort`, `airport`, or the name of a stop where guests change runs.
 - A run's name can't have a `+`, which joins the names of connecting runs.
@@ -44,9 +44,11 @@ which clock its date and times are on.
 - `language` is `ar`, `de`, `en`, `es`, `fr`, `it`, `ja`, `ru` or `zh`. No native speaker has
   checked the wording yet. It's in src/letters/wording/, with each phrase beside its English.
 - **Changing the input can move other parties to other runs.** Once a party has its letter, put its
-  runs in `keep_runs`, as in `D1+S2`. It's then seated first, on runs of those names or not at all.
-  If they would do on two dates, it may get either, and a warning says so. There's no warning if its
-  runs are retimed, or if they no longer suit and another date's do, so check its letter then.
+  runs in `keep_runs`, as in `D1+S2`, and in `keep_date` the island date on which the first leaves, as
+  the summary prints them. It's then seated first, on those runs on that date or not at all. A row
+  with only one of the two is a mistake. If a later run of the chain would do on two dates, the party
+  may get either, and a warning says so. There's no warning if its runs are retimed, so check its
+  letter then.
 
 `resort.json` has the resort's `name`, and these:
 
@@ -79,8 +81,8 @@ past it:
 - No party is left behind while a transfer that it may take has room for it, and none is on an
   earlier transfer while a later one has room. Moving parties to make room leaves none of them without
   seats.
-- A transfer keeps to the longest journey, never comes back to a place, and has the names in
-  `keep_runs`.
+- A transfer keeps to the longest journey, and never comes back to a place. A kept party's has the
+  names in `keep_runs`, and leaves on `keep_date` by the island's clock.
 - In the plan, each party's times are worked back from its own first run by the resort's allowances.
   The bill and the meal fall within opening hours on the island's clock, don't overlap, and end by
   the luggage pickup. The bill is as late as it can be, and so is the meal around it. A meal is packed

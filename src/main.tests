@@ -201,25 +201,31 @@ test "a row with only one of keep_runs and keep_date is refused" with scenarios 
   })
 }
 
-test "keep_runs that fits runs on two dates is pointed out" with scenarios {
+test "keep_runs whose later run fits two dates is pointed out" with scenarios {
   with_example(() => {
-    write_file(
-      "in/parties.csv",
-      """
-        villa,name,guests,host,language,flight,flight_date,keep_runs,keep_date
-        1,Ann,2,Ali,en,EK 653,2027-01-10,B1,2027-01-10
-        2,Bo,2,Ali,en,EK 653,2027-01-10,,
-        """,
+    write_day(
+      flights: ["EK 653,2027-01-10,09:55,airport,120"],
+      runs: [
+        "D1,boat,resort,Reef,2027-01-09,22:00,island,20,10",
+        "D1,boat,resort,Reef,2027-01-10,05:00,island,20,10",
+        "B5,boat,Reef,airport,2027-01-10,06:00,island,90,10",
+      ],
+      parties: [
+        "1,Ann,2,Ali,en,EK 653,2027-01-10,D1+B5,2027-01-09",
+        "2,Bo,2,Ali,en,EK 653,2027-01-10,D1+B5,2027-01-10",
+        "3,Cy,2,Ali,en,EK 653,2027-01-10,,",
+      ],
+      more_columns: ",keep_runs,keep_date",
     )
-    expect run_command("in out").stderr.lines()[1..] == []
+    expect run_command("in out").stderr == ""
 
     write_file(
       "in/runs.csv",
-      "{contents("in/runs.csv")}B1,boat,resort,airport,2027-01-09,23:00,island,110,10\n",
+      "{contents("in/runs.csv")}B5,boat,Reef,airport,2027-01-09,23:00,island,90,10\n",
     )
     outcome = run_command("in out")
     expect outcome.exit_code == 0
-    expect outcome.stderr.lines()[1..]
+    expect outcome.stderr.lines()
       == ["Check the letter for Villa 1 (2 guests): Ann: its keep_runs fits more than one date"]
   })
 }

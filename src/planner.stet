@@ -110,16 +110,18 @@ pub fn obstacle(schedule: Schedule, party: Party) -> Obstacle {
   if allowed.any(legs => can_hold(schedule, legs, party)) { :full } else { :too_large }
 }
 
-// keep_runs has no dates, so it can't hold a party in place if those names are used on two of them.
+// Only the first kept run has a date, so a later one's name may fit runs on two.
 pub fn is_kept_loosely(schedule: Schedule, party: Party) -> Bool {
-  kept = party.kept else return false
-  transfers.for_flight(schedule, party.flight).count(legs => is_named(schedule, legs, kept.runs))
-    > 1
+  if party.kept is none { return false }
+  allowed =
+    transfers.for_flight(schedule, party.flight).filter(legs => is_allowed(schedule, legs, party))
+  allowed.any(legs => legs[1..] != allowed[0][1..])
 }
 
 fn is_allowed(schedule: Schedule, legs: [Size], party: Party) -> Bool {
   kept = party.kept else return true
   is_named(schedule, legs, kept.runs)
+    and schedule.runs[legs[0]].leaves.day(:island, schedule.offset) == kept.date.day_number()
 }
 
 fn is_named(schedule: Schedule, legs: [Size], name: Str) -> Bool {

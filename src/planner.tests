@@ -85,6 +85,15 @@ test "a party stays on the runs that it's kept on, though there's a later one" {
   expect plan(day(runs, [kept_on("b0900 + S1000", "12:00")])).bookings == [[0, 1]]
 }
 
+test "a kept party's date begins and ends at the island's midnight" {
+  runs = [boat("22:59"), schedule.Run { ..boat("23:00"), name: "B2259" }]
+  (date, run) = each(("2027-01-10", 0), ("2027-01-11", 1))
+  var kept = party(2, "02:00")
+  kept.flight.check_in_by = kept.flight.check_in_by.plus(1440)
+  kept.kept = schedule.Kept { runs: "B2259", date: samples.date(date) }
+  expect plan(day(runs, [kept])).bookings == [[Size(run)]]
+}
+
 test "keep_runs has to name the whole transfer" {
   runs = [boat("09:00", 20, to: platform), seaplane("10:00", from: platform)]
   kept = kept_on(each("B0900", "S1000", "S1000+B0900", "B0900+S100"), "12:00")
