@@ -230,6 +230,27 @@ test "keep_runs whose later run fits two dates is pointed out" with scenarios {
   })
 }
 
+test "the date on a ticket doesn't pick the night before's flight" with scenarios {
+  with_example(() => {
+    write_day(
+      flights: ["SQ 437,2027-01-10,00:25,island,120", "SQ 437,2027-01-11,00:25,island,120"],
+      runs: [
+        "B2,boat,resort,airport,2027-01-09,19:00,island,110,6",
+        "B2,boat,resort,airport,2027-01-10,19:00,island,110,6",
+      ],
+      parties: ["215,Mr and Mrs Okafor,2,Ibrahim,en,SQ 437,2027-01-10"],
+    )
+    expect run_command("in out") == CommandResult {
+      exit_code: 2,
+      stderr: """
+        departures: flights.csv: line 2: SQ 437 on 2027-01-10 departs on 2027-01-09 at the airport: list it on the airport's clock, as the ticket shows it
+        departures: flights.csv: line 3: SQ 437 on 2027-01-11 departs on 2027-01-10 at the airport: list it on the airport's clock, as the ticket shows it
+
+        """,
+    }
+  })
+}
+
 test "a misspelled stop is pointed out" with scenarios {
   with_example(() => {
     change("in/runs.csv", "resort,Lagoon", "resort,Lagon")
