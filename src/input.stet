@@ -132,6 +132,11 @@ spec fn PartyRow.means(self, party: Party) -> Bool {
     and party.kept?.date == @keep_date
 }
 
+// A ticket has the date that the airport's clock shows.
+spec fn departs_on(flight: Flight, day: Int) -> Bool {
+  0 <= flight.departs.minute - day * 1440 < 1440
+}
+
 // No trip is there twice, which would double its seats.
 spec fn are_different_trips(runs: [Run]) -> Bool {
   every i in 0..runs.size {
@@ -166,6 +171,12 @@ fn to_schedule(given: Rows, resort: Resort) -> Schedule {
         Key(listed.cells.flight, listed.cells.date) == Key(row.cells.flight, row.cells.flight_date)
           and listed.cells.means(result.parties[index].flight, resort.offset)
       }
+    }
+  }
+
+  claim if succeeds {
+    result.parties.size == given.parties.size and every index, row in given.parties {
+      departs_on(result.parties[index].flight, row.cells.flight_date.day_number())
     }
   }
 
