@@ -13,9 +13,6 @@
   suit its flight, the party may get either, with no warning, as only a later run gets one.
 - **Should the bill move to make room for a meal?** It doesn't. With the example's hours, a party on a
   20:40 boat gets a packed meal, though dinner would fit if the bill were settled before it.
-- **Is `flight_date` the date on the ticket?** It's taken to be the date in flights.csv. A 23:25 flight
-  that's listed as 00:25 island time has the next day's, so the ticket's date picks the night before's
-  flight, if that's listed. Always using the airport's date would change what such files mean.
 - **Do guests and hosts need time to get about?** None is allowed between the meal, the bill and the
   luggage pickup, and a host may be due at several villas in the same minute.
 - **Is the command run again during the day?** It doesn't know the time, so it may put a party that
@@ -36,6 +33,7 @@
 8. No party is left behind while a transfer that it may take has room for it.
 9. A kept party leaves on its kept runs on its kept date, or the staff are told that it has no
    transfer.
+10. A party's flight departs on its `flight_date`, by the airport's clock.
 
 ## Other rules
 - Every limit includes its last minute: guests may reach the desks at the check-in time, and a
@@ -57,6 +55,7 @@
   its villa, and a second party from that villa that day gets `_2`.
 - Names of flights, runs, hosts and stops match whatever their case and spacing.
 - A flight or a run can be listed once for each date, and so can a guest's name in a villa.
+- A flight at 24:00 airport time departs on the next date, so it has to be listed as 00:00 on that one.
 - Two rows for one run, one flight or daylight can't overlap in time, whatever their dates and clocks.
   A flight's row lasts from its check-in time to its departure.
 - A heading in parties.csv that's within two letters of `keep_runs` is refused as a misspelling. One

@@ -39,8 +39,9 @@ which clock its date and times are on.
 
 - `from` and `to` are `resort`, `airport`, or the name of a stop where guests change runs.
 - A run's name can't have a `+`, which joins the names of connecting runs.
-- `flight_date` is the `date` of the flight's row in flights.csv. If that row is on the island's clock,
-  a flight near midnight may have a different date on the ticket.
+- `flight_date` is the date on the ticket: the airport's date at departure. The flight's row in
+  flights.csv has to have that `date` too, so list a flight on the airport's clock if the island's
+  is on another date then.
 - `language` is `ar`, `de`, `en`, `es`, `fr`, `it`, `ja`, `ru` or `zh`. No native speaker has
   checked the wording yet. It's in src/letters/wording/, with each phrase beside its English.
 - **Changing the input can move other parties to other runs.** Once a party has its letter, put its
@@ -73,8 +74,8 @@ past it:
 
 **Proved, from the files' rows to the plan,** for any input that's accepted:
 - Each flight, run and day's light that's planned with has the times that its row gives, on the
-  clock that the row names. Each row of parties.csv becomes a party, with the flight of that name and
-  date.
+  clock that the row names. Each row of parties.csv becomes a party, with a flight of that name that
+  departs on its `flight_date` by the airport's clock.
 - No two runs of one name leave at the same moment, whichever clocks their rows use.
 - The plan has an entry for every party, with the runs that it's booked on, or with none and a
   reason that's true of its runs. "No room" means as the other parties are seated.

@@ -186,6 +186,7 @@ fn to_schedule(given: Rows, resort: Resort) -> Schedule {
   runs = to_runs(given.runs, daylight, resort.offset, edit mistakes)
   parties = to_parties(given.parties, flights, edit mistakes)
   if not mistakes.messages.is_empty() { fail mistakes }
+  prove every key, flight in flights { departs_on(flight, key.day) }
 
   Schedule {
     offset: resort.offset,
@@ -211,6 +212,10 @@ fn to_flights(
     }
   }
 
+  claim if mistakes.messages.is_empty() {
+    every key, flight in result { departs_on(flight, key.day) }
+  }
+
   var flights = Map<Key, Flight>(), seen = Listings {}
   for row in table {
     FlightRow { flight: name, date, departs: typed, clock, check_in_minutes } = row.cells
@@ -218,6 +223,14 @@ fn to_flights(
     check_in_by = departs.minus(check_in_minutes)
     if seen.add(name, Listing { date, starts: check_in_by, ends: departs }) is some(mistake) {
       row.reject(edit mistakes, "{name} on {date} {mistake}")
+    }
+
+    on_ticket = departs.on(:airport, offset).date
+    if on_ticket != date {
+      row.reject(
+        edit mistakes,
+        "{name} on {date} departs on {on_ticket} at the airport: list it on the airport's clock, as the ticket shows it",
+      )
     }
 
     flights[Key(name, date)] = Flight { name, departs, check_in_by }
@@ -306,6 +319,9 @@ fn to_parties(
     result.size == table.size and every index, row in table {
       row.cells.means(result[index])
         and flights.get(Key(row.cells.flight, row.cells.flight_date)) == result[index].flight
+        and any key, flight in flights {
+          flight == result[index].flight and key.day == row.cells.flight_date.day_number()
+        }
     }
   }
 

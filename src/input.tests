@@ -74,11 +74,23 @@ test "each file's rows may be on either clock, whichever is ahead" {
 }
 
 test "a party gets the flight of its own date" {
-  day = parsed(tables(flights: ["EK 653,2027-01-11,00:30,island,60"], parties: [
+  day = parsed(tables(flights: ["EK 653,2027-01-11,01:30,island,120"], parties: [
     "1,Ann,2,Ali,en,EK 653,2027-01-11",
     "2,Bo,2,Ali,en,EK 653,2027-01-10",
   ]))
   expect day.parties.map(party => party.flight.check_in_by) == [at("22:30"), at("12:00")]
+}
+
+test "a flight's row is accepted just if it has the airport's date, to the minute" {
+  (offset, last_accepted, first_refused) = each(
+    (60, "01:00,island", "00:59,island"),
+    (-60, "22:59,island", "23:00,island"),
+    (60, "23:59,airport", "24:00,airport"),
+    (1, "24:00,island", "00:00,island"),
+  )
+  place = Resort { ..resort.parse(settings), offset }
+  expect parse(tables(flights: ["QR 1,2027-01-10,{last_accepted},60"]), place) succeeds
+  expect parse(tables(flights: ["QR 1,2027-01-10,{first_refused},60"]), place) fails Mistakes { .. }
 }
 
 test "names match whatever their case and spacing" {
@@ -211,13 +223,16 @@ test "a flight's or a run's second row is refused just if it has the first's dat
 
   is_repeat =
     first.cells(offset).0 == second.cells(offset).0 or (first.minute - second.minute).abs() < 60
+  repeats = if is_repeat { 2 } else { 0 }
+  wrong_dates = [first, second].count(row => row.cells(offset).0 != row.cells(0).0)
   _ = parse(given, Resort { ..resort.parse(settings), offset }) catch e {
-    expect is_repeat
-    expect e.messages.size == 2 and e.messages.all(message => message.contains("is listed twice"))
+    expect e.messages.count(message => message.contains("is listed twice")) == repeats
+    expect e.messages.count(message => message.contains("as the ticket shows it")) == wrong_dates
+    expect e.messages.size == repeats + wrong_dates and not e.messages.is_empty()
     return
   }
 
-  expect not is_repeat
+  expect not is_repeat and wrong_dates == 0
 }
 
 test "a day's light can't be given once on each clock" {
