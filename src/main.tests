@@ -251,6 +251,52 @@ test "the date on a ticket doesn't pick the night before's flight" with scenario
   })
 }
 
+test "guests get a table if there's time for one after an earlier bill" with scenarios {
+  with_example(() => {
+    write_day(
+      flights: ["BA 060,2027-01-10,12:40,airport,120", "MU 236,2027-01-11,01:00,island,120"],
+      runs: [
+        "B1,boat,resort,airport,2027-01-10,08:00,island,110,6",
+        "B2,boat,resort,airport,2027-01-10,20:40,island,110,6",
+      ],
+      parties: [
+        "104,Mr and Mrs Okafor,2,Ibrahim,en,BA 060,2027-01-10",
+        "221,Familie Brandt,3,Ibrahim,de,MU 236,2027-01-11",
+      ],
+    )
+    expect run_command("in out") == CommandResult {
+      stdout: """
+        Villa  Guests  Flight  Runs  Leaves
+        104         2  BA 060  B1    Sun 2027-01-10 08:00 island time
+        221         3  MU 236  B2    Sun 2027-01-10 20:40 island time
+
+        """,
+    }
+
+    expect contents("out/hosts/ibrahim.txt").lines()[2..16] == [
+      "Sat 2027-01-09",
+      "  21:45 island time  Villa 104  Settle the bill at Palm Lounge",
+      "",
+      "Sun 2027-01-10",
+      "  06:30 island time  Villa 104  Table for breakfast at Lagoon Terrace",
+      "  07:15 island time  Villa 104  Collect the luggage",
+      "  07:35 island time  Villa 104  Meet the guests at the villa",
+      "  07:45 island time  Villa 104  Be at the jetty",
+      "  18:25 island time  Villa 221  Settle the bill at Palm Lounge",
+      "  18:40 island time  Villa 221  Table for dinner at Reef House",
+      "  19:55 island time  Villa 221  Collect the luggage",
+      "  20:15 island time  Villa 221  Meet the guests at the villa",
+      "  20:25 island time  Villa 221  Be at the jetty",
+      "",
+    ]
+    expect contents("out/letters/2027-01-10-villa-104.html")
+      .contains("06:30 island time</th><td>Breakfast")
+    expect contents("out/letters/2027-01-10-villa-221.html")
+      .contains("18:40 Inselzeit</th><td>Abendessen")
+    expect contents("out/jetty.txt").count("  no  ") == 2
+  })
+}
+
 test "a misspelled stop is pointed out" with scenarios {
   with_example(() => {
     change("in/runs.csv", "resort,Lagoon", "resort,Lagon")
