@@ -51,6 +51,7 @@ spec fn has_right_times(departure: Departure, schedule: Schedule, routine: Routi
   leaves = schedule.runs[legs[0]].leaves
   routine.is_followed_by(preparations, leaves, schedule.offset)
     and routine.allows_nothing_later(preparations, leaves, schedule.offset)
+    and routine.packs_only_if_needed(preparations, leaves, schedule.offset)
     and at_check_in.minute == transfers.reaches_desks(schedule, schedule.runs[legs[legs.size - 1]])
     // Nobody is asked to come for a run that has gone, or to reach a desk that has closed.
     and preparations.at_jetty.minute <= leaves.minute

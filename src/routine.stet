@@ -109,6 +109,36 @@ pub spec fn Routine.is_followed_by(
     }
 }
 
+// A meal from this minute would be served, end by the luggage pickup, and not be too long before
+// the run. The bill is left out, as it can always be settled earlier.
+spec fn Routine.could_serve(
+  self,
+  service: Service,
+  start: Int,
+  luggage: Instant,
+  run_leaves: Instant,
+  offset: Int,
+) -> Bool {
+  end = start + service.venue.minutes
+  service.venue.has_time_from(start, offset)
+    and end <= luggage.minute
+    and run_leaves.minute - end <= @allowances.longest_meal_gap_minutes
+}
+
+// Nobody gets a packed meal while a restaurant has time for them.
+pub spec fn Routine.packs_only_if_needed(
+  self,
+  before: Preparations,
+  run_leaves: Instant,
+  offset: Int,
+) -> Bool {
+  before.sitting is not none or every service in @services {
+    every start: Int {
+      not @could_serve(service, start, before.luggage, run_leaves, offset)
+    }
+  }
+}
+
 // The bill and the meal couldn't be later, and the meal is only a packed one if no other fits.
 pub spec fn Routine.allows_nothing_later(
   self,
@@ -136,6 +166,7 @@ pub spec fn Routine.allows_nothing_later(
 pub fn Routine.work_back(self, run_leaves: Instant, offset: Offset) -> Preparations {
   claim @is_followed_by(result, run_leaves, offset)
   claim @allows_nothing_later(result, run_leaves, offset)
+  claim @packs_only_if_needed(result, run_leaves, offset)
 
   at_jetty = run_leaves.minus(@allowances.boarding_minutes)
   leaves_villa = at_jetty.minus(@allowances.villa_to_jetty_minutes)
