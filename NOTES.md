@@ -11,8 +11,6 @@
 - **What if a kept party's first run leaves twice on its `keep_date`?** A B9 listed for the 9th at
   23:30 airport time and one listed for the 10th at 06:00 can both leave on the island's 10th. If both
   suit its flight, the party may get either, with no warning, as only a later run gets one.
-- **Should the bill move to make room for a meal?** It doesn't. With the example's hours, a party on a
-  20:40 boat gets a packed meal, though dinner would fit if the bill were settled before it.
 - **Do guests and hosts need time to get about?** None is allowed between the meal, the bill and the
   luggage pickup, and a host may be due at several villas in the same minute.
 - **Is the command run again during the day?** It doesn't know the time, so it may put a party that
@@ -34,6 +32,7 @@
 9. A kept party leaves on its kept runs on its kept date, or the staff are told that it has no
    transfer.
 10. A party's flight departs on its `flight_date`, by the airport's clock.
+11. Guests get a packed meal only when no meal would fit with the bill at any time.
 
 ## Other rules
 - Every limit includes its last minute: guests may reach the desks at the check-in time, and a
@@ -48,6 +47,9 @@
 - Each guest takes one seat. A run goes from one place to one other, with no calls on the way.
 - The bill is settled just before the luggage pickup, or at the desk's last opening before that,
   which may be the evening before. The meal is the latest that fits around it.
+- If no meal fits around that bill, the meal is the one that ends latest by the luggage pickup, and the
+  bill is as late as it can be before it. If none fits even so, the bill stays and the meal is packed.
+- Of meals that would end together, breakfast comes before lunch, and lunch before dinner.
 - A venue's hours are the same each day, and end by 24:00.
 - Times are on the island's clock until guests reach the airport, and on the airport's from then on.
   One offset covers the whole input.

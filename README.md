@@ -86,8 +86,9 @@ past it:
   names in `keep_runs`, and leaves on `keep_date` by the island's clock.
 - In the plan, each party's times are worked back from its own first run by the resort's allowances.
   The bill and the meal fall within opening hours on the island's clock, don't overlap, and end by
-  the luggage pickup. The bill is as late as it can be, and so is the meal around it. A meal is packed
-  only if no other fits around that time for the bill.
+  the luggage pickup. The bill is as late as it can be, and so is the meal around it. If no meal fits
+  around that bill, the meal is as late as it can be, and so is the bill before it.
+- A meal is packed only if none would fit with the bill at any time.
 
 **Proved of the printing,** and no more than this:
 - An instant is converted to the right date and minute on either clock, and the function that

@@ -81,9 +81,13 @@ fn Service.last_sitting(self, bill: Visit, luggage: Instant, offset: Offset) -> 
     if @fits(start, bill, luggage, offset) { start + @venue.minutes <= result.visit.ends.minute }
   }
 
-  visit = @venue.last_visit(luggage, offset)
-  if visit.starts.minute >= bill.ends.minute { return Sitting { meal: @meal, visit } }
-  Sitting { meal: @meal, visit: @venue.last_visit(bill.starts, offset) }
+  last = @last_sitting_by(luggage, offset)
+  if last.visit.starts.minute >= bill.ends.minute { return last }
+  @last_sitting_by(bill.starts, offset)
+}
+
+fn Service.last_sitting_by(self, deadline: Instant, offset: Offset) -> Sitting {
+  Sitting { meal: @meal, visit: @venue.last_visit(deadline, offset) }
 }
 
 // The times keep the resort's allowances, and guests can do all that they're asked to.
@@ -139,7 +143,20 @@ pub spec fn Routine.packs_only_if_needed(
   }
 }
 
-// The bill and the meal couldn't be later, and the meal is only a packed one if no other fits.
+// No visit to the desk that ends by the deadline starts later than this one.
+spec fn Routine.is_last_bill(self, bill: Visit, deadline: Instant, offset: Int) -> Bool {
+  bill.venue == @bill_desk
+    and can_be_made(bill, offset)
+    and bill.ends.minute <= deadline.minute
+    and every start: Int {
+      if @bill_desk.has_time_from(start, offset) and start + @bill_desk.minutes <= deadline.minute {
+        start <= bill.starts.minute
+      }
+    }
+}
+
+// The bill is as late as it can be, and so is the meal around it. Only if no meal fits around that
+// bill is the meal as late as it can be, and then the bill before the meal.
 pub spec fn Routine.allows_nothing_later(
   self,
   before: Preparations,
@@ -147,20 +164,24 @@ pub spec fn Routine.allows_nothing_later(
   offset: Int,
 ) -> Bool {
   Preparations { sitting, bill, luggage, .. } = before
-  every start: Int {
-    if @bill_desk.has_time_from(start, offset) and start + @bill_desk.minutes <= luggage.minute {
-      start <= bill.starts.minute
-    }
-  }
-    and every service in @services {
-      every start: Int {
-        end = start + service.venue.minutes
-        if service.fits(start, bill, luggage, offset)
-            and run_leaves.minute - end <= @allowances.longest_meal_gap_minutes {
-          sitting is some(chosen) and end <= chosen.visit.ends.minute
+  any last_bill: Visit {
+    @is_last_bill(last_bill, luggage, offset)
+      and (bill == last_bill
+        or (sitting is some(meal) and @is_last_bill(bill, meal.visit.starts, offset)))
+      and every service in @services {
+        every start: Int {
+          is_no_later =
+            sitting is some(chosen) and start + service.venue.minutes <= chosen.visit.ends.minute
+          if @could_serve(service, start, luggage, run_leaves, offset) {
+            if service.fits(start, last_bill, luggage, offset) {
+              bill == last_bill and is_no_later
+            } else {
+              bill == last_bill or is_no_later
+            }
+          }
         }
       }
-    }
+  }
 }
 
 pub fn Routine.work_back(self, run_leaves: Instant, offset: Offset) -> Preparations {
@@ -171,13 +192,24 @@ pub fn Routine.work_back(self, run_leaves: Instant, offset: Offset) -> Preparati
   at_jetty = run_leaves.minus(@allowances.boarding_minutes)
   leaves_villa = at_jetty.minus(@allowances.villa_to_jetty_minutes)
   luggage = leaves_villa.minus(@allowances.luggage_minutes)
-  bill = @bill_desk.last_visit(luggage, offset)
-  sitting = @services
-    .map(service => service.last_sitting(bill, luggage, offset))
+  var bill = @bill_desk.last_visit(luggage, offset)
+  var sitting =
+    @best_sitting(@services.map(service => service.last_sitting(bill, luggage, offset)), run_leaves)
+  if sitting is none {
+    // A meal may still fit, if the bill makes way for it.
+    sitting =
+      @best_sitting(@services.map(service => service.last_sitting_by(luggage, offset)), run_leaves)
+    if sitting is some(meal) { bill = @bill_desk.last_visit(meal.visit.starts, offset) }
+  }
+
+  Preparations { sitting, bill, luggage, leaves_villa, at_jetty }
+}
+
+// The one that ends last, unless even that's too long before the run. A tie goes to the first.
+fn Routine.best_sitting(self, sittings: [Sitting], run_leaves: Instant) -> Sitting? {
+  sittings
     .filter(
       each => run_leaves.minute - each.visit.ends.minute <= @allowances.longest_meal_gap_minutes
     )
     .max_by(each => each.visit.ends.minute)
-
-  Preparations { sitting, bill, luggage, leaves_villa, at_jetty }
 }

@@ -22,9 +22,11 @@ fn usual() -> Routine {
 }
 
 // The meal and the bill for a run that leaves at this time on the 10th, on the island's clock.
-fn before(leaves: Str) -> Text {
+fn before(leaves: Str) -> Text { worked_back(usual(), leaves) }
+
+fn worked_back(routine: Routine, leaves: Str) -> Text {
   run_leaves = WallClock.island.instant(20_828, clocks.parse_time(leaves) else panic("a time"), 60)
-  Preparations { sitting, bill, .. } = usual().work_back(run_leaves, 60)
+  Preparations { sitting, bill, .. } = routine.work_back(run_leaves, 60)
   meal = sitting.map(each => "{each.meal.name} {shown(each.visit.starts)}") else "packed"
   "{meal}, bill {shown(bill.starts)}"
 }
@@ -38,7 +40,9 @@ expect before("10:00") == "breakfast 08:15 on the 10th, bill 09:00 on the 10th"
 
 test "lunch is offered from the first minute that it fits" {
   expect before("13:30") == "breakfast 09:45 on the 10th, bill 12:30 on the 10th"
-  expect before("14:29") == "packed, bill 13:29 on the 10th"
+  expect before("14:14") == "packed, bill 13:14 on the 10th"
+  expect before("14:15") == "lunch 12:30 on the 10th, bill 12:15 on the 10th"
+  expect before("14:29") == "lunch 12:44 on the 10th, bill 12:29 on the 10th"
   expect before("14:30") == "lunch 12:30 on the 10th, bill 13:30 on the 10th"
 }
 
@@ -50,6 +54,24 @@ test "an early party settles the evening before, and has breakfast if it fits" {
 
 expect before("00:15") == "dinner 20:15 on the 9th, bill 21:45 on the 9th"
 
+test "the bill moves to the evening before, if only that leaves time for breakfast" {
+  routine = Routine { ..usual(), bill_desk: venue("Reception", "07:00", "22:00", 15) }
+  expect worked_back(routine, "08:00") == "breakfast 06:30 on the 10th, bill 21:45 on the 9th"
+}
+
+test "of two meals that end together, the first listed is taken, whether or not the bill moves" {
+  routine = Routine {
+    ..usual(),
+    services: [
+      Service { meal: :breakfast, venue: venue("Palms", "11:00", "14:00", 60) },
+      Service { meal: :lunch, venue: venue("Reef", "11:30", "14:00", 30) },
+    ],
+  }
+
+  expect worked_back(routine, "13:00") == "breakfast 11:00 on the 10th, bill 12:00 on the 10th"
+  expect worked_back(routine, "12:45") == "breakfast 11:00 on the 10th, bill 10:45 on the 10th"
+}
+
 // Tries each minute in turn, going back from the deadline.
 fn latest_start(venue: Venue, deadline: Int, offset: Int, is_free: fn(Int) -> Bool) -> Int {
   var start = deadline - venue.minutes
@@ -60,22 +82,62 @@ fn latest_start(venue: Venue, deadline: Int, offset: Int, is_free: fn(Int) -> Bo
   }
 }
 
+data ModelMeal { meal: Meal, start: Int, end: Int }
+
+// The meal that ends last, of those that keep clear of a bill at `bill_start`, if that's given.
+fn latest_meal(
+  routine: Routine,
+  leaves: Int,
+  luggage: Int,
+  offset: Int,
+  bill_start: Int?,
+) -> ModelMeal? {
+  var best: ModelMeal? = none
+  for service in routine.services {
+    length = service.venue.minutes
+    start = latest_start(service.venue, luggage, offset, at => {
+      bill = bill_start else return true
+      at + length <= bill or at >= bill + routine.bill_desk.minutes
+    })
+
+    end = start + length
+    if end + routine.allowances.longest_meal_gap_minutes < leaves { continue }
+    if best is some(other) and other.end >= end { continue }
+    best = ModelMeal { meal: service.meal, start, end }
+  }
+
+  best
+}
+
+fn check_against_model(routine: Routine, minute: DayMinute, offset: Offset) {
+  leaves = WallClock.airport.instant(20_828, minute, offset)
+  Preparations { sitting, bill, luggage, .. } = routine.work_back(leaves, offset)
+
+  var bill_start = latest_start(routine.bill_desk, luggage.minute, offset, _ => true)
+  var meal = latest_meal(routine, leaves.minute, luggage.minute, offset, bill_start)
+  if meal is none {
+    meal = latest_meal(routine, leaves.minute, luggage.minute, offset, none)
+    if meal is some(found) {
+      bill_start = latest_start(routine.bill_desk, found.start, offset, _ => true)
+    }
+  }
+
+  expect bill.starts.minute == bill_start
+  expect meal == sitting.map(each => ModelMeal {
+    meal: each.meal,
+    start: each.visit.starts.minute,
+    end: each.visit.ends.minute,
+  })
+}
+
 test "the bill and the meal are as late as they can be" (
   routine: Routine,
   minute: DayMinute,
   offset: Offset,
 ) {
-  leaves = WallClock.airport.instant(20_828, minute, offset)
-  Preparations { sitting, bill, luggage, .. } = routine.work_back(leaves, offset)
-  expect bill.starts.minute == latest_start(routine.bill_desk, luggage.minute, offset, _ => true)
+  check_against_model(routine, minute, offset)
+}
 
-  ends = routine.services.map(service => {
-    length = service.venue.minutes
-    length + latest_start(service.venue, luggage.minute, offset, start => {
-      start + length <= bill.starts.minute or start >= bill.ends.minute
-    })
-  })
-
-  recent = ends.filter(end => end + routine.allowances.longest_meal_gap_minutes >= leaves.minute)
-  expect sitting.map(each => each.visit.ends.minute) == recent.max()
+test "with the usual hours, the bill and the meal are right for a run at any minute" {
+  for minute in 0..1440 { check_against_model(usual(), minute, 60) }
 }
