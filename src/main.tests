@@ -356,6 +356,40 @@ test "two parties from one villa each get a letter" with scenarios {
   })
 }
 
+test "a host can tell apart the tasks for two parties from one villa" with scenarios {
+  with_example(() => {
+    write_day(
+      flights: ["BA 060,2027-01-10,12:40,airport,120", "AZ 799,2027-01-10,14:05,airport,120"],
+      runs: [
+        "B1,boat,resort,airport,2027-01-10,09:30,island,110,6",
+        "B2,boat,resort,airport,2027-01-10,10:00,island,110,6",
+      ],
+      parties: [
+        "104,Mr and Mrs Okafor,2,Ibrahim,en,BA 060,2027-01-10,2027-01-10",
+        "104,Famiglia Conti,4,Ibrahim,it,AZ 799,2027-01-10,2027-01-10",
+        "105,Familie Brandt,2,Ibrahim,de,AZ 799,2027-01-10,2027-01-10",
+      ],
+      more_columns: ",dep_date",
+    )
+    expect run_command("in out") == CommandResult {
+      stdout: """
+        Villa  Guests  Flight  Runs  Leaves
+        104         2  BA 060  B1    Sun 2027-01-10 09:30 island time
+        104         4  AZ 799  B2    Sun 2027-01-10 10:00 island time
+        105         2  AZ 799  B2    Sun 2027-01-10 10:00 island time
+
+        """,
+    }
+
+    expect contents("out/hosts/ibrahim.txt").lines().filter(line => line.starts_with("  09:15"))
+      == [
+        "  09:15 island time  Villa 104  Be at the jetty                        Mr and Mrs Okafor",
+        "  09:15 island time  Villa 104  Collect the luggage                    Famiglia Conti",
+        "  09:15 island time  Villa 105  Collect the luggage",
+      ]
+  })
+}
+
 test "a folder with anybody else's file is left alone" with scenarios {
   with_example(() => {
     _ = run_command("in out")
