@@ -1,4 +1,7 @@
 import ./example
+import ./papers
+import ./resort { Resort }
+import ./samples
 
 expect hosts(example.planned()) == ["Aminath", "Ibrahim", "Shifa"]
 
@@ -60,4 +63,73 @@ test "a host doesn't get the parties of another whose name starts with theirs" {
   villas = plan.schedule().parties.map(party => party.villa)
   expect villas.filter(villa => text(plan, "Ali").contains("Villa {villa}"))
     == ["104", "203", "215"]
+}
+
+// The first two are one villa.
+const villa_names = ["A 1", "a1", "A 10"]
+
+type Choice = Int where 0 <= it <= 2
+data Stay { villa: Choice, host: Choice, day: Choice, boat: Choice, is_stranded: Bool }
+
+// On the island's clock, the first boat's guests settle their bill the evening before, and the
+// last's have tasks on both sides of midnight.
+const boats = ["05:00", "12:00", "23:30"]
+
+fn plan_of(stays: [Stay]) -> Plan {
+  var days = samples.day([])
+  for index, stay in stays {
+    var run = samples.boat(boats[stay.boat])
+    run.leaves = run.leaves.plus(1440 * stay.day)
+    var party = samples.party(if stay.is_stranded { 11 } else { 1 }, "00:00")
+    party.villa = villa_names[stay.villa]
+    party.name = "Guest {index}"
+    party.host = "h{stay.host}"
+    party.flight.check_in_by = run.leaves.plus(70)
+    days.runs.push(run)
+    days.parties.push(party)
+  }
+
+  ways = example.planned().routine
+  Plan(Resort { name: "Resort", offset: days.offset, times: days.times, routine: ways }, days)
+}
+
+// A villa whatever its spelling, and a day on the island's clock.
+fn place_and_day(departure: Departure, step: timeline.Step) -> (Text, Int) {
+  (departure.party.villa.lower_ascii().replace(" ", ""), (step.at.minute + 60) / 1440)
+}
+
+// The cells that follow the time in each of a host's task lines.
+fn expected_tasks(plan: Plan, host: Str) -> List<List<Text>> {
+  departures = plan.departures()
+  var lines = List<(Int, List<Text>)>()
+  for departure in departures.filter(each => each.party.host == host) {
+    for step in timeline.preparations(departure) {
+      parties = departures.count(other => {
+        timeline.preparations(other)
+          .any(task => place_and_day(other, task) == place_and_day(departure, step))
+      })
+
+      var cells: List<Text> = ["Villa {departure.party.villa}", describe(step.action)]
+      if parties > 1 { cells.push(departure.party.name) }
+      lines.push((step.at.minute, cells))
+    }
+  }
+
+  lines.sorted_by(line => line.0).map(line => line.1)
+}
+
+test "a task names its party just if another from its villa has a task that day" (
+  stays: List<Stay>,
+) {
+  plan = plan_of(stays)
+  printed = Map.of(papers.for_plan(plan), paper => (paper.name, paper.text))
+  for host in hosts(plan) {
+    lines = printed["hosts/{host}.txt"].lines().filter(line => line.contains("  Villa "))
+    expect lines.map(line => cells_in(line)[1..].join("|"))
+      == expected_tasks(plan, host).map(cells => cells.join("|"))
+  }
+}
+
+fn cells_in(line: Str) -> List<Text> {
+  line.split_text("  ").map(cell => Text(cell.trim())).filter(cell => not cell.is_empty())
 }
