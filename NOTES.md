@@ -55,7 +55,9 @@
   One offset covers the whole input.
 - The staff's papers are in English. A letter's file has the island date on which the party leaves
   its villa, and a second party from that villa that day gets `_2`.
-- Names of flights, runs, hosts and stops match whatever their case and spacing.
+- When several parties of one villa have tasks on one island date, whoever their hosts are, each of
+  that villa's task lines for that date ends with its party's name. No other task line has a name.
+- Names of flights, runs, hosts, villas and stops match whatever their case and spacing.
 - A flight or a run can be listed once for each date, and so can a guest's name in a villa.
 - A flight at 24:00 airport time departs on the next date, so it has to be listed as 00:00 on that one.
 - Two rows for one run, one flight or daylight can't overlap in time, whatever their dates and clocks.

@@ -101,10 +101,11 @@ The proofs are about runs of the program that finish. None says that it won't cr
 **Only tested:**
 - Turning the files' text into rows, reading resort.json, and that no day's light is overlooked.
 - Which input is accepted and which is refused, and that each run has its row's `from` and `to`.
-- Which names match: of flights, hosts, places, and the runs in `keep_runs`.
+- Which names match: of flights, hosts, villas, places, and the runs in `keep_runs`.
 - The text of the papers. Every date and time of a departure in the letters, run sheets and jetty
   list is compared with the plan, for any offset and at every hour of the day. Every time names its
   clock, and each party with no transfer is reported with its reason.
+- Which of a host's task lines name their party.
 - That each phrase in each language is the one in src/letters/wording/.
 - That room is made for a party by moving others, who comes first when seats run out, and which of
   two transfers that leave together is taken. Fitting parties into runs is a search that gives up in

@@ -1,34 +1,67 @@
 // A host's run sheet: what to do for their parties in order of time, and then each party's journey.
+import time
+import ./fields
 import ./plan { Departure, Plan }
 import ./staff
-import ./timeline { Action }
+import ./timeline { Action, Step }
 
 // Hosts whose parties all lack a transfer get a sheet too.
 pub fn hosts(plan: Plan) -> List<Text> {
   Set.of(plan.schedule().parties.map(party => party.host)).keys()
 }
 
-pub fn text(plan: Plan, host: Str) -> Text {
+// A villa, whatever its case and spacing, on an island date.
+pub type VillaDay { code: Text, date: time.Date }
+
+fn VillaDay.new(villa: Str, date: time.Date) -> VillaDay {
+  VillaDay { code: fields.code(villa), date }
+}
+
+// Where and when several parties have tasks, whoever their hosts are.
+pub fn shared_villas(plan: Plan) -> Set<VillaDay> {
+  var seen = Set<VillaDay>(), repeated = Set<VillaDay>()
+  for departure in plan.departures() {
+    for date in Set.of(timeline.preparations(departure).map(step => island_date(plan, step))) {
+      day = VillaDay(departure.party.villa, date)
+      if not seen.add(day) { repeated.add(day) }
+    }
+  }
+
+  repeated
+}
+
+fn island_date(plan: Plan, step: Step) -> time.Date {
+  step.at.on(:island, plan.schedule().offset).date
+}
+
+// A task in one of the `shared_days` ends with its party's name.
+pub fn text(plan: Plan, host: Str, shared_days: Set<VillaDay>) -> Text {
   var sheet = "{plan.resort_name}: run sheet for {host}\n"
   for stranded in plan.stranded() {
     if stranded.party.host == host { sheet.add("\n{staff.no_transfer(plan, stranded)}") }
   }
 
   departures = plan.departures().filter(departure => departure.party.host == host)
-  sheet.add(tasks(plan, departures))
+  sheet.add(tasks(plan, departures, shared_days))
   for departure in departures { sheet.add(journey(plan, departure)) }
   sheet
 }
 
-fn tasks(plan: Plan, departures: [Departure]) -> Text {
+fn tasks(plan: Plan, departures: [Departure], shared_days: Set<VillaDay>) -> Text {
   steps = departures
-    .flat_map(each => timeline.preparations(each).map(step => (step, each.party.villa)))
+    .flat_map(each => timeline.preparations(each).map(step => (step, each.party)))
     .sorted_by(((step, _)) => step.at)
 
   var text = ""
-  for date, day in steps.group_by(((step, _)) => step.at.on(:island, plan.schedule().offset).date) {
-    rows: List<List<Text>> = day.map(((step, villa)) => {
-      [staff.time_on(plan, step.at, :island), "Villa {villa}", describe(step.action)]
+  for date, day in steps.group_by(((step, _)) => island_date(plan, step)) {
+    rows: List<List<Text>> = day.map(((step, party)) => {
+      var cells: List<Text> = [
+        staff.time_on(plan, step.at, :island),
+        "Villa {party.villa}",
+        describe(step.action),
+      ]
+      if shared_days.has(VillaDay(party.villa, date)) { cells.push(party.name) }
+      cells
     })
 
     text.add("\n{staff.date(date)}\n{staff.indented_table(rows)}")

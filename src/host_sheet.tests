@@ -5,9 +5,11 @@ import ./samples
 
 expect hosts(example.planned()) == ["Aminath", "Ibrahim", "Shifa"]
 
+fn sheet_for(plan: Plan, host: Str) -> Text { text(plan, host, shared_villas(plan)) }
+
 test "a host's sheet merges their parties' tasks, and then gives each journey" {
   plan = example.planned([("5,Aminath", "5,Hassan"), ("3,Ibrahim", "3,Hassan")])
-  expect text(plan, "Hassan") == """
+  expect sheet_for(plan, "Hassan") == """
     Coral Crescent Resort: run sheet for Hassan
 
     Sat 2027-01-09
@@ -47,7 +49,7 @@ test "a host's sheet merges their parties' tasks, and then gives each journey" {
 
 test "a party with no transfer is at the top of its host's sheet, and on no other" {
   plan = example.planned([("Okafor,2,Ibrahim", "Okafor,11,Hassan")])
-  expect text(plan, "Hassan") == """
+  expect sheet_for(plan, "Hassan") == """
     Coral Crescent Resort: run sheet for Hassan
 
     NO TRANSFER for Villa 104 (11 guests): Mr and Mrs Okafor
@@ -55,13 +57,13 @@ test "a party with no transfer is at the top of its host's sheet, and on no othe
       Reason: the party is larger than any transfer that it could take
 
     """
-  expect not text(plan, "Ibrahim").contains("Okafor")
+  expect not sheet_for(plan, "Ibrahim").contains("Okafor")
 }
 
 test "a host doesn't get the parties of another whose name starts with theirs" {
   plan = example.planned([("Ibrahim", "Ali"), ("Shifa", "Ali Rasheed"), ("一家,4", "一家,11")])
   villas = plan.schedule().parties.map(party => party.villa)
-  expect villas.filter(villa => text(plan, "Ali").contains("Villa {villa}"))
+  expect villas.filter(villa => sheet_for(plan, "Ali").contains("Villa {villa}"))
     == ["104", "203", "215"]
 }
 

@@ -10,9 +10,10 @@ pub data Paper { name: Text, text: Text }
 pub fn for_plan(plan: Plan) -> List<Paper> {
   var papers: List<Paper> = [Paper { name: "jetty.txt", text: jetty_list.text(plan) }]
   var taken = Set<Text>()
+  shared_days = host_sheet.shared_villas(plan)
   for host in host_sheet.hosts(plan) {
     name = unused_name(edit taken, "hosts/{slug(host)}")
-    papers.push(Paper { name: "{name}.txt", text: host_sheet.text(plan, host) })
+    papers.push(Paper { name: "{name}.txt", text: host_sheet.text(plan, host, shared_days) })
   }
 
   for departure in plan.departures() {
