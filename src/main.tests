@@ -297,6 +297,27 @@ test "guests get a table if there's time for one after an earlier bill" with sce
   })
 }
 
+test "a pasted Arabic name is read without its direction marks" with scenarios {
+  with_example(() => {
+    write_day(
+      flights: ["EK 653,2027-01-10,09:55,airport,120"],
+      runs: ["B1,boat,resort,airport,2027-01-10,06:15,island,110,10"],
+      parties: [
+        "\u{200e}101,\u{200f}عائلة المنصوري\u{61c},5,Aminath,ar,EK 653\u{200e},\u{200f}2027-01-10",
+      ],
+    )
+    expect run_command("in out") == CommandResult {
+      stdout: """
+        Villa  Guests  Flight  Runs  Leaves
+        101         5  EK 653  B1    Sun 2027-01-10 06:15 island time
+
+        """,
+    }
+
+    expect contents("out/hosts/aminath.txt").lines().has("Villa 101 (5 guests): عائلة المنصوري")
+  })
+}
+
 test "a misspelled stop is pointed out" with scenarios {
   with_example(() => {
     change("in/runs.csv", "resort,Lagoon", "resort,Lagon")
