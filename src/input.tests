@@ -280,27 +280,52 @@ test "a language that has no letter is refused" {
 
 const example = embed "../example/"
 
+fn example_files() -> Map<Text, Text> {
+  Map.of(example, ((name, bytes)) => (Text(name), bytes.utf8_lossy()))
+}
+
+fn tables_in(files: Map<Text, Text>) -> Tables {
+  Tables {
+    flights: files["flights.csv"],
+    runs: files["runs.csv"],
+    daylight: files["daylight.csv"],
+    parties: files["parties.csv"],
+  }
+}
+
+test "direction marks change nothing, wherever they are in any CSV file" {
+  mark = each("\u{200e}", "\u{200f}", "\u{61c}")
+  var files = example_files()
+  edit marked = files[each("flights.csv", "runs.csv", "daylight.csv", "parties.csv")]
+  marked = "{mark}{marked.char_list().map(char => "{char}{mark}").join("")}"
+  expect parsed(tables_in(files)) == parsed(tables_in(example_files()))
+}
+
+test "a name that's only direction marks is blank" {
+  expect mistakes_in(tables(parties: ["1,\u{200f} \u{200e},2,Ali,en,EK 653,2027-01-10"]))
+    == ["parties.csv: line 2: name can't be blank"]
+}
+
+test "a name can't hold any other control character" {
+  control = each("\t", "\u{1b}", "\u{2028}", "\u{202b}", "\u{202e}", "\u{2067}")
+  expect mistakes_in(tables(parties: ["1,A{control}nn,2,Ali,en,EK 653,2027-01-10"]))
+    == ["parties.csv: line 2: name can't hold line breaks or control characters"]
+}
+
 test "a damaged file is refused or planned, and never crashes the program" (
   which: u8,
   position: u16,
   typed: Char?,
 ) {
-  var files = Map.of(example, ((name, bytes)) => (Text(name), bytes.utf8_lossy()))
+  var files = example_files()
   edit damaged = files[files.keys()[Int(which) % files.size]]
   var chars = damaged.char_list()
   at = Int(position) % chars.size
   if typed is some(char) { chars[at] = char } else { chars.truncate(at) }
   damaged = chars.map(char => "{char}").join("")
 
-  given = Tables {
-    flights: files["flights.csv"],
-    runs: files["runs.csv"],
-    daylight: files["daylight.csv"],
-    parties: files["parties.csv"],
-  }
-
   place = resort.parse(files["resort.json"]) catch _ { return }
-  day = parse(given, place) catch e {
+  day = parse(tables_in(files), place) catch e {
     expect not e.messages.is_empty()
     return
   }
