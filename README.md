@@ -28,7 +28,8 @@ folder that holds any other files.
 ## The input
 Copy [example/](example) and edit it. The CSV files are UTF-8, and may have extra columns. Dates are
 written as `2027-01-10`, and times as `09:30`. A row's `clock` is `island` or `airport`, and says
-which clock its date and times are on.
+which clock its date and times are on. In the CSV files, the invisible direction marks that come with
+pasted Arabic (U+200E, U+200F and U+061C) are ignored.
 
 | File | Columns |
 |-|-|

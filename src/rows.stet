@@ -21,10 +21,11 @@ pub fn read_all<T: csv.Csv + Owned>(
   optional: [Str] = [],
   spell_checked: [Str] = [],
 ) -> List<Row<T>> {
+  visible = without_direction_marks(text)
   var rows = List<Row<T>>()
   {
-    separator = csv.guess_separator(text)
-    var reader = csv.named_reader(text, separator)
+    separator = csv.guess_separator(visible)
+    var reader = csv.named_reader(visible, separator)
     reader.rename_columns(name => name.trim().lower_ascii())
     if count_rows(reader.names, separator) > 0 {
       mistakes.messages.push("{file}: line {reader.line}: {joined_rows}")
@@ -67,6 +68,11 @@ pub fn read_all<T: csv.Csv + Owned>(
   }
 
   rows
+}
+
+// These invisible marks come along with text that's pasted from a right-to-left document.
+fn without_direction_marks(text: Str) -> Text {
+  text.replace("\u{200e}", "").replace("\u{200f}", "").replace("\u{61c}", "")
 }
 
 // Two stray quotes, such as ditto marks, make one cell of all the lines between them. This counts
