@@ -1,22 +1,9 @@
 # Notes
 
 ## Open questions about the spec
-- **What is a "boat connection"?** It's taken to mean that a transfer may be several confirmed runs
-  in a row, such as a boat to a seaplane platform and then a seaplane, with time to change.
-- **Which transfer is best?** It's taken to be the one that leaves the island last.
-- **Who stays behind when seats run out?** Parties with an earlier check-in are seated first, since
-  there's less time to find them another run. Only a party with `keep_runs` comes before them.
-- **Which languages?** The spec names none. Nine are built in, and any other code is refused as a
-  mistake, so that nobody gets English without their host choosing it.
 - **What if a kept party's first run leaves twice on its `keep_date`?** A B9 listed for the 9th at
   23:30 airport time and one listed for the 10th at 06:00 can both leave on the island's 10th. If both
   suit its flight, the party may get either, with no warning, as only a later run gets one.
-- **Do guests and hosts need time to get about?** None is allowed between the meal, the bill and the
-  luggage pickup, and a host may be due at several villas in the same minute.
-- **Is the command run again during the day?** It doesn't know the time, so it may put a party that
-  isn't kept on a run that has already left.
-- **Must a sold-out day always be packed perfectly?** The search gives up after 10,000 moves for a
-  party, and reports that no room was found. Searching longer finds more ways, but is much slower.
 
 ## Rules that must always hold
 1. Nobody is sent on a transfer that reaches the airport after their check-in time, or that has a
@@ -37,10 +24,17 @@
 ## Other rules
 - Every limit includes its last minute: guests may reach the desks at the check-in time, and a
   seaplane may land at last light.
+- A transfer may be several confirmed runs in a row, such as a boat to a seaplane platform and then a
+  seaplane, with time to change.
+- The best transfer is the one that leaves the island last.
+- When seats run out, kept parties are seated first, and then those with an earlier check-in.
 - Of parties with the same check-in time, the larger is seated first, and then the one listed first.
 - A party may be moved to an earlier run to make room for another, but never left with none.
 - Two parties trade transfers where that gives the later flight the later run, and both fit.
 - Of transfers that leave together, the one with the fewest changes is best, and then the quickest.
+- The search for room gives up after 10,000 moves for a party, and reports that no room was found.
+- The command doesn't know the time of day, so a party that isn't kept may be put on a run that has
+  already left.
 - The same input always gives the same papers.
 - A seaplane that's outside daylight, or a run to or from a stop that connects with nothing, is left
   unused with a warning. That alone doesn't change the exit code.
@@ -50,9 +44,12 @@
 - If no meal fits around that bill, the meal is the one that ends latest by the luggage pickup, and the
   bill is as late as it can be before it. If none fits even so, the bill stays and the meal is packed.
 - Of meals that would end together, breakfast comes before lunch, and lunch before dinner.
+- No walking time is allowed between the meal, the bill and the luggage pickup, and a host may be due
+  at several villas in the same minute.
 - A venue's hours are the same each day, and end by 24:00.
 - Times are on the island's clock until guests reach the airport, and on the airport's from then on.
   One offset covers the whole input.
+- Nine languages are built in. Any other code is a mistake, so nobody gets English by default.
 - The staff's papers are in English. A letter's file has the island date on which the party leaves
   its villa, and a second party from that villa that day gets `_2`.
 - When several parties of one villa have tasks on one island date, whoever their hosts are, each of
