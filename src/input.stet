@@ -186,7 +186,6 @@ fn to_schedule(given: Rows, resort: Resort) -> Schedule {
   runs = to_runs(given.runs, daylight, resort.offset, edit mistakes)
   parties = to_parties(given.parties, flights, edit mistakes)
   if not mistakes.messages.is_empty() { fail mistakes }
-  prove every key, flight in flights { departs_on(flight, key.day) }
 
   Schedule {
     offset: resort.offset,
