@@ -106,7 +106,8 @@ The proofs are about runs of the program that finish. None says that it won't cr
 - The text of the papers. Every date and time of a departure in the letters, run sheets and jetty
   list is compared with the plan, for any offset and at every hour of the day. Every time names its
   clock, and each party with no transfer is reported with its reason.
-- Which of a host's task lines name their party.
+- Which of a host's task lines name their party, and when a kept party is warned about.
+- Which of two meals that end together is taken.
 - That each phrase in each language is the one in src/letters/wording/.
 - That room is made for a party by moving others, who comes first when seats run out, and which of
   two transfers that leave together is taken. Fitting parties into runs is a search that gives up in
