@@ -1,9 +1,14 @@
 # Notes
 
 ## Open questions about the spec
-- **What if a kept party's first run leaves twice on its `keep_date`?** A B9 listed for the 9th at
-  23:30 airport time and one listed for the 10th at 06:00 can both leave on the island's 10th. If both
-  suit its flight, the party may get either, with no warning, as only a later run gets one.
+- **Does a party that has left get its own runs back?** If its connection is canceled, its letter is
+  taken back. If a later revision lists the connection again, it gets those runs, ahead of others, and
+  a `new` letter with its old times, though some are past.
+- **Has a party left if its boat turns out to be delayed?** Once a revision counts it as having left,
+  so do all later ones, even if the run is retimed to after `--now`. Only `keep_runs` can move it.
+- **What is "too late" when seats are short as well?** It's the reason when every transfer that's
+  large enough for the party is past, full or not. If one that's still to come is full, or the party's
+  own runs are, the reason is "no room".
 
 ## Rules that must always hold
 1. Nobody is sent on a transfer that reaches the airport after their check-in time, or that has a
@@ -14,12 +19,19 @@
 5. Every printed time says which clock it uses, and it and its date are right on that clock.
 6. No party is forgotten: each has a letter, or the staff are told that it has no transfer, and why.
 7. Guests can do all that their letter asks: the meal and the bill fall within opening hours, don't
-   overlap, and are over before the luggage is collected.
+   overlap, and are over before the luggage is collected. Only if `--now` leaves the desk no time is
+   the bill settled at the villa, at the luggage pickup.
 8. No party is left behind while a transfer that it may take has room for it.
 9. A kept party leaves on its kept runs on its kept date, or the staff are told that it has no
    transfer.
 10. A party's flight departs on its `flight_date`, by the airport's clock.
-11. Guests get a packed meal only when no meal would fit with the bill at any time.
+11. Guests get a packed meal only when no meal would fit with the bill at any time that's open to them.
+12. Every sent letter is still right in every word, or the staff are told to replace it or take it back.
+13. A revision never moves a party whose runs still serve and have room. Seats go first to parties that
+    have left, then to kept ones, then to others that hold their runs.
+14. A party given other runs, or its first, is asked to do nothing before `--now`.
+15. A party that has left never gets other runs, in that revision or a later one, unless `keep_runs`
+    names them.
 
 ## Other rules
 - Every limit includes its last minute: guests may reach the desks at the check-in time, and a
@@ -29,11 +41,12 @@
 - The best transfer is the one that leaves the island last.
 - When seats run out, kept parties are seated first, and then those with an earlier check-in.
 - Of parties with the same check-in time, the larger is seated first, and then the one listed first.
-- A party may be moved to an earlier run to make room for another, but never left with none.
-- Two parties trade transfers where that gives the later flight the later run, and both fit.
+- A party that doesn't hold its runs may be moved to an earlier one to make room for another, but never
+  left with none.
+- Two such parties trade transfers where that gives the later flight the later run, and both fit.
 - Of transfers that leave together, the one with the fewest changes is best, and then the quickest.
 - The search for room gives up after 10,000 moves for a party, and reports that no room was found.
-- The command doesn't know the time of day, so a party that isn't kept may be put on a run that has
+- Without `--now`, the command doesn't know the time of day, so a party may be put on a run that has
   already left.
 - The same input always gives the same papers.
 - A seaplane that's outside daylight, or a run to or from a stop that connects with nothing, is left
@@ -68,3 +81,15 @@
   another row, with every column and a date.
 - Lengths of time are at most a week, parties and seats at most 9,999, and the offset under a day.
 - Edits to the saved papers are lost at the next run. The output folder's parent has to exist.
+- A party whose first run is no longer listed hasn't left, unless an earlier revision found that it had.
+  One that has left is remembered even while it's missing from parties.csv.
+- A party that has left, and whose `keep_runs` or `keep_date` names other runs, is seated with those that
+  have left. If it gets those runs, it no longer counts as having left. If not, it gets the usual
+  reasons. Any other that has left and has no transfer gets "already left", even for lack of room.
+- A party holds its whole transfer or none of it, so a new connection from the same boat is "other runs".
+- A party that holds retimed runs has its times worked back as usual, even to before `--now`.
+- The bill isn't moved to the villa to make time for a meal.
+- A letter is compared with its file in the `--sent` folder, so one that was edited there is replaced.
+  A folder that lacks one of its letters is a mistake, and so is an OUTPUT inside it.
+- A listed party's letter is on its present host's sheet, to deliver, replace or take back.
+- A party whose letter was taken back has none, so its next is `new`.
