@@ -48,8 +48,8 @@ pasted Arabic (U+200E, U+200F and U+061C) are ignored.
 - **Changing the input can move other parties to other runs.** Once a party has its letter, put its
   runs in `keep_runs`, as in `D1+S2`, and in `keep_date` the island date on which the first leaves, as
   the summary prints them. It's then seated first, on those runs on that date or not at all. A row
-  with only one of the two is a mistake. If a later run of the chain would do on two dates, the party
-  may get either, and a warning says so. There's no warning if its runs are retimed, so check its
+  with only one of the two is a mistake. If a later run of the chain would do on two dates, or the first
+  fits twice on `keep_date`, the party may get either, and a warning says so. There's no warning if its runs are retimed, so check its
   letter then.
 
 `resort.json` has the resort's `name`, and these:

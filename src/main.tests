@@ -230,6 +230,24 @@ test "keep_runs whose later run fits two dates is pointed out" with scenarios {
   })
 }
 
+test "keep_runs whose first run fits twice on keep_date is pointed out" with scenarios {
+  with_example(() => {
+    write_day(
+      flights: ["EK 653,2027-01-10,09:55,airport,120"],
+      runs: [
+        "B9,boat,resort,airport,2027-01-09,23:30,airport,110,6",
+        "B9,boat,resort,airport,2027-01-10,05:00,airport,110,6",
+      ],
+      parties: ["1,Ann,2,Ali,en,EK 653,2027-01-10,B9,2027-01-10"],
+      more_columns: ",keep_runs,keep_date",
+    )
+    outcome = run_command("in out")
+    expect outcome.exit_code == 0
+    expect outcome.stderr.lines()
+      == ["Check the letter for Villa 1 (2 guests): Ann: its keep_runs fits more than one date"]
+  })
+}
+
 test "the date on a ticket doesn't pick the night before's flight" with scenarios {
   with_example(() => {
     write_day(

@@ -110,12 +110,11 @@ pub fn obstacle(schedule: Schedule, party: Party) -> Obstacle {
   if allowed.any(legs => can_hold(schedule, legs, party)) { :full } else { :too_large }
 }
 
-// Only the first kept run has a date, so a later one's name may fit runs on two.
+// Only the first kept run has a date, so a later one's name may fit runs on two. So may the
+// first's, if they're listed for different dates but leave on the same one by the island's clock.
 pub fn is_kept_loosely(schedule: Schedule, party: Party) -> Bool {
   if party.kept is none { return false }
-  allowed =
-    transfers.for_flight(schedule, party.flight).filter(legs => is_allowed(schedule, legs, party))
-  allowed.any(legs => legs[1..] != allowed[0][1..])
+  transfers.for_flight(schedule, party.flight).count(legs => is_allowed(schedule, legs, party)) > 1
 }
 
 fn is_allowed(schedule: Schedule, legs: [Size], party: Party) -> Bool {
