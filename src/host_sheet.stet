@@ -83,6 +83,7 @@ fn describe(action: Action) -> Text {
   match action {
     :meal(meal, venue) => "Table for {meal.name} at {venue}"
     :bill(venue) => "Settle the bill at {venue}"
+    :bill_at_villa => "Settle the bill at the villa"
     :luggage => "Collect the luggage"
     :leave_villa => "Meet the guests at the villa"
     :at_jetty => "Be at the jetty"

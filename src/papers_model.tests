@@ -63,7 +63,10 @@ fn Event.new(at: Instant, clock: WallClock, guest_words: Str, host_words: Str) -
 fn tasks(departure: Departure) -> List<Event> {
   before = departure.preparations
   events: List<Event> = [
-    Event(before.bill.starts, :island, "bill at Palm Lounge", "bill at Palm Lounge"),
+    match before.bill {
+      some(visit) => Event(visit.starts, :island, "bill at Palm Lounge", "bill at Palm Lounge")
+      none => Event(before.luggage, :island, "bill at your villa", "bill at the villa")
+    },
     Event(before.luggage, :island, "your luggage", "the luggage"),
     Event(before.leaves_villa, :island, "meets you", "Meet the guests"),
     Event(before.at_jetty, :island, "the jetty", "the jetty"),

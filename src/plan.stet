@@ -49,9 +49,9 @@ spec fn describes(outcome: Outcome, seating: Seating, index: Int, routine: Routi
 spec fn has_right_times(departure: Departure, schedule: Schedule, routine: Routine) -> Bool {
   Departure { party, legs, preparations, at_check_in } = departure
   leaves = schedule.runs[legs[0]].leaves
-  routine.is_followed_by(preparations, leaves, schedule.offset)
-    and routine.allows_nothing_later(preparations, leaves, schedule.offset)
-    and routine.packs_only_if_needed(preparations, leaves, schedule.offset)
+  routine.is_followed_by(preparations, leaves, schedule.offset, none)
+    and routine.allows_nothing_later(preparations, leaves, schedule.offset, none)
+    and routine.packs_only_if_needed(preparations, leaves, schedule.offset, none)
     and at_check_in.minute == transfers.reaches_desks(schedule, schedule.runs[legs[legs.size - 1]])
     // Nobody is asked to come for a run that has gone, or to reach a desk that has closed.
     and preparations.at_jetty.minute <= leaves.minute
@@ -86,7 +86,7 @@ fn outcome_for(seating: Seating, index: Size, routine: Routine) -> Outcome {
   :leaving(Departure {
     party,
     legs,
-    preparations: routine.work_back(schedule.runs[legs[0]].leaves, schedule.offset),
+    preparations: routine.work_back(schedule.runs[legs[0]].leaves, schedule.offset, none),
     at_check_in: transfers.at_check_in(schedule, schedule.runs[legs[legs.size - 1]]),
   })
 }

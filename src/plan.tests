@@ -4,7 +4,7 @@ test "opening hours are kept on the island's clock when it's behind the airport'
   plan = example.planned([(`airport": 60`, `airport": -60`), ("06:15,island", "04:15,island")])
   first = plan.departures()[0].preparations
   expect shown(first.luggage) == "2027-01-10 03:30 island"
-  expect shown(first.bill.starts) == "2027-01-09 21:45 island"
+  expect first.bill.map(visit => shown(visit.starts)) == "2027-01-09 21:45 island"
 
   // Its seaplane leaves at 15:30 on the island's clock.
   on_s3 = plan.departures().first_where(each => each.party.villa == "207") else panic("no letter")

@@ -26,7 +26,7 @@ pub data Sitting { meal: Meal, visit: Visit }
 
 pub data Preparations {
   sitting: Sitting?,  // If no meal fits, the party is given a packed one at the jetty.
-  bill: Visit,
+  bill: Visit?,  // If the desk has no time left, it's settled at the villa, at the luggage pickup.
   luggage: Instant,
   leaves_villa: Instant,
   at_jetty: Instant,
@@ -42,6 +42,12 @@ spec fn Venue.has_time_from(self, start: Int, offset: Int) -> Bool {
 spec fn can_be_made(visit: Visit, offset: Int) -> Bool {
   visit.ends.minute - visit.starts.minute == visit.venue.minutes
     and visit.venue.has_time_from(visit.starts.minute, offset)
+}
+
+// For a party that was given its runs in a revision, every venue counts as shut before `since`.
+fn Visit.is_from(self, since: Instant?) -> Bool {
+  earliest = since else return true
+  earliest.minute <= @starts.minute
 }
 
 // The last visit that's over by the deadline, which may be on the day before.
@@ -90,43 +96,72 @@ fn Service.last_sitting_by(self, deadline: Instant, offset: Offset) -> Sitting {
   Sitting { meal: @meal, visit: @venue.last_visit(deadline, offset) }
 }
 
+// The party could settle its bill at the desk from this minute.
+spec fn Routine.could_bill(
+  self,
+  start: Int,
+  luggage: Instant,
+  offset: Int,
+  since: Instant?,
+) -> Bool {
+  @bill_desk.has_time_from(start, offset)
+    and start + @bill_desk.minutes <= luggage.minute
+    and if since is some(earliest) { earliest.minute <= start }
+}
+
 // The times keep the resort's allowances, and guests can do all that they're asked to.
 pub spec fn Routine.is_followed_by(
   self,
   before: Preparations,
   run_leaves: Instant,
   offset: Int,
+  since: Instant?,
 ) -> Bool {
   Preparations { sitting, bill, luggage, leaves_villa, at_jetty } = before
   run_leaves.minute - at_jetty.minute == @allowances.boarding_minutes
     and at_jetty.minute - leaves_villa.minute == @allowances.villa_to_jetty_minutes
     and leaves_villa.minute - luggage.minute == @allowances.luggage_minutes
-    and bill.venue == @bill_desk
-    and can_be_made(bill, offset)
-    and bill.ends.minute <= luggage.minute
+    and if bill is some(at_desk) {
+      at_desk.venue == @bill_desk
+        and can_be_made(at_desk, offset)
+        and @could_bill(at_desk.starts.minute, luggage, offset, since)
+    } else {
+      since is not none and every start: Int { not @could_bill(start, luggage, offset, since) }
+    }
     and if sitting is some(Sitting { meal, visit }) {
       @services.has(Service { meal, venue: visit.venue })
         and can_be_made(visit, offset)
         and visit.ends.minute <= luggage.minute
         and run_leaves.minute - visit.ends.minute <= @allowances.longest_meal_gap_minutes
-        and (visit.ends.minute <= bill.starts.minute or bill.ends.minute <= visit.starts.minute)
+        and if since is some(earliest) { earliest.minute <= visit.starts.minute }
+        and if bill is some(at_desk) {
+          visit.ends.minute <= at_desk.starts.minute or at_desk.ends.minute <= visit.starts.minute
+        }
     }
 }
 
 // A meal from this minute would be served, end by the luggage pickup, and not be too long before
-// the run. The bill is left out, as it can always be settled earlier.
+// the run. The bill can always be settled earlier, unless the venues are shut until `since`.
 spec fn Routine.could_serve(
   self,
   service: Service,
   start: Int,
-  luggage: Instant,
+  before: Preparations,
   run_leaves: Instant,
   offset: Int,
+  since: Instant?,
 ) -> Bool {
   end = start + service.venue.minutes
   service.venue.has_time_from(start, offset)
-    and end <= luggage.minute
+    and end <= before.luggage.minute
     and run_leaves.minute - end <= @allowances.longest_meal_gap_minutes
+    and if since is some(earliest) {
+      earliest.minute <= start
+        and (before.bill is none or any bill: Int {
+          @could_bill(bill, before.luggage, offset, since)
+            and (bill + @bill_desk.minutes <= start or end <= bill)
+        })
+    }
 }
 
 // Nobody gets a packed meal while a restaurant has time for them.
@@ -135,10 +170,11 @@ pub spec fn Routine.packs_only_if_needed(
   before: Preparations,
   run_leaves: Instant,
   offset: Int,
+  since: Instant?,
 ) -> Bool {
   before.sitting is not none or every service in @services {
     every start: Int {
-      not @could_serve(service, start, before.luggage, run_leaves, offset)
+      not @could_serve(service, start, before, run_leaves, offset, since)
     }
   }
 }
@@ -156,24 +192,30 @@ spec fn Routine.is_last_bill(self, bill: Visit, deadline: Instant, offset: Int) 
 }
 
 // The bill is as late as it can be, and so is the meal around it. Only if no meal fits around that
-// bill is the meal as late as it can be, and then the bill before the meal.
+// bill is the meal as late as it can be, and then the bill before the meal. With the bill at the
+// villa, the meal is as late as it can be.
 pub spec fn Routine.allows_nothing_later(
   self,
   before: Preparations,
   run_leaves: Instant,
   offset: Int,
+  since: Instant?,
 ) -> Bool {
   Preparations { sitting, bill, luggage, .. } = before
   any last_bill: Visit {
     @is_last_bill(last_bill, luggage, offset)
-      and (bill == last_bill
-        or (sitting is some(meal) and @is_last_bill(bill, meal.visit.starts, offset)))
+      and if bill is some(at_desk) {
+        at_desk == last_bill
+          or (sitting is some(meal) and @is_last_bill(at_desk, meal.visit.starts, offset))
+      }
       and every service in @services {
         every start: Int {
           is_no_later =
             sitting is some(chosen) and start + service.venue.minutes <= chosen.visit.ends.minute
-          if @could_serve(service, start, luggage, run_leaves, offset) {
-            if service.fits(start, last_bill, luggage, offset) {
+          if @could_serve(service, start, before, run_leaves, offset, since) {
+            if bill is none {
+              is_no_later
+            } else if service.fits(start, last_bill, luggage, offset) {
               bill == last_bill and is_no_later
             } else {
               bill == last_bill or is_no_later
@@ -184,32 +226,51 @@ pub spec fn Routine.allows_nothing_later(
   }
 }
 
-pub fn Routine.work_back(self, run_leaves: Instant, offset: Offset) -> Preparations {
-  claim @is_followed_by(result, run_leaves, offset)
-  claim @allows_nothing_later(result, run_leaves, offset)
-  claim @packs_only_if_needed(result, run_leaves, offset)
+pub fn Routine.work_back(
+  self,
+  run_leaves: Instant,
+  offset: Offset,
+  since: Instant?,
+) -> Preparations {
+  claim @is_followed_by(result, run_leaves, offset, since)
+  claim @allows_nothing_later(result, run_leaves, offset, since)
+  claim @packs_only_if_needed(result, run_leaves, offset, since)
 
   at_jetty = run_leaves.minus(@allowances.boarding_minutes)
   leaves_villa = at_jetty.minus(@allowances.villa_to_jetty_minutes)
   luggage = leaves_villa.minus(@allowances.luggage_minutes)
   var bill = @bill_desk.last_visit(luggage, offset)
-  var sitting =
-    @best_sitting(@services.map(service => service.last_sitting(bill, luggage, offset)), run_leaves)
+  latest = @services.map(service => service.last_sitting_by(luggage, offset))
+  if not bill.is_from(since) {
+    sitting = @best_sitting(latest, run_leaves, since)
+    return Preparations { sitting, bill: none, luggage, leaves_villa, at_jetty }
+  }
+
+  around_bill = @services.map(service => service.last_sitting(bill, luggage, offset))
+  var sitting = @best_sitting(around_bill, run_leaves, since)
   if sitting is none {
     // A meal may still fit, if the bill makes way for it.
-    sitting =
-      @best_sitting(@services.map(service => service.last_sitting_by(luggage, offset)), run_leaves)
+    after_bill =
+      latest.filter(meal => @bill_desk.last_visit(meal.visit.starts, offset).is_from(since))
+    sitting = @best_sitting(after_bill, run_leaves, since)
     if sitting is some(meal) { bill = @bill_desk.last_visit(meal.visit.starts, offset) }
   }
 
   Preparations { sitting, bill, luggage, leaves_villa, at_jetty }
 }
 
-// The one that ends last, unless even that's too long before the run. A tie goes to the first.
-fn Routine.best_sitting(self, sittings: [Sitting], run_leaves: Instant) -> Sitting? {
+// The one that ends last, of those that aren't past or too long before the run. A tie goes to the
+// first.
+fn Routine.best_sitting(
+  self,
+  sittings: [Sitting],
+  run_leaves: Instant,
+  since: Instant?,
+) -> Sitting? {
   sittings
-    .filter(
-      each => run_leaves.minute - each.visit.ends.minute <= @allowances.longest_meal_gap_minutes
-    )
+    .filter(each => {
+      each.visit.is_from(since)
+        and run_leaves.minute - each.visit.ends.minute <= @allowances.longest_meal_gap_minutes
+    })
     .max_by(each => each.visit.ends.minute)
 }

@@ -24,11 +24,14 @@ fn usual() -> Routine {
 // The meal and the bill for a run that leaves at this time on the 10th, on the island's clock.
 fn before(leaves: Str) -> Text { worked_back(usual(), leaves) }
 
-fn worked_back(routine: Routine, leaves: Str) -> Text {
-  run_leaves = WallClock.island.instant(20_828, clocks.parse_time(leaves) else panic("a time"), 60)
-  Preparations { sitting, bill, .. } = routine.work_back(run_leaves, 60)
+fn on_the_10th(text: Str) -> Instant {
+  WallClock.island.instant(20_828, clocks.parse_time(text) else panic("a time"), 60)
+}
+
+fn worked_back(routine: Routine, leaves: Str, since: Instant? = none) -> Text {
+  Preparations { sitting, bill, .. } = routine.work_back(on_the_10th(leaves), 60, since)
   meal = sitting.map(each => "{each.meal.name} {shown(each.visit.starts)}") else "packed"
-  "{meal}, bill {shown(bill.starts)}"
+  "{meal}, bill {bill.map(visit => shown(visit.starts)) else "at the villa"}"
 }
 
 fn shown(instant: Instant) -> Text {
@@ -72,6 +75,26 @@ test "of two meals that end together, the first listed is taken, whether or not 
   expect worked_back(routine, "12:45") == "breakfast 11:00 on the 10th, bill 10:45 on the 10th"
 }
 
+// For a party that's given its run at `now`, on the same day.
+fn given_at(now: Str, leaves: Str) -> Text { worked_back(usual(), leaves, on_the_10th(now)) }
+
+test "nothing is asked of a party before it's given its run" {
+  expect given_at("08:15", "10:00") == "breakfast 08:15 on the 10th, bill 09:00 on the 10th"
+  expect given_at("08:16", "10:00") == "packed, bill 09:00 on the 10th"
+  expect given_at("09:00", "10:00") == "packed, bill 09:00 on the 10th"
+  expect given_at("09:01", "10:00") == "packed, bill at the villa"
+}
+
+test "the bill makes way for a meal only if that doesn't put it in the past" {
+  expect given_at("12:15", "14:15") == "lunch 12:30 on the 10th, bill 12:15 on the 10th"
+  expect given_at("12:16", "14:15") == "packed, bill 13:15 on the 10th"
+}
+
+test "guests who settle at the villa still get a table, if there's time for one" {
+  expect given_at("07:29", "08:59") == "breakfast 07:29 on the 10th, bill at the villa"
+  expect given_at("07:30", "08:59") == "packed, bill at the villa"
+}
+
 // Tries each minute in turn, going back from the deadline.
 fn latest_start(venue: Venue, deadline: Int, offset: Int, is_free: fn(Int) -> Bool) -> Int {
   var start = deadline - venue.minutes
@@ -84,12 +107,14 @@ fn latest_start(venue: Venue, deadline: Int, offset: Int, is_free: fn(Int) -> Bo
 
 data ModelMeal { meal: Meal, start: Int, end: Int }
 
-// The meal that ends last, of those that keep clear of a bill at `bill_start`, if that's given.
+// The meal that ends last, of those that start no sooner than `earliest`, and keep clear of a bill
+// at `bill_start`, if that's given.
 fn latest_meal(
   routine: Routine,
   leaves: Int,
   luggage: Int,
   offset: Int,
+  earliest: Int,
   bill_start: Int?,
 ) -> ModelMeal? {
   var best: ModelMeal? = none
@@ -101,7 +126,7 @@ fn latest_meal(
     })
 
     end = start + length
-    if end + routine.allowances.longest_meal_gap_minutes < leaves { continue }
+    if start < earliest or end + routine.allowances.longest_meal_gap_minutes < leaves { continue }
     if best is some(other) and other.end >= end { continue }
     best = ModelMeal { meal: service.meal, start, end }
   }
@@ -109,20 +134,33 @@ fn latest_meal(
   best
 }
 
-fn check_against_model(routine: Routine, minute: DayMinute, offset: Offset) {
-  leaves = WallClock.airport.instant(20_828, minute, offset)
-  Preparations { sitting, bill, luggage, .. } = routine.work_back(leaves, offset)
+// How long before its luggage pickup a party was given its run, which may since have been retimed.
+type Notice = Int where -60 <= it <= 3000
 
-  var bill_start = latest_start(routine.bill_desk, luggage.minute, offset, _ => true)
-  var meal = latest_meal(routine, leaves.minute, luggage.minute, offset, bill_start)
-  if meal is none {
-    meal = latest_meal(routine, leaves.minute, luggage.minute, offset, none)
+fn check_against_model(routine: Routine, minute: DayMinute, offset: Offset, notice: Notice?) {
+  leaves = WallClock.airport.instant(20_828, minute, offset)
+  since = notice.map(minutes => routine.work_back(leaves, offset, none).luggage.minus(minutes))
+  Preparations { sitting, bill, luggage, .. } = routine.work_back(leaves, offset, since)
+
+  desk = routine.bill_desk
+  earliest = since?.minute else 0
+  last_bill = latest_start(desk, luggage.minute, offset, _ => true)
+  var bill_start: Int? = if last_bill >= earliest { last_bill } else { none }
+  var meal = latest_meal(routine, leaves.minute, luggage.minute, offset, earliest, bill_start)
+  if meal is none and bill_start is not none {
+    var first_bill = earliest
+    while not desk.opens <= (first_bill + offset).floor_mod(1440) <= desk.closes - desk.minutes {
+      first_bill += 1
+    }
+
+    meal =
+      latest_meal(routine, leaves.minute, luggage.minute, offset, first_bill + desk.minutes, none)
     if meal is some(found) {
-      bill_start = latest_start(routine.bill_desk, found.start, offset, _ => true)
+      bill_start = latest_start(desk, found.start, offset, _ => true)
     }
   }
 
-  expect bill.starts.minute == bill_start
+  expect bill?.starts.minute == bill_start
   expect meal == sitting.map(each => ModelMeal {
     meal: each.meal,
     start: each.visit.starts.minute,
@@ -134,10 +172,13 @@ test "the bill and the meal are as late as they can be" (
   routine: Routine,
   minute: DayMinute,
   offset: Offset,
+  notice: Notice,
 ) {
-  check_against_model(routine, minute, offset)
+  check_against_model(routine, minute, offset, notice: none)
+  check_against_model(routine, minute, offset, notice: notice)
 }
 
 test "with the usual hours, the bill and the meal are right for a run at any minute" {
-  for minute in 0..1440 { check_against_model(usual(), minute, 60) }
+  notice: Notice? = each(none, 0, 15, 60, 75, 105, 600)
+  for minute in 0..1440 { check_against_model(usual(), minute, 60, notice) }
 }

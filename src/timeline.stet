@@ -8,6 +8,7 @@ import ./schedule { Flight, Run }
 pub type Action =
   | meal(Meal, venue: Text)
   | bill(venue: Text)
+  | bill_at_villa
   | luggage
   | leave_villa
   | at_jetty
@@ -29,7 +30,10 @@ fn at_airport(at: Instant, take action: Action) -> Step { Step { at, clock: :air
 pub fn preparations(departure: Departure) -> List<Step> {
   before = departure.preparations
   var steps: List<Step> = [
-    on_island(before.bill.starts, :bill(before.bill.venue.name)),
+    match before.bill {
+      some(visit) => on_island(visit.starts, :bill(visit.venue.name))
+      none => on_island(before.luggage, :bill_at_villa)
+    },
     on_island(before.luggage, :luggage),
     on_island(before.leaves_villa, :leave_villa),
     on_island(before.at_jetty, :at_jetty),

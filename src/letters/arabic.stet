@@ -36,6 +36,7 @@ fn describe(action: Action) -> Text {
     :meal(:lunch, venue) => "الغداء في {apart(venue)}"
     :meal(:dinner, venue) => "العشاء في {apart(venue)}"
     :bill(venue) => "يُرجى تسديد الفاتورة في {apart(venue)}"
+    :bill_at_villa => "يُرجى تسديد الفاتورة في الفيلا"
     :luggage => "نستلم أمتعتكم من الفيلا"
     :leave_villa => "نصطحبكم من الفيلا"
     :at_jetty => "الوصول إلى المرسى"

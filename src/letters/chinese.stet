@@ -30,6 +30,7 @@ fn describe(action: Action) -> Text {
     :meal(:lunch, venue) => "在 {venue} 享用午餐"
     :meal(:dinner, venue) => "在 {venue} 享用晚餐"
     :bill(venue) => "请前往 {venue} 结账"
+    :bill_at_villa => "请在您的别墅内结账"
     :luggage => "我们到别墅收取您的行李"
     :leave_villa => "管家到别墅接您"
     :at_jetty => "抵达码头"

@@ -30,6 +30,7 @@ fn describe(action: Action) -> Text {
     :meal(:lunch, venue) => "Lunch at {venue}"
     :meal(:dinner, venue) => "Dinner at {venue}"
     :bill(venue) => "Please settle your bill at {venue}"
+    :bill_at_villa => "Please settle your bill at your villa"
     :luggage => "We collect your luggage from your villa"
     :leave_villa => "Your host meets you at your villa"
     :at_jetty => "You arrive at the jetty"

@@ -37,6 +37,7 @@ fn describe(action: Action) -> Text {
     :meal(:lunch, venue) => "Déjeuner : {venue}"
     :meal(:dinner, venue) => "Dîner : {venue}"
     :bill(venue) => "Merci de régler votre note : {venue}"
+    :bill_at_villa => "Merci de régler votre note à votre villa"
     :luggage => "Nous prenons vos bagages à votre villa"
     :leave_villa => "Votre hôte vous retrouve à votre villa"
     :at_jetty => "Arrivée au ponton"

@@ -37,6 +37,7 @@ fn describe(action: Action) -> Text {
     :meal(:lunch, venue) => "Mittagessen: {venue}"
     :meal(:dinner, venue) => "Abendessen: {venue}"
     :bill(venue) => "Bitte begleichen Sie Ihre Rechnung: {venue}"
+    :bill_at_villa => "Bitte begleichen Sie Ihre Rechnung in Ihrer Villa"
     :luggage => "Wir holen Ihr Gepäck an Ihrer Villa ab"
     :leave_villa => "Wir holen Sie an Ihrer Villa ab"
     :at_jetty => "Ankunft am Steg"

@@ -35,6 +35,7 @@ fn describe(action: Action) -> Text {
     :meal(:lunch, venue) => "Pranzo presso {venue}"
     :meal(:dinner, venue) => "Cena presso {venue}"
     :bill(venue) => "Vi preghiamo di saldare il conto presso {venue}"
+    :bill_at_villa => "Vi preghiamo di saldare il conto nella vostra villa"
     :luggage => "Ritiriamo i bagagli dalla vostra villa"
     :leave_villa => "Veniamo a prendervi alla villa"
     :at_jetty => "Arrivo al pontile"

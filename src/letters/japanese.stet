@@ -31,6 +31,7 @@ fn describe(action: Action) -> Text {
     :meal(:lunch, venue) => "{venue} にてご昼食"
     :meal(:dinner, venue) => "{venue} にてご夕食"
     :bill(venue) => "{venue} にてご精算"
+    :bill_at_villa => "ヴィラにてご精算"
     :luggage => "ヴィラへお荷物をお預かりに伺います"
     :leave_villa => "ホストがヴィラへお迎えに伺います"
     :at_jetty => "桟橋に到着"

@@ -37,6 +37,7 @@ fn describe(action: Action) -> Text {
     :meal(:lunch, venue) => "Обед: {venue}"
     :meal(:dinner, venue) => "Ужин: {venue}"
     :bill(venue) => "Пожалуйста, оплатите счёт: {venue}"
+    :bill_at_villa => "Пожалуйста, оплатите счёт на вашей вилле"
     :luggage => "Мы заберём багаж с вашей виллы"
     :leave_villa => "Мы встретим вас у виллы"
     :at_jetty => "Прибытие на причал"

@@ -36,6 +36,7 @@ fn describe(action: Action) -> Text {
     :meal(:lunch, venue) => "Almuerzo en {venue}"
     :meal(:dinner, venue) => "Cena en {venue}"
     :bill(venue) => "Le rogamos que abone su cuenta en {venue}"
+    :bill_at_villa => "Le rogamos que abone su cuenta en su villa"
     :luggage => "Recogemos el equipaje en su villa"
     :leave_villa => "Pasamos a buscarle a su villa"
     :at_jetty => "Llegada al embarcadero"

@@ -22,6 +22,7 @@ fn every_phrase() -> List<Phrase> {
     :step(:meal(:lunch, "VENUE")),
     :step(:meal(:dinner, "VENUE")),
     :step(:bill("VENUE")),
+    :step(:bill_at_villa),
     :step(:luggage),
     :step(:leave_villa),
     :step(:at_jetty),

@@ -9,6 +9,7 @@ Breakfast at VENUE | الإفطار في [VENUE]
 Lunch at VENUE | الغداء في [VENUE]
 Dinner at VENUE | العشاء في [VENUE]
 Please settle your bill at VENUE | يُرجى تسديد الفاتورة في [VENUE]
+Please settle your bill at your villa | يُرجى تسديد الفاتورة في الفيلا
 We collect your luggage from your villa | نستلم أمتعتكم من الفيلا
 Your host meets you at your villa | نصطحبكم من الفيلا
 You arrive at the jetty | الوصول إلى المرسى

@@ -9,6 +9,7 @@ Breakfast at VENUE | Frühstück: VENUE
 Lunch at VENUE | Mittagessen: VENUE
 Dinner at VENUE | Abendessen: VENUE
 Please settle your bill at VENUE | Bitte begleichen Sie Ihre Rechnung: VENUE
+Please settle your bill at your villa | Bitte begleichen Sie Ihre Rechnung in Ihrer Villa
 We collect your luggage from your villa | Wir holen Ihr Gepäck an Ihrer Villa ab
 Your host meets you at your villa | Wir holen Sie an Ihrer Villa ab
 You arrive at the jetty | Ankunft am Steg

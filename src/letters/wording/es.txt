@@ -9,6 +9,7 @@ Breakfast at VENUE | Desayuno en VENUE
 Lunch at VENUE | Almuerzo en VENUE
 Dinner at VENUE | Cena en VENUE
 Please settle your bill at VENUE | Le rogamos que abone su cuenta en VENUE
+Please settle your bill at your villa | Le rogamos que abone su cuenta en su villa
 We collect your luggage from your villa | Recogemos el equipaje en su villa
 Your host meets you at your villa | Pasamos a buscarle a su villa
 You arrive at the jetty | Llegada al embarcadero

@@ -9,6 +9,7 @@ Breakfast at VENUE | Petit-déjeuner : VENUE
 Lunch at VENUE | Déjeuner : VENUE
 Dinner at VENUE | Dîner : VENUE
 Please settle your bill at VENUE | Merci de régler votre note : VENUE
+Please settle your bill at your villa | Merci de régler votre note à votre villa
 We collect your luggage from your villa | Nous prenons vos bagages à votre villa
 Your host meets you at your villa | Votre hôte vous retrouve à votre villa
 You arrive at the jetty | Arrivée au ponton

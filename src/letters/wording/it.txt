@@ -9,6 +9,7 @@ Breakfast at VENUE | Colazione presso VENUE
 Lunch at VENUE | Pranzo presso VENUE
 Dinner at VENUE | Cena presso VENUE
 Please settle your bill at VENUE | Vi preghiamo di saldare il conto presso VENUE
+Please settle your bill at your villa | Vi preghiamo di saldare il conto nella vostra villa
 We collect your luggage from your villa | Ritiriamo i bagagli dalla vostra villa
 Your host meets you at your villa | Veniamo a prendervi alla villa
 You arrive at the jetty | Arrivo al pontile

@@ -9,6 +9,7 @@ Breakfast at VENUE | VENUE にてご朝食
 Lunch at VENUE | VENUE にてご昼食
 Dinner at VENUE | VENUE にてご夕食
 Please settle your bill at VENUE | VENUE にてご精算
+Please settle your bill at your villa | ヴィラにてご精算
 We collect your luggage from your villa | ヴィラへお荷物をお預かりに伺います
 Your host meets you at your villa | ホストがヴィラへお迎えに伺います
 You arrive at the jetty | 桟橋に到着

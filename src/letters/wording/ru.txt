@@ -9,6 +9,7 @@ Breakfast at VENUE | Завтрак: VENUE
 Lunch at VENUE | Обед: VENUE
 Dinner at VENUE | Ужин: VENUE
 Please settle your bill at VENUE | Пожалуйста, оплатите счёт: VENUE
+Please settle your bill at your villa | Пожалуйста, оплатите счёт на вашей вилле
 We collect your luggage from your villa | Мы заберём багаж с вашей виллы
 Your host meets you at your villa | Мы встретим вас у виллы
 You arrive at the jetty | Прибытие на причал

@@ -9,6 +9,7 @@ Breakfast at VENUE | 在 VENUE 享用早餐
 Lunch at VENUE | 在 VENUE 享用午餐
 Dinner at VENUE | 在 VENUE 享用晚餐
 Please settle your bill at VENUE | 请前往 VENUE 结账
+Please settle your bill at your villa | 请在您的别墅内结账
 We collect your luggage from your villa | 我们到别墅收取您的行李
 Your host meets you at your villa | 管家到别墅接您
 You arrive at the jetty | 抵达码头
