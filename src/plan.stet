@@ -28,7 +28,8 @@ pub type Plan {
   // No party is forgotten, and each is told about the seats that it really has.
   claim @outcomes.size == @seating.schedule.parties.size
   claim every party, outcome in @outcomes { describes(outcome, @seating, party, @routine) }
-  // Nobody is left behind, or sent early, while a transfer that would suit them better has room.
+  // Nobody is left behind, moved off their runs or sent early, while a transfer that would suit
+  // them better has room.
   claim every party in 0..@outcomes.size { planner.has_best_with_room(@seating, party) }
 
 spec fn describes(outcome: Outcome, seating: Seating, index: Int, routine: Routine) -> Bool {

@@ -55,14 +55,15 @@ spec fn are_choices(schedule: Schedule, party: Party, choices: [Transfer]) -> Bo
     }
 }
 
-// If any transfer that the party may take has room for it, the party has one that leaves no
-// earlier.
+// The party is on the runs that it holds, or else they don't serve or have no room. Then, if any
+// transfer that it may take has room for it, it has one that leaves no earlier.
 pub spec fn has_best_with_room(seating: Seating, party: Int) -> Bool {
   schedule = seating.schedule
   own = seating.bookings[party]
-  every legs: Transfer {
+  schedule.parties[party].holds(own) or every legs: Transfer {
     if may_take(schedule, schedule.parties[party], legs) and seating.could_carry(party, legs) {
       not own.is_empty()
+        and not schedule.parties[party].holds(legs)
         and transfers.leaves_resort(schedule, legs) <= transfers.leaves_resort(schedule, own)
     }
   }
@@ -78,7 +79,15 @@ pub fn plan(schedule: Schedule) -> Seating {
 
   var planner = Planner.new(schedule)
   order = in_order_of_priority(schedule.parties)
-  for party in order { planner.add(party) }
+  for party in order {
+    if planner.held_choice(party) is some(held) { planner.add(party, only: held) }
+    if schedule.parties[party].kept is not none { planner.add(party) }
+  }
+
+  for party in order {
+    if schedule.parties[party].kept is none { planner.add(party) }
+  }
+
   planner.improve(order)
   planner.seating
 }
@@ -184,22 +193,38 @@ fn choices_among(schedule: Schedule, party: Party, in_time: [Transfer]) -> List<
   in_time.filter(legs => is_allowed(schedule, legs, party) and can_hold(schedule, legs, party))
 }
 
-// Seats a party on its best transfer that has room, and returns false if none has.
+// The runs that a party holds, if it may still take them.
+fn Planner.held_choice(self, party: Size) -> Transfer? {
+  hold = try @seating.schedule.parties[party].hold
+  if @choices[party].has(hold.legs) { hold.legs } else { none }
+}
+
+fn Planner.stays_put(self, party: Size) -> Bool {
+  @seating.schedule.parties[party].holds(@seating.bookings[party])
+}
+
+// Seats a party on its best transfer that has room, and returns false if none has. The best is the
+// one that it holds, and then the latest.
 fn Planner.seat_on_best(edit self, party: Size) -> Bool {
   require party < @choices.size and @seating.bookings[party].is_empty()
   claim identical(@seating.schedule, old @seating.schedule) and @choices == old @choices
   claim @seating.bookings == (old @seating.bookings).with_item_at(party, @seating.bookings[party])
   claim result == not @seating.bookings[party].is_empty()
-  claim every legs: Transfer {
+  claim @stays_put(party) or every legs: Transfer {
     if may_take(@seating.schedule, @seating.schedule.parties[party], legs)
         and (old @seating).could_carry(party, legs) {
       result
+        and not @seating.schedule.parties[party].holds(legs)
         and transfers.leaves_resort(@seating.schedule, legs)
           <= transfers.leaves_resort(@seating.schedule, @seating.bookings[party])
     }
   }
 
-  legs = first_with_room(@seating, party, @choices[party]) else return false
+  legs: Transfer = if @held_choice(party) is some(held) and @seating.has_room(party, held) {
+    held
+  } else {
+    first_with_room(@seating, party, @choices[party]) else return false
+  }
 
   // allow(slow-guard): every booking is meant to be checked.
   @seating.seat(party, legs)
@@ -229,9 +254,16 @@ fn Planner.aboard(self, run: Size) -> List<Size> {
   @may_ride[run].filter(party => @seating.bookings[party].has(run))
 }
 
-spec fn keeps_seats(earlier: [Transfer], later: [Transfer]) -> Bool {
-  earlier.size == later.size
-    and every party, legs in earlier { legs.is_empty() or not later[party].is_empty() }
+// Nobody has lost their seats, or been moved off the runs that they hold.
+spec fn keeps_seats(earlier: Seating, later: [Transfer]) -> Bool {
+  moves_no_holder(earlier, later)
+    and every party, legs in earlier.bookings { legs.is_empty() or not later[party].is_empty() }
+}
+
+spec fn moves_no_holder(earlier: Seating, later: [Transfer]) -> Bool {
+  earlier.bookings.size == later.size and every party, legs in earlier.bookings {
+    if earlier.schedule.parties[party].holds(legs) { later[party] == legs }
+  }
 }
 
 // Seats one more party, moving others to different runs if that makes room. If it doesn't, everyone
@@ -239,12 +271,14 @@ spec fn keeps_seats(earlier: [Transfer], later: [Transfer]) -> Bool {
 //
 // A party that finds no room takes the seats of others, who then look for room in turn. Those that
 // have found none most often are the last to be moved, which steers the search out of circles.
-fn Planner.add(edit self, newcomer: Size) {
-  require @seating.bookings[newcomer].is_empty()
+//
+// `only` is for a party that's to have the runs that it holds, or none.
+fn Planner.add(edit self, newcomer: Size, only: Transfer? = none) {
+  proved require if only is some(legs) { newcomer < @choices.size and @choices[newcomer].has(legs) }
   claim identical(@seating.schedule, old @seating.schedule)
-  claim keeps_seats(old @seating.bookings, @seating.bookings)
+  claim keeps_seats(old @seating, @seating.bookings)
 
-  if @choices[newcomer].is_empty() { return }
+  if @choices[newcomer].is_empty() or not @seating.bookings[newcomer].is_empty() { return }
   var waiting: List<Size> = [newcomer], setbacks = Map<Size, Int>()
   var before = Map<Size, Transfer>.of_pairs([(newcomer, [])])
   for _ in 0..max_moves {
@@ -253,19 +287,23 @@ fn Planner.add(edit self, newcomer: Size) {
     }
 
     invariant is_on_record(old @seating.bookings, @seating.bookings, before, waiting)
+    invariant moves_no_holder(old @seating, @seating.bookings)
 
     party = waiting.pop() else return
-    if @seat_on_best(party) { continue }
+    wanted = if party == newcomer { only } else { none }
+    if wanted is none and @seat_on_best(party) { continue }
 
     setbacks.increment(party)
-    legs = @choices[party][@rng.below(@choices[party].size)]
+    legs = wanted else @choices[party][@rng.below(@choices[party].size)]
     for run in legs {
       invariant is_on_record(old @seating.bookings, @seating.bookings, before, waiting + [party])
+      invariant moves_no_holder(old @seating, @seating.bookings)
 
       while not @seating.has_room(party, [run]) {
         invariant is_on_record(old @seating.bookings, @seating.bookings, before, waiting + [party])
+        invariant moves_no_holder(old @seating, @seating.bookings)
 
-        other = @easiest_to_move(run, setbacks)
+        other = @easiest_to_move(run, setbacks) else break
         if not before.has(other) { before[other] = @seating.bookings[other] }
         @seating.unseat(other)
         waiting.push(other)
@@ -273,7 +311,7 @@ fn Planner.add(edit self, newcomer: Size) {
     }
 
     // allow(slow-guard): every booking is meant to be checked.
-    @seating.seat(party, legs)
+    if @seating.has_room(party, legs) { @seating.seat(party, legs) } else { waiting.push(party) }
   }
 
   if not waiting.is_empty() { @rebook(before) }
@@ -295,10 +333,13 @@ spec fn is_on_record(
     }
 }
 
-// Draws lots, in which each of a party's setbacks makes it less likely to be picked.
-fn Planner.easiest_to_move(edit self, run: Size, setbacks: Map<Size, Int>) -> Size {
-  lots = @aboard(run).map(party => (@rng.below(100 * (1 + (setbacks.get(party) else 0))), party))
-  (_, party) = lots.min() else panic("an empty run holds any party that has it among its choices")
+// Draws lots, in which each of a party's setbacks makes it less likely to be picked. Returns none
+// if all who are aboard hold their runs.
+fn Planner.easiest_to_move(edit self, run: Size, setbacks: Map<Size, Int>) -> Size? {
+  var movable = @aboard(run)
+  movable.retain(party => not @stays_put(party))
+  lots = movable.map(party => (@rng.below(100 * (1 + (setbacks.get(party) else 0))), party))
+  (_, party) = try lots.min()
   party
 }
 
@@ -343,7 +384,7 @@ fn Planner.rebook(edit self, bookings: Map<Size, Transfer>) {
 // Moving parties about can leave room on a better transfer, so each takes the best that it can now.
 // This ends, because a change either betters one party's transfer or puts two in order.
 fn Planner.improve(edit self, order: [Size]) {
-  claim keeps_seats(old @seating.bookings, @seating.bookings)
+  claim keeps_seats(old @seating, @seating.bookings)
   claim identical(@seating.schedule, old @seating.schedule)
   claim every party in order {
     party < @choices.size and has_best_with_room(@seating, party)
@@ -367,7 +408,7 @@ fn Planner.improve(edit self, order: [Size]) {
 
 // Returns whether the party has moved.
 fn Planner.reseat(edit self, party: Size) -> Bool {
-  claim keeps_seats(old @seating.bookings, @seating.bookings)
+  claim keeps_seats(old @seating, @seating.bookings)
   claim identical(@seating.schedule, old @seating.schedule) and party < @choices.size
   claim if not result {
     identical(@seating, old @seating) and has_best_with_room(@seating, party)
@@ -383,9 +424,9 @@ fn Planner.reseat(edit self, party: Size) -> Bool {
 
   prove before.could_carry(party, had)
 
-  // Its old transfer still has room, so it ends up no earlier. A trade makes it strictly later, so
-  // if it's back where it was, nobody else has moved either.
-  if @seat_on_best(party) { @trade_up(party) }
+  // Its old transfer still has room, so it ends up on the runs that it holds, or no earlier. A
+  // trade makes it strictly later, so if it's back where it was, nobody else has moved either.
+  if @seat_on_best(party) and not @stays_put(party) { @trade_up(party) }
 
   @seating.bookings[party] != had
 }
@@ -393,7 +434,8 @@ fn Planner.reseat(edit self, party: Size) -> Bool {
 // Trades transfers with a party that leaves later than this one though its check-in is earlier, if
 // both can. That evens out their waits at the airport.
 fn Planner.trade_up(edit self, party: Size) {
-  claim keeps_seats(old @seating.bookings, @seating.bookings)
+  proved require party < @choices.size and not @stays_put(party)
+  claim keeps_seats(old @seating, @seating.bookings)
   claim identical(@seating.schedule, old @seating.schedule)
   claim identical(@seating, old @seating)
     or transfers.leaves_resort(@seating.schedule, @seating.bookings[party])
@@ -404,7 +446,7 @@ fn Planner.trade_up(edit self, party: Size) {
     if @leaves(legs) <= @leaves(own) { return }
     for other in @aboard(legs[0]) {
       if @check_in_by(other) >= @check_in_by(party) or @seating.bookings[other] != legs { continue }
-      if @can_replace(party, other) and @can_replace(other, party) {
+      if not @stays_put(other) and @can_replace(party, other) and @can_replace(other, party) {
         return @rebook(Map.of_pairs([(party, legs), (other, own)]))
       }
     }

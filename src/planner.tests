@@ -111,3 +111,43 @@ test "a party can't be kept on a run that's late, dark or unknown" {
   expect plan(risky).bookings == [[]]
   expect obstacle(risky, kept) == :not_kept
 }
+
+fn holding(take legs: List<Size>, take holder: Party) -> Party {
+  Party { ..holder, hold: schedule.Hold { legs } }
+}
+
+test "a party that holds its runs isn't moved to a later one, even by a trade" {
+  runs = [boat("08:00", seats: 2), boat("10:00", seats: 2)]
+  expect plan(day(runs, [holding([0], party(2, "13:00"))])).bookings == [[0]]
+  expect plan(day(runs, [holding([0], party(2, "13:00")), party(2, "12:00")])).bookings
+    == [[0], [1]]
+  expect plan(day(runs, [party(2, "13:00"), holding([1], party(2, "12:00"))])).bookings
+    == [[0], [1]]
+}
+
+test "a party that holds its runs isn't moved to make room, though others are" {
+  runs = [boat("02:30", seats: 4), boat("10:00", seats: 4)]
+  parties = [
+    holding([1], party(2, "12:00")),
+    party(2, "12:00"),
+    party(2, "13:00"),
+    party(2, "13:00"),
+  ]
+  expect plan(day(runs, parties)).bookings == [[1], [0], [1], []]
+}
+
+test "a party that loses its runs to a kept one doesn't take another holder's" {
+  runs = [boat("06:00", seats: 2), boat("08:00", seats: 2), boat("10:00", seats: 2)]
+  parties = [
+    holding([2], party(2, "12:00")),
+    holding([1], party(2, "13:00")),
+    kept_on("B1000", "14:00"),
+  ]
+  expect plan(day(runs, parties)).bookings == [[0], [1], [2]]
+}
+
+test "a kept party that could take either of two runs makes way for one that holds its own" {
+  runs = [boat("08:00", seats: 2), schedule.Run { ..boat("10:00", seats: 2), name: "B0800" }]
+  parties = [kept_on("B0800", "12:00"), holding([1], party(2, "13:00")), party(2, "19:00")]
+  expect plan(day(runs, parties)).bookings == [[0], [1], []]
+}

@@ -36,6 +36,12 @@ pub data Flight { name: Text, departs: Instant, check_in_by: Instant }
 // The names of some runs, as in "D1+S2", and the island date on which the first of them leaves.
 pub data Kept { runs: Text, date: TravelDate }
 
+// What the papers that were handed out mean for a party.
+pub data Hold {
+  // Its runs, as positions in the schedule's list. It's empty if any is no longer listed.
+  legs: List<Size>,
+}
+
 pub data Party {
   villa: Text,
   name: Text,
@@ -45,6 +51,11 @@ pub data Party {
   flight: Flight,
   // The only runs that it may take, if its host has said so.
   kept: Kept? = none,
+  hold: Hold? = none,
+}
+
+pub fn Party.holds(self, legs: [Size]) -> Bool {
+  @hold is some(hold) and not legs.is_empty() and hold.legs == legs
 }
 
 pub data TransferTimes is Json {
