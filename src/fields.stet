@@ -1,6 +1,7 @@
 // The kinds of value that people type into the input files, and what's said when one is wrong.
+import time
 import unicode
-import ./clocks { DayMinute }
+import ./clocks { DayMinute, Instant, Offset, TravelDate, WallClock }
 
 // Each message names the file, and the line or field, that has to be mended.
 pub data Mistakes { messages: List<Text> }
@@ -22,6 +23,28 @@ pub TypedTime is Shown {
 pub TypedTime is FromText {
   misfit = "must be a time on the 24-hour clock, such as 09:30"
   fn read(text: Str) -> TypedTime? { TypedTime { minute: try clocks.parse_time(text) } }
+}
+
+// A date and a time on the island's clock.
+pub data IslandTime { date: TravelDate, typed: TypedTime }
+
+pub IslandTime is Shown {
+  fn text(self) -> Text { "{@date} {@typed}" }
+}
+
+pub IslandTime is FromText {
+  misfit = "must be a date and a time on the 24-hour clock, such as 2027-01-10 08:00"
+  fn read(text: Str) -> IslandTime? {
+    (day, some(clock)) = text.cut(' ') else return none
+    IslandTime {
+      date: try TravelDate.of(try time.Date.parse(day)),
+      typed: TypedTime { minute: try clocks.parse_time(clock) },
+    }
+  }
+}
+
+pub fn IslandTime.instant(self, offset: Offset) -> Instant {
+  WallClock.island.instant(@date.day_number(), @typed.minute, offset)
 }
 
 // What names are compared by, so that "ek 653" is "EK653".

@@ -44,22 +44,44 @@ spec fn describes(outcome: Outcome, seating: Seating, index: Int, routine: Routi
       and transfers.is_safe(schedule, party.flight, legs)
       and planner.may_take(schedule, party, legs)
       and has_right_times(departure, schedule, routine)
+      and (party.holds(legs) or asks_nothing_past(departure.preparations, schedule))
   }
 }
 
 spec fn has_right_times(departure: Departure, schedule: Schedule, routine: Routine) -> Bool {
   Departure { party, legs, preparations, at_check_in } = departure
   leaves = schedule.runs[legs[0]].leaves
-  routine.is_followed_by(preparations, leaves, schedule.offset, none)
-    and routine.allows_nothing_later(preparations, leaves, schedule.offset, none)
-    and routine.packs_only_if_needed(preparations, leaves, schedule.offset, none)
+  since = shut_until(schedule, party, legs)
+  routine.is_followed_by(preparations, leaves, schedule.offset, since)
+    and routine.allows_nothing_later(preparations, leaves, schedule.offset, since)
+    and routine.packs_only_if_needed(preparations, leaves, schedule.offset, since)
     and at_check_in.minute == transfers.reaches_desks(schedule, schedule.runs[legs[legs.size - 1]])
     // Nobody is asked to come for a run that has gone, or to reach a desk that has closed.
     and preparations.at_jetty.minute <= leaves.minute
     and at_check_in.minute <= party.flight.check_in_by.minute
 }
 
+spec fn asks_nothing_past(before: Preparations, schedule: Schedule) -> Bool {
+  if schedule.cutoff is some(cutoff) {
+    now = cutoff.now.date.day_number() * 1440 + cutoff.now.typed.minute - schedule.offset
+    now <= before.luggage.minute <= before.leaves_villa.minute <= before.at_jetty.minute
+      and if before.bill is some(visit) { now <= visit.starts.minute }
+      and if before.sitting is some(meal) { now <= meal.visit.starts.minute }
+  }
+}
+
+spec fn gives_due_notice(schedule: Schedule, routine: Routine) -> Bool {
+  if schedule.cutoff is some(cutoff) {
+    cutoff.notice_minutes == routine.allowances.notice_minutes()
+  }
+}
+
+fn shut_until(schedule: Schedule, party: Party, legs: [Size]) -> Instant? {
+  schedule.given_at(party, legs).map(given => given.instant(schedule.offset))
+}
+
 pub fn Plan.new(resort: Resort, schedule: Schedule) -> Plan {
+  proved require gives_due_notice(schedule, resort.routine)
   claim identical(result.seating.schedule, schedule) and result.routine == resort.routine
 
   seating = planner.plan(schedule)
@@ -75,6 +97,7 @@ fn outcome_for(seating: Seating, index: Size, routine: Routine) -> Outcome {
   proved require index < seating.bookings.size
   proved require seating.bookings[index].is_empty()
     or planner.may_take(seating.schedule, seating.schedule.parties[index], seating.bookings[index])
+  proved require gives_due_notice(seating.schedule, routine)
   claim describes(result, seating, index, routine)
 
   schedule = seating.schedule
@@ -84,10 +107,11 @@ fn outcome_for(seating: Seating, index: Size, routine: Routine) -> Outcome {
     return :stranded(Stranded { party, obstacle: planner.obstacle(schedule, party) })
   }
 
+  since = shut_until(schedule, party, legs)
   :leaving(Departure {
     party,
     legs,
-    preparations: routine.work_back(schedule.runs[legs[0]].leaves, schedule.offset, none),
+    preparations: routine.work_back(schedule.runs[legs[0]].leaves, schedule.offset, since),
     at_check_in: transfers.at_check_in(schedule, schedule.runs[legs[legs.size - 1]]),
   })
 }

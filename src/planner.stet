@@ -11,6 +11,8 @@ pub table Obstacle | message: Str {
   no_runs          | "no confirmed runs reach check-in in time, within daylight and the longest journey"
   not_kept         | "the runs in keep_runs aren't a transfer that it can take for this flight"
   too_large        | "the party is larger than any transfer that it could take"
+  too_late         | "it's too late to collect the luggage for any transfer that it could take"
+  already_left     | "it has already left, and its own runs no longer serve or have no room"
   full             | "no room was found on any transfer that it could take"
 }
 
@@ -32,6 +34,20 @@ type Planner {
 
 // A party may take these runs if they have room.
 pub spec fn may_take(schedule: Schedule, party: Party, legs: [Size]) -> Bool {
+  serves(schedule, party, legs)
+    and (party.holds(legs) or (not party.is_bound() and is_still_ahead(schedule, legs)))
+}
+
+// The luggage pickup isn't in the past.
+spec fn is_still_ahead(schedule: Schedule, legs: [Size]) -> Bool {
+  if schedule.cutoff is some(cutoff) {
+    transfers.leaves_resort(schedule, legs) + schedule.offset - cutoff.notice_minutes
+      >= cutoff.now.date.day_number() * 1440 + cutoff.now.typed.minute
+  }
+}
+
+// The rules that don't depend on the time of day.
+spec fn serves(schedule: Schedule, party: Party, legs: [Size]) -> Bool {
   transfers.is_suitable(schedule, party.flight, legs)
     and if party.kept is some(kept) {
       on_island = transfers.leaves_resort(schedule, legs) + schedule.offset
@@ -95,8 +111,12 @@ pub fn plan(schedule: Schedule) -> Seating {
 // What the staff are told is true of the party's transfers.
 pub spec fn Obstacle.holds(self, schedule: Schedule, party: Party) -> Bool {
   has_runs = any legs: Transfer { transfers.is_suitable(schedule, party.flight, legs) }
-  may_go = any legs: Transfer { may_take(schedule, party, legs) }
+  may_go = any legs: Transfer { serves(schedule, party, legs) }
   could_fit = any legs: Transfer {
+    serves(schedule, party, legs) and is_large_enough(schedule, party, legs)
+  }
+
+  could_still_fit = any legs: Transfer {
     may_take(schedule, party, legs) and is_large_enough(schedule, party, legs)
   }
 
@@ -104,7 +124,9 @@ pub spec fn Obstacle.holds(self, schedule: Schedule, party: Party) -> Bool {
     :no_runs => not has_runs
     :not_kept => has_runs and not may_go
     :too_large => may_go and not could_fit
-    :full => could_fit
+    :too_late => could_fit and not could_still_fit and not party.is_bound()
+    :already_left => party.is_bound()
+    :full => could_still_fit
   }
 }
 
@@ -112,11 +134,14 @@ pub spec fn Obstacle.holds(self, schedule: Schedule, party: Party) -> Bool {
 pub fn obstacle(schedule: Schedule, party: Party) -> Obstacle {
   claim result.holds(schedule, party)
 
+  if party.is_bound() { return :already_left }
   in_time = transfers.for_flight(schedule, party.flight)
   if in_time.is_empty() { return :no_runs }
   allowed = in_time.filter(legs => is_allowed(schedule, legs, party))
   if allowed.is_empty() { return :not_kept }
-  if allowed.any(legs => can_hold(schedule, legs, party)) { :full } else { :too_large }
+  large_enough = allowed.filter(legs => can_hold(schedule, legs, party))
+  if large_enough.is_empty() { return :too_large }
+  if large_enough.any(legs => is_still_open(schedule, legs, party)) { :full } else { :too_late }
 }
 
 // Only the first kept run has a date, so a later one's name may fit runs on two. So may the
@@ -132,6 +157,14 @@ fn is_allowed(schedule: Schedule, legs: [Size], party: Party) -> Bool {
     and schedule.runs[legs[0]].leaves.day(:island, schedule.offset) == kept.date.day_number()
 }
 
+fn is_still_open(schedule: Schedule, legs: [Size], party: Party) -> Bool {
+  if party.holds(legs) { return true }
+  if party.is_bound() { return false }
+  cutoff = schedule.cutoff else return true
+  luggage = schedule.runs[legs[0]].leaves.minus(cutoff.notice_minutes)
+  cutoff.now.instant(schedule.offset).minute <= luggage.minute
+}
+
 fn is_named(schedule: Schedule, legs: [Size], name: Str) -> Bool {
   fields.code(transfers.name(schedule, legs)) == fields.code(name)
 }
@@ -140,7 +173,7 @@ fn can_hold(schedule: Schedule, legs: [Size], party: Party) -> Bool {
   legs.all(leg => schedule.runs[leg].seats >= party.guests)
 }
 
-// Parties that are kept on their runs come first, as they may have their letters already. Then
+// Parties that have left come first, and then those that are kept on their runs. Then
 // comes the earliest check-in, and then the largest party, which is the hardest to fit.
 fn in_order_of_priority(parties: [Party]) -> List<Size> {
   claim every party in 0..parties.size { result.has(party) }
@@ -148,7 +181,8 @@ fn in_order_of_priority(parties: [Party]) -> List<Size> {
   var order = List.filled_by(parties.size, index => Size(index))
   order.sort_by(index => {
     party = parties[index]
-    (party.kept is none, party.flight.check_in_by.minute, -party.guests)
+    has_left = party.hold is some(hold) and hold.has_left
+    (not has_left, party.kept is none, party.flight.check_in_by.minute, -party.guests)
   })
 
   order
@@ -190,7 +224,11 @@ fn choices_among(schedule: Schedule, party: Party, in_time: [Transfer]) -> List<
   proved require transfers.is_latest_first(schedule, in_time)
   claim are_choices(schedule, party, result)
 
-  in_time.filter(legs => is_allowed(schedule, legs, party) and can_hold(schedule, legs, party))
+  in_time.filter(
+    legs => is_allowed(schedule, legs, party)
+      and can_hold(schedule, legs, party)
+      and is_still_open(schedule, legs, party)
+  )
 }
 
 // The runs that a party holds, if it may still take them.

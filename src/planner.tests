@@ -151,3 +151,41 @@ test "a kept party that could take either of two runs makes way for one that hol
   parties = [kept_on("B0800", "12:00"), holding([1], party(2, "13:00")), party(2, "19:00")]
   expect plan(day(runs, parties)).bookings == [[0], [1], []]
 }
+
+// The luggage is collected 45 minutes before a run, and `now` is on the island's clock.
+fn revised_at(now: Str, take usual: Schedule) -> Schedule {
+  cutoff = schedule.Cutoff { now: samples.island_time("2027-01-10 {now}"), notice_minutes: 45 }
+  Schedule { ..usual, cutoff }
+}
+
+test "a party gets runs that it doesn't hold only until their luggage pickup" {
+  usual = day([boat("10:00")], [party(2, "12:00"), holding([0], party(2, "12:00"))])
+  expect plan(revised_at("10:15", usual)).bookings == [[0], [0]]
+  expect plan(revised_at("10:16", usual)).bookings == [[], [0]]
+}
+
+test "it's too late only if every transfer that's large enough is past" {
+  late = revised_at("09:00", day([boat("08:00", seats: 4), boat("10:00", seats: 2)]))
+  expect obstacle(late, party(2, "12:00")) == :full
+  expect obstacle(late, party(3, "12:00")) == :too_late
+  expect obstacle(late, holding([0], party(3, "12:00"))) == :full
+  expect obstacle(late, party(5, "12:00")) == :too_large
+  expect obstacle(late, party(2, "08:00")) == :no_runs
+  expect obstacle(late, kept_on("B0800", "12:00")) == :too_late
+  expect obstacle(late, kept_on("B9", "12:00")) == :not_kept
+}
+
+fn left_on(take legs: List<Size>, take gone: Party) -> Party {
+  Party { ..gone, hold: schedule.Hold { legs, has_left: true } }
+}
+
+test "a party that has left comes before a kept one, and gets no runs but its own" {
+  runs = [boat("08:00", seats: 2), boat("10:00")]
+  parties = [
+    kept_on("B0800", "12:00"),
+    left_on([0], party(2, "14:00")),
+    left_on([0], party(2, "13:00")),
+  ]
+  expect plan(day(runs, parties)).bookings == [[], [], [0]]
+  expect obstacle(day(runs), parties[1]) == :already_left
+}

@@ -18,6 +18,11 @@ pub data Allowances is Json {
   longest_meal_gap_minutes: Minutes,  // from the end of the meal to the run's departure
 }
 
+// From the luggage pickup to the run's departure.
+pub fn Allowances.notice_minutes(self) -> Int {
+  @luggage_minutes + @villa_to_jetty_minutes + @boarding_minutes
+}
+
 pub data Routine { allowances: Allowances, bill_desk: Venue, services: List<Service> }
 
 pub data Visit { venue: Venue, starts: Instant, ends: Instant }

@@ -1,6 +1,7 @@
 // Small schedules for the tests. Times are on the airport's clock, on 10 January 2027.
 import time
 import ./clocks { Instant, TravelDate, WallClock }
+import ./fields { IslandTime }
 import ./schedule { Daylight, Flight, Guests, Length, Party, Place, Run, Schedule, Seats }
 
 pub fn at(text: Str) -> Instant {
@@ -8,6 +9,8 @@ pub fn at(text: Str) -> Instant {
 }
 
 pub fn date(text: Str) -> TravelDate { time.Date.parse(text) else panic("that's a date") }
+
+pub fn island_time(text: Str) -> IslandTime { IslandTime.read(text) else panic("that's a time") }
 
 pub const platform: Place = :stop("Platform")
 

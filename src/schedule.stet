@@ -1,7 +1,7 @@
 // What the planner is given: the resort's ways, the runs, the daylight and the departing parties.
 import json { Json }
 import ./clocks { Instant, Minutes, Offset, TravelDate }
-import ./fields { Name }
+import ./fields { IslandTime, Name }
 import ./language { Language }
 
 pub type Mode = boat | seaplane
@@ -40,6 +40,9 @@ pub data Kept { runs: Text, date: TravelDate }
 pub data Hold {
   // Its runs, as positions in the schedule's list. It's empty if any is no longer listed.
   legs: List<Size>,
+  given_at: IslandTime? = none,  // the --now of the revision that gave it those runs, if one did
+  has_left: Bool = false,
+  is_kept_elsewhere: Bool = false,  // Its keep_runs names other runs.
 }
 
 pub data Party {
@@ -58,6 +61,14 @@ pub fn Party.holds(self, legs: [Size]) -> Bool {
   @hold is some(hold) and not legs.is_empty() and hold.legs == legs
 }
 
+// It has left, and may have no runs but its own.
+pub fn Party.is_bound(self) -> Bool {
+  @hold is some(hold) and hold.has_left and not hold.is_kept_elsewhere
+}
+
+// When a revision is made, and how long before a run its luggage is collected.
+pub data Cutoff { now: IslandTime, notice_minutes: Int }
+
 pub data TransferTimes is Json {
   connection_minutes: Minutes,            // from one run's arrival to the next one's departure
   boat_to_check_in_minutes: Minutes,      // from the airport's jetty to the check-in desks
@@ -71,4 +82,10 @@ pub data Schedule {
   runs: List<Run>,
   daylight: List<Daylight>,
   parties: List<Party>,
+  cutoff: Cutoff? = none,
+}
+
+// The time before which the desk and the restaurants count as shut, for a party on these runs.
+pub fn Schedule.given_at(self, party: Party, legs: [Size]) -> IslandTime? {
+  if party.holds(legs) { party.hold?.given_at } else { @cutoff?.now }
 }
