@@ -111,6 +111,7 @@ spec fn FlightRow.means(self, flight: Flight, offset: Int) -> Bool {
 
 spec fn RunRow.means(self, run: Run, offset: Int) -> Bool {
   run.name == @run
+    and run.date == @date
     and run.mode == @mode
     and shows(@clock, @date, @leaves, run.leaves, offset)
     and run.minutes == @minutes
@@ -295,7 +296,7 @@ fn to_runs(
       row.reject(edit mistakes, "{name} is a seaplane, and daylight.csv has no row for {date}")
     }
 
-    runs.push(Run { name, mode, from, to, leaves, minutes, seats })
+    runs.push(Run { name, date, mode, from, to, leaves, minutes, seats })
   }
 
   runs

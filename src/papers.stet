@@ -4,6 +4,7 @@ import ./host_sheet
 import ./jetty_list
 import ./letters/letter
 import ./plan { Plan }
+import ./record { Entry, Record }
 
 pub data Paper { name: Text, text: Text }
 
@@ -16,12 +17,15 @@ pub fn for_plan(plan: Plan) -> List<Paper> {
     papers.push(Paper { name: "{name}.txt", text: host_sheet.text(plan, host, shared_days) })
   }
 
+  var saved = Record { parties: [] }
   for departure in plan.departures() {
     date = departure.preparations.leaves_villa.on(:island, plan.schedule().offset).date
     name = unused_name(edit taken, "letters/{date}-villa-{slug(departure.party.villa)}")
     papers.push(Paper { name: "{name}.html", text: letter.page(plan, departure).into_text() })
+    saved.parties.push(Entry(plan, departure, "{name}.html"))
   }
 
+  papers.push(Paper { name: record.file_name, text: saved.text() })
   papers
 }
 

@@ -181,8 +181,7 @@ fn in_order_of_priority(parties: [Party]) -> List<Size> {
   var order = List.filled_by(parties.size, index => Size(index))
   order.sort_by(index => {
     party = parties[index]
-    has_left = party.hold is some(hold) and hold.has_left
-    (not has_left, party.kept is none, party.flight.check_in_by.minute, -party.guests)
+    (not party.has_left(), party.kept is none, party.flight.check_in_by.minute, -party.guests)
   })
 
   order

@@ -27,6 +27,7 @@ fn day_of(runs: DrawnRuns, parties: DrawnParties) -> Schedule {
   for drawn in runs {
     day.runs.push(Run {
       name: "R{day.runs.size}",
+      date: samples.date("2027-01-10"),
       mode: drawn.mode,
       from: drawn.route.from,
       to: drawn.route.to,

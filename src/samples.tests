@@ -23,6 +23,7 @@ pub fn boat(
 ) -> Run {
   Run {
     name: "B{leaves.replace(":", "")}",
+    date: date("2027-01-10"),
     mode: :boat,
     from,
     to,

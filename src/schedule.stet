@@ -19,6 +19,7 @@ pub type RunName = Name
 // One confirmed trip of a boat or a seaplane, with the seats that the resort has on it.
 pub data Run {
   name: RunName,
+  date: TravelDate,  // its row's, which with its name tells it from others even if it's retimed
   mode: Mode,
   from: Place,
   to: Place,
@@ -32,6 +33,9 @@ pub fn Run.arrives(self) -> Instant { @leaves.plus(@minutes) }
 pub data Daylight { first_light: Instant, last_light: Instant }
 
 pub data Flight { name: Text, departs: Instant, check_in_by: Instant }
+
+// The date on the ticket.
+pub fn Flight.date(self) -> TravelDate { @departs.on(:airport, 0).date }
 
 // The names of some runs, as in "D1+S2", and the island date on which the first of them leaves.
 pub data Kept { runs: Text, date: TravelDate }
@@ -60,6 +64,8 @@ pub data Party {
 pub fn Party.holds(self, legs: [Size]) -> Bool {
   @hold is some(hold) and not legs.is_empty() and hold.legs == legs
 }
+
+pub fn Party.has_left(self) -> Bool { @hold is some(hold) and hold.has_left }
 
 // It has left, and may have no runs but its own.
 pub fn Party.is_bound(self) -> Bool {
