@@ -2,12 +2,13 @@
 import cli
 import io
 import system
-import ./fields { Mistakes }
+import ./fields { IslandTime, Mistakes }
 import ./input
 import ./output
 import ./papers
 import ./plan { Plan }
 import ./resort
+import ./revision { Revision }
 import ./summary
 
 const program = "departures"
@@ -18,11 +19,31 @@ data Options {
   input: cli.File,
   // the folder to write, in place of the papers that an earlier run left there
   output: cli.File,
+  // revise the papers that were handed out, which are in FOLDER
+  sent: cli.File?,
+  // when the revision is made, on the island's clock, as in "2027-01-10 08:00"
+  now: IslandTime?,
+} where (sent is none) == (now is none), "give both --sent and --now, or neither"
+
+Options is cli.Cli {
+  input as "INPUT", output as "OUTPUT", sent as "--sent FOLDER", now as "--now TIME"
 }
 
-Options is cli.Cli { input as "INPUT", output as "OUTPUT" }
+fn read_revision(options: Options) -> Revision? {
+  folder = (try options.sent).path()
+  sent = output.read_sent(folder) catch e {
+    fail Mistakes { messages: ["--sent {folder} can't be read as this program's papers: {e}"] }
+  }
 
-fn read_plan(folder: Path) -> Plan {
+  target = options.output.path()
+  if io.is_within(target, folder) and not io.is_same_file(target, folder) {
+    fail Mistakes { messages: ["OUTPUT can't be inside --sent {folder}, which is only read"] }
+  }
+
+  Revision { now: try options.now, sent }
+}
+
+fn read_plan(folder: Path, revised: Revision?) -> Plan {
   settings = resort.parse(io.read_text("{folder}/resort.json"))
   tables = input.Tables {
     flights: io.read_text("{folder}/flights.csv"),
@@ -31,7 +52,9 @@ fn read_plan(folder: Path) -> Plan {
     parties: io.read_text("{folder}/parties.csv"),
   }
 
-  Plan(settings, input.parse(tables, settings))
+  today = input.parse(tables, settings)
+  earlier = revised else return Plan(settings, today)
+  Plan(settings, earlier.applied_to(today, settings.routine.allowances))
 }
 
 fn report(exit_code: u8, messages: [Text]) -> u8 {
@@ -41,14 +64,18 @@ fn report(exit_code: u8, messages: [Text]) -> u8 {
 
 fn main() -> u8 {
   options = cli.read<Options>(program) catch e { return cli.report(e) }
-  planned = read_plan(options.input.path()) catch e {
+  (planned, revised) = {
+    earlier = read_revision(options)
+    (read_plan(options.input.path(), earlier), earlier)
+  } catch e {
     return match e {
       Mistakes(mistakes) => report(2, mistakes.messages)
       io.Error(error) => report(2, ["{error.unquoted()}"])
     }
   }
 
-  output.save(options.output.path(), papers.for_plan(planned)) catch e {
+  gone = revised.map(earlier => earlier.left_without_letters(planned)) else []
+  output.save(options.output.path(), papers.for_plan(planned, gone)) catch e {
     return match e {
       output.NotOurs(file) => report(3, [
         "nothing was written, as OUTPUT holds \"{file.name}\", which isn't one of this program's papers",

@@ -472,3 +472,160 @@ test "a folder that can't be made is named" with scenarios {
     }
   })
 }
+
+const run_b1 = "B1,boat,resort,airport,2027-01-10,06:15,island,110,10"
+const run_b3 = "B3,boat,resort,airport,2027-01-10,06:45,island,110,10"
+const run_s2 = "S2,seaplane,Lagoon Platform,airport,2027-01-10,10:55,airport,35,8"
+const run_s5 = "S5,seaplane,resort,airport,2027-01-10,11:45,airport,35,8"
+
+fn add_row(path: Str, row: Str) { write_file(path, "{contents(path)}{row}\n") }
+
+fn remove_row(path: Str, start: Str) {
+  write_file(
+    path,
+    "{contents(path).lines().filter(row => not row.starts_with(start)).join("\n")}\n",
+  )
+}
+
+// Adds keep_runs and keep_date to parties.csv, with these cells for one villa.
+fn keep(villa: Str, cells: Str) {
+  rows = contents("in/parties.csv").lines()[1..].map(row => {
+    if row.starts_with("{villa},") { "{row},{cells}" } else { "{row},," }
+  })
+
+  write_rows("in/parties.csv", [rows.join("\n")], ",keep_runs,keep_date")
+}
+
+// The example, without its seaplane in the dark, has been handed out from the folder `sent`.
+fn with_sent(scene: fn()) {
+  with_example(() => {
+    remove_row("in/runs.csv", "S4")
+    expect run_command("in sent").exit_code == 0
+    scene()
+  })
+}
+
+// `now` is a day in January and a time, as in "10 08:00".
+fn revise(now: Str, from: Str = "sent", to: Str = "sent") -> CommandResult {
+  run_command("in {to} --sent {from} --now '2027-01-{now}'")
+}
+
+// A villa's runs in the summary, or else the reason that it has none.
+fn fate(outcome: CommandResult, villa: Str) -> Text {
+  if outcome.stdout.lines().first_where(line => line.starts_with(villa)) is some(line) {
+    return line.words().list()[4]
+  }
+
+  (_, some(report)) =
+    outcome.stderr.cut_text("NO TRANSFER for Villa {villa}") else panic("forgotten")
+  report.lines()[2].trim_prefix("  Reason: ")
+}
+
+test "parties and runs are the same whatever their case and spacing" with scenarios {
+  with_sent(() => {
+    change("in/parties.csv", "101,عائلة ", "1 01,عائلة")
+    change("in/runs.csv", "B1,", "b 1,")
+    add_row("in/runs.csv", run_b3)
+    expect revise("09 20:00").stdout.contains("1 01        5  EK 653  b 1 ")
+  })
+}
+
+test "a run of the same name on another date isn't the one that's held" with scenarios {
+  with_sent(() => {
+    change("in/runs.csv", "2027-01-10,06:15,island", "2027-01-09,23:30,airport")
+    add_row("in/runs.csv", run_b3)
+    expect fate(revise("09 20:00"), "101") == "B3"
+  })
+}
+
+test "a party has left from the minute after its first run leaves, as now listed" with scenarios {
+  with_sent(() => {
+    change("in/runs.csv", run_s2, run_s5)
+    change("in/runs.csv", "11:15,island", "11:30,island")
+    expect fate(revise("10 11:30", to: "out"), "203") == "S5"
+    expect fate(revise("10 11:31", to: "out"), "203").contains("already left")
+  })
+}
+
+test "a party that has left gets no other runs in later revisions" with scenarios {
+  with_sent(() => {
+    (runs, parties) = (contents("in/runs.csv"), contents("in/parties.csv"))
+    remove_row("in/parties.csv", "118")
+    expect fate(revise("10 11:20"), "203") == "D1+S2"
+
+    write_file("in/parties.csv", parties)
+    remove_row("in/runs.csv", "D1")
+    add_row("in/runs.csv", run_s5)
+    for now in ["10 11:25", "10 11:30"] {
+      outcome = revise(now)
+      for villa in ["118", "203"] { expect fate(outcome, villa).contains("already left") }
+    }
+
+    write_file("in/runs.csv", "{runs}{run_s5}\n")
+    expect fate(revise("10 11:35"), "203") == "D1+S2"
+  })
+}
+
+test "only keep_runs that names other runs moves a party that has left" with scenarios {
+  with_sent(() => {
+    change("in/runs.csv", run_s2, run_s5)
+    keep("203", "d1 + s2,2027-01-10")
+    expect fate(revise("10 11:20"), "203").contains("already left")
+    change("in/parties.csv", "d1 + s2", "S1")
+    expect fate(revise("10 11:21"), "203").contains("too late")
+    change("in/parties.csv", "S1", "S5")
+    expect fate(revise("10 11:22"), "203") == "S5"
+
+    // It's back at the resort, like any other.
+    change("in/parties.csv", "S5,2027-01-10", ",")
+    change("in/runs.csv", "S5", "S6")
+    expect fate(revise("10 11:23"), "203") == "S6"
+  })
+}
+
+test "one option alone, a bad time or a folder without papers is a mistake" with scenarios {
+  options = each(
+    "--sent sent",
+    "--now '2027-01-09 20:00'",
+    "--sent sent --now 2027-01-09",
+    "--sent sent --now '2027-02-30 20:00'",
+    "--sent sent --now '2027-01-09 20:60'",
+    "--sent sent --now '2027-01-09 08:00 pm'",
+    "--sent in --now '2027-01-09 20:00'",
+    "--sent missing --now '2027-01-09 20:00'",
+    "--sent sent/jetty.txt --now '2027-01-09 20:00'",
+  )
+  with_sent(() => {
+    outcome = run_command("in out {options}")
+    expect (outcome.exit_code, outcome.stdout) == (2, "")
+    expect read_file("out/jetty.txt") is none
+  })
+}
+
+test "sent papers whose record is damaged, or that lack a letter, are a mistake" with scenarios {
+  (from, to) = each(
+    (`}]}`, ""),
+    ("villa-104.html", "villa-105.html"),
+    ("letters/2027-01-10-villa-104.html", "../in/runs.csv"),
+    (`[{"name":"B1","date":"2027-01-10"}]`, "[]"),
+    (`"112","name":"Famiglia Conti"`, `"203","name":"Familie Brandt"`),
+  )
+  with_sent(() => {
+    change("sent/.departure-record.json", from, to)
+    outcome = revise("09 20:00")
+    expect outcome.exit_code == 2
+    expect outcome.stderr.starts_with(
+      "departures: --sent sent can't be read as this program's papers"
+    )
+  })
+}
+
+test "the sent papers are only read" with scenarios {
+  with_sent(() => {
+    jetty = contents("sent/jetty.txt")
+    change("in/runs.csv", run_b1, run_b3)
+    expect revise("09 20:00", to: "out").exit_code == 0
+    expect revise("09 20:00", to: "sent/new").exit_code == 2
+    expect contents("sent/jetty.txt") == jetty and read_file("sent/new/jetty.txt") is none
+  })
+}

@@ -1,10 +1,13 @@
-// Saves the papers. The folder is swapped whole, so that it never holds an old letter beside a new
-// run sheet. That removes all that was in it, so it has to hold nothing but an earlier run's
-// papers.
+// Saves the papers, and reads them back. The folder is swapped whole, so that it never holds an old
+// letter beside a new run sheet. That removes all that was in it, so it has to hold nothing but an
+// earlier run's papers.
+import error
 import file_trees
 import io
 import system
 import ./papers { Paper }
+import ./record
+import ./revision { PartyKey, Sent }
 
 // Lists the papers in the folder, one on each line.
 const index_name = ".departure-papers"
@@ -47,4 +50,17 @@ fn foreign_file(folder: Path) -> Text? {
   }
 
   none
+}
+
+pub fn read_sent(path: Path) -> Map<PartyKey, Sent> {
+  folder = io.Folder.open_to_read(path)
+  var sent = Map<PartyKey, Sent>()
+  for entry in record.parse(folder.read_text(record.file_name)).parties {
+    key = PartyKey(entry.villa, entry.name, entry.flight_date)
+    if sent.has(key) { fail error.other("its record lists a party twice") }
+    text: Text? = if entry.letter is some(name) { folder.read_text(name) } else { none }
+    sent[key] = Sent { entry, text }
+  }
+
+  sent
 }

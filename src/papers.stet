@@ -8,7 +8,7 @@ import ./record { Entry, Record }
 
 pub data Paper { name: Text, text: Text }
 
-pub fn for_plan(plan: Plan) -> List<Paper> {
+pub fn for_plan(plan: Plan, left_without_letters: [Entry] = []) -> List<Paper> {
   var papers: List<Paper> = [Paper { name: "jetty.txt", text: jetty_list.text(plan) }]
   var taken = Set<Text>()
   shared_days = host_sheet.shared_villas(plan)
@@ -25,6 +25,7 @@ pub fn for_plan(plan: Plan) -> List<Paper> {
     saved.parties.push(Entry(plan, departure, "{name}.html"))
   }
 
+  saved.parties.extend(left_without_letters)
   papers.push(Paper { name: record.file_name, text: saved.text() })
   papers
 }

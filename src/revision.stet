@@ -1,0 +1,91 @@
+// Matches the papers that were handed out with today's parties and runs.
+import ./clocks { TravelDate }
+import ./fields { IslandTime }
+import ./plan { Plan }
+import ./record { Entry, ListedRun }
+import ./routine { Allowances }
+import ./schedule { Cutoff, Hold, Kept, Party, Schedule }
+
+// What makes a party the same as one in the sent papers.
+pub data PartyKey { villa: Text, name: Text, flight_date: TravelDate }
+
+pub fn PartyKey.new(villa: Str, name: Str, flight_date: TravelDate) -> PartyKey {
+  PartyKey { villa: fields.code(villa), name: fields.code(name), flight_date }
+}
+
+pub fn key_of(party: Party) -> PartyKey { PartyKey(party.villa, party.name, party.flight.date()) }
+
+// A party in the sent papers, and the text of its letter.
+pub data Sent { entry: Entry, text: Text? }
+
+// `sent` is in the record's order.
+pub data Revision { now: IslandTime, sent: Map<PartyKey, Sent> }
+
+// Finds today's runs by their names and dates.
+type RunIndex { positions: Map<(Text, TravelDate), Size> }
+
+fn RunIndex.new(today: Schedule) -> RunIndex {
+  var positions = Map<(Text, TravelDate), Size>()
+  for index, run in today.runs { positions[(fields.code(run.name), run.date)] = index }
+  RunIndex { positions }
+}
+
+fn RunIndex.find(self, run: ListedRun) -> Size? {
+  @positions.get((fields.code(run.name), run.date))
+}
+
+// Adds to today's schedule the time, and what each party holds.
+pub fn Revision.applied_to(self, today: Schedule, allowances: Allowances) -> Schedule {
+  claim result.cutoff == Cutoff { now: @now, notice_minutes: allowances.notice_minutes() }
+  claim result == Schedule { ..today, parties: result.parties, cutoff: result.cutoff }
+  claim result.parties.size == today.parties.size and every index, party in result.parties {
+    party == Party { ..today.parties[index], hold: party.hold }
+  }
+
+  runs = RunIndex(today)
+  Schedule {
+    ..today,
+    parties: today.parties.map(party => Party { ..party, hold: @hold_for(party, today, runs) }),
+    cutoff: Cutoff { now: @now, notice_minutes: allowances.notice_minutes() },
+  }
+}
+
+fn Revision.hold_for(self, party: Party, today: Schedule, runs: RunIndex) -> Hold? {
+  entry = (try @sent.get(key_of(party))).entry
+  legs = entry.runs.filter_map(run => runs.find(run))
+  Hold {
+    legs: if legs.size == entry.runs.size { legs } else { [] },
+    given_at: entry.given_at,
+    has_left: @has_left(entry, today, runs),
+    is_kept_elsewhere: party.kept is some(kept) and not names_own_runs(kept, entry, today, runs),
+  }
+}
+
+fn Revision.has_left(self, entry: Entry, today: Schedule, runs: RunIndex) -> Bool {
+  if entry.has_left { return true }
+  first = runs.find(entry.runs[0]) else return false
+  today.runs[first].leaves < @now.instant(today.offset)
+}
+
+// If the first run has been retimed across midnight, keep_date may be its old date or its new one.
+fn names_own_runs(kept: Kept, entry: Entry, today: Schedule, runs: RunIndex) -> Bool {
+  new_date =
+    runs.find(entry.runs[0]).map(first => today.runs[first].leaves.on(:island, today.offset).date)
+  fields.code(kept.runs) == fields.code(entry.runs.map(run => run.name).join("+"))
+    and (kept.date == entry.leaves_on or new_date == kept.date)
+}
+
+// The parties that have left, and have no letter in this plan. Later revisions have to know of
+// them.
+pub fn Revision.left_without_letters(self, plan: Plan) -> List<Entry> {
+  runs = RunIndex(plan.schedule())
+  leaving = Set.of(plan.departures().map(departure => key_of(departure.party)))
+  var entries = List<Entry>()
+  for key, sent in @sent {
+    if not leaving.has(key) and @has_left(sent.entry, plan.schedule(), runs) {
+      entries.push(Entry { ..sent.entry, has_left: true, letter: none })
+    }
+  }
+
+  entries
+}
