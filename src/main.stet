@@ -2,6 +2,7 @@
 import cli
 import io
 import system
+import ./changes { Changes }
 import ./fields { IslandTime, Mistakes }
 import ./input
 import ./output
@@ -74,8 +75,8 @@ fn main() -> u8 {
     }
   }
 
-  gone = revised.map(earlier => earlier.left_without_letters(planned)) else []
-  output.save(options.output.path(), papers.for_plan(planned, gone)) catch e {
+  changed = revised.map(earlier => Changes(planned, earlier))
+  output.save(options.output.path(), papers.for_plan(planned, changed)) catch e {
     return match e {
       output.NotOurs(file) => report(3, [
         "nothing was written, as OUTPUT holds \"{file.name}\", which isn't one of this program's papers",
@@ -85,7 +86,7 @@ fn main() -> u8 {
   }
 
   for line in summary.warnings(planned).lines() { io.print_error(line) }
-  io.with_stdout(add => add(summary.text(planned))) catch e {
+  io.with_stdout(add => add(summary.text(planned, changed))) catch e {
     return report(3, ["the summary is incomplete: {e}"])
   }
 

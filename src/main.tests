@@ -629,3 +629,185 @@ test "the sent papers are only read" with scenarios {
     expect contents("sent/jetty.txt") == jetty and read_file("sent/new/jetty.txt") is none
   })
 }
+
+fn letter_in(folder: Str, villa: Str) -> Text {
+  contents("{folder}/letters/2027-01-10-villa-{villa}.html")
+}
+
+test "more parties and a better boat move nobody who has a letter" with scenarios {
+  with_sent(() => {
+    change("in/parties.csv", "Okafor", "OKAFOR")
+    add_row("in/parties.csv", "230,Dr and Mr Lindqvist,2,Ibrahim,en,QR 677,2027-01-10")
+    add_row("in/parties.csv", "231,Familie Huber,2,Shifa,de,EK 653,2027-01-10")
+    add_row("in/runs.csv", run_b3)
+    outcome = revise("09 20:00", to: "out")
+    expect outcome.exit_code == 0
+    expect outcome.stdout == """
+      Villa  Guests  Flight  Runs   Leaves                            Letter
+      101         5  EK 653  B1     Sun 2027-01-10 06:15 island time  same
+      231         2  EK 653  B3     Sun 2027-01-10 06:45 island time  new
+      104         2  BA 060  S1     Sun 2027-01-10 10:15 island time  replace
+      112         4  AZ 799  S1     Sun 2027-01-10 10:15 island time  same
+      118         2  SU 321  D1+S2  Sun 2027-01-10 11:15 island time  same
+      203         3  SU 321  D1+S2  Sun 2027-01-10 11:15 island time  same
+      230         2  QR 677  D1+S2  Sun 2027-01-10 11:15 island time  new
+      207         2  QR 677  S3     Sun 2027-01-10 17:30 island time  same
+      210         4  QR 677  S3     Sun 2027-01-10 17:30 island time  same
+      215         2  SQ 437  S3     Sun 2027-01-10 17:30 island time  same
+      221         4  MU 236  B2     Sun 2027-01-10 21:00 island time  same
+
+      """
+    expect letter_in("out", "104").contains("This letter replaces the earlier letter.")
+    expect not letter_in("out", "230").contains("replaces")
+    expect letter_in("out", "112") == letter_in("sent", "112")
+  })
+}
+
+test "a letter is replaced if any word of it changes, and taken back if its party has gone"
+    with scenarios {
+  with_sent(() => {
+    change("in/flights.csv", "23:25", "23:40")
+    change("in/runs.csv", "09:15", "09:25")
+    change("in/parties.csv", "Shifa,ru", "Ibrahim,ru")
+    change("in/parties.csv", "Moreau,2", "Moreau,1")
+    remove_row("in/parties.csv", "221")
+    outcome = revise("09 20:00", to: "out")
+    expect outcome.exit_code == 0
+    expect outcome.stdout == """
+      Villa  Guests  Flight  Runs   Leaves                            Letter
+      101         5  EK 653  B1     Sun 2027-01-10 06:15 island time  same
+      104         2  BA 060  S1     Sun 2027-01-10 10:25 island time  replace
+      112         4  AZ 799  S1     Sun 2027-01-10 10:25 island time  replace
+      118         2  SU 321  D1+S2  Sun 2027-01-10 11:15 island time  replace
+      203         3  SU 321  D1+S2  Sun 2027-01-10 11:15 island time  same
+      207         1  QR 677  S3     Sun 2027-01-10 17:30 island time  same
+      210         4  QR 677  S3     Sun 2027-01-10 17:30 island time  same
+      215         2  SQ 437  S3     Sun 2027-01-10 17:30 island time  replace
+      Take back the letter for Villa 221: 王先生一家
+
+      """
+  })
+}
+
+test "a party that's given runs late settles at the villa, in later revisions too" with scenarios {
+  with_sent(() => {
+    remove_row("in/runs.csv", "B1")
+    add_row("in/runs.csv", run_b3)
+    at_night = revise("09 23:00", to: "late")
+    expect at_night.exit_code == 0
+    expect at_night.stdout == """
+      Villa  Guests  Flight  Runs   Leaves                            Letter
+      101         5  EK 653  B3     Sun 2027-01-10 06:45 island time  replace
+      104         2  BA 060  S1     Sun 2027-01-10 10:15 island time  same
+      112         4  AZ 799  S1     Sun 2027-01-10 10:15 island time  same
+      118         2  SU 321  D1+S2  Sun 2027-01-10 11:15 island time  same
+      203         3  SU 321  D1+S2  Sun 2027-01-10 11:15 island time  same
+      207         2  QR 677  S3     Sun 2027-01-10 17:30 island time  same
+      210         4  QR 677  S3     Sun 2027-01-10 17:30 island time  same
+      215         2  SQ 437  S3     Sun 2027-01-10 17:30 island time  same
+      221         4  MU 236  B2     Sun 2027-01-10 21:00 island time  same
+
+      """
+    replacement = letter_in("late", "101")
+    expect replacement.contains("تحل هذه الرسالة محل رسالتنا السابقة.")
+    expect replacement.contains("06:00 بتوقيت الجزيرة</th><td>يُرجى تسديد الفاتورة في الفيلا")
+    expect_packed("late/hosts/aminath.txt", "101", bill: "06:00", at: "the villa")
+
+    change("in/runs.csv", "35,6", "35,8")
+    add_row("in/parties.csv", "230,Dr and Mr Lindqvist,2,Ibrahim,en,BA 060,2027-01-10")
+    next_day = revise("10 09:30", from: "late", to: "late")
+    expect next_day.exit_code == 0
+    expect next_day.stdout == """
+      Villa  Guests  Flight  Runs   Leaves                            Letter
+      101         5  EK 653  B3     Sun 2027-01-10 06:45 island time  same
+      104         2  BA 060  S1     Sun 2027-01-10 10:15 island time  same
+      112         4  AZ 799  S1     Sun 2027-01-10 10:15 island time  same
+      230         2  BA 060  S1     Sun 2027-01-10 10:15 island time  new
+      118         2  SU 321  D1+S2  Sun 2027-01-10 11:15 island time  same
+      203         3  SU 321  D1+S2  Sun 2027-01-10 11:15 island time  same
+      207         2  QR 677  S3     Sun 2027-01-10 17:30 island time  same
+      210         4  QR 677  S3     Sun 2027-01-10 17:30 island time  same
+      215         2  SQ 437  S3     Sun 2027-01-10 17:30 island time  same
+      221         4  MU 236  B2     Sun 2027-01-10 21:00 island time  same
+
+      """
+    expect letter_in("late", "101") == replacement
+    expect letter_in("late", "230")
+      .contains("09:30 island time</th><td>Please settle your bill at your villa")
+    expect_packed("late/hosts/aminath.txt", "101", bill: "06:00", at: "the villa")
+    expect_packed("late/hosts/ibrahim.txt", "230", bill: "09:30", at: "the villa")
+  })
+}
+
+// The sheet has the villa's bill at that time and place, and a packed meal.
+fn expect_packed(sheet: Str, villa: Str, bill: Str, at: Str) {
+  expect contents(sheet).contains("{bill} island time  Villa {villa}  Settle the bill at {at}\n")
+  expect contents(sheet).contains("Villa {villa}  Hand over a packed meal")
+}
+
+test "parties that have left for a canceled connection aren't given another run" with scenarios {
+  with_sent(() => {
+    remove_row("in/runs.csv", "S2")
+    add_row("in/runs.csv", run_s5)
+    add_row("in/parties.csv", "230,Dr and Mr Lindqvist,2,Ibrahim,en,SU 321,2027-01-10")
+    outcome = revise("10 11:20", to: "out")
+    expect outcome.exit_code == 1
+    expect outcome.stdout == """
+      Villa  Guests  Flight  Runs  Leaves                            Letter
+      101         5  EK 653  B1    Sun 2027-01-10 06:15 island time  same
+      104         2  BA 060  S1    Sun 2027-01-10 10:15 island time  same
+      112         4  AZ 799  S1    Sun 2027-01-10 10:15 island time  same
+      230         2  SU 321  S5    Sun 2027-01-10 12:45 island time  new
+      207         2  QR 677  S3    Sun 2027-01-10 17:30 island time  same
+      210         4  QR 677  S3    Sun 2027-01-10 17:30 island time  same
+      215         2  SQ 437  S3    Sun 2027-01-10 17:30 island time  same
+      221         4  MU 236  B2    Sun 2027-01-10 21:00 island time  same
+      Take back the letter for Villa 118: Анна и Павел Орловы
+      Take back the letter for Villa 203: Familie Brandt
+
+      """
+    for villa in ["118", "203"] { expect fate(outcome, villa).contains("already left") }
+    expect_packed("out/hosts/ibrahim.txt", "230", bill: "11:45", at: "Palm Lounge")
+
+    // Their letters are only taken back once.
+    expect not revise("10 11:25", from: "out", to: "out").stdout.contains("Take back")
+  })
+}
+
+test "a kept party takes a holder's seats, and a newcomer is a minute too late" with scenarios {
+  with_sent(() => {
+    change("in/runs.csv", "35,6", "35,8")
+    add_row("in/parties.csv", "230,Dr and Mr Lindqvist,2,Ibrahim,en,BA 060,2027-01-10")
+    add_row("in/parties.csv", "231,Familie Huber,2,Shifa,de,SQ 437,2027-01-10")
+    keep("231", "S3,2027-01-10")
+    outcome = revise("10 09:31", to: "out")
+    expect outcome.exit_code == 1
+    expect outcome.stdout == """
+      Villa  Guests  Flight  Runs   Leaves                            Letter
+      101         5  EK 653  B1     Sun 2027-01-10 06:15 island time  same
+      104         2  BA 060  S1     Sun 2027-01-10 10:15 island time  same
+      112         4  AZ 799  S1     Sun 2027-01-10 10:15 island time  same
+      118         2  SU 321  D1+S2  Sun 2027-01-10 11:15 island time  same
+      203         3  SU 321  D1+S2  Sun 2027-01-10 11:15 island time  same
+      215         2  SQ 437  D1+S2  Sun 2027-01-10 11:15 island time  replace
+      207         2  QR 677  S3     Sun 2027-01-10 17:30 island time  same
+      210         4  QR 677  S3     Sun 2027-01-10 17:30 island time  same
+      231         2  SQ 437  S3     Sun 2027-01-10 17:30 island time  new
+      221         4  MU 236  B2     Sun 2027-01-10 21:00 island time  same
+
+      """
+    expect fate(outcome, "230").contains("too late")
+    expect_packed("out/hosts/ibrahim.txt", "215", bill: "10:15", at: "Palm Lounge")
+  })
+}
+
+test "a sent letter that was edited by hand is replaced" with scenarios {
+  with_sent(() => {
+    change("sent/letters/2027-01-10-villa-104.html", "10:15", "10:45")
+    replaced = revise("09 20:00").stdout
+      .lines()
+      .filter(line => line.ends_with("replace"))
+      .map(line => Text(line[..3]))
+    expect replaced == ["104"]
+  })
+}

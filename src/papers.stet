@@ -1,5 +1,6 @@
 // All the files that a plan is printed as.
 import unicode
+import ./changes { Changes }
 import ./host_sheet
 import ./jetty_list
 import ./letters/letter
@@ -8,7 +9,7 @@ import ./record { Entry, Record }
 
 pub data Paper { name: Text, text: Text }
 
-pub fn for_plan(plan: Plan, left_without_letters: [Entry] = []) -> List<Paper> {
+pub fn for_plan(plan: Plan, changed: Changes? = none) -> List<Paper> {
   var papers: List<Paper> = [Paper { name: "jetty.txt", text: jetty_list.text(plan) }]
   var taken = Set<Text>()
   shared_days = host_sheet.shared_villas(plan)
@@ -18,14 +19,19 @@ pub fn for_plan(plan: Plan, left_without_letters: [Entry] = []) -> List<Paper> {
   }
 
   var saved = Record { parties: [] }
-  for departure in plan.departures() {
+  for index, departure in plan.departures() {
     date = departure.preparations.leaves_villa.on(:island, plan.schedule().offset).date
     name = unused_name(edit taken, "letters/{date}-villa-{slug(departure.party.villa)}")
-    papers.push(Paper { name: "{name}.html", text: letter.page(plan, departure).into_text() })
+    text = match changed {
+      some(revised) => revised.letters[index].text
+      none => letter.page(plan, departure).into_text()
+    }
+
+    papers.push(Paper { name: "{name}.html", text })
     saved.parties.push(Entry(plan, departure, "{name}.html"))
   }
 
-  saved.parties.extend(left_without_letters)
+  if changed is some(revised) { saved.parties.extend(revised.left_without_letters) }
   papers.push(Paper { name: record.file_name, text: saved.text() })
   papers
 }

@@ -39,6 +39,10 @@ pub fn no_transfer(plan: Plan, stranded: Stranded) -> Text {
     """
 }
 
+pub fn errand(verb: Str, villa: Str, name: Str) -> Text {
+  "{verb} the letter for Villa {villa}: {name}\n"
+}
+
 // Lines up the rows' columns, and indents them under a heading.
 pub fn indented_table(rows: [List<Text>]) -> Text {
   unicode.format_table(rows, []).lines().map(line => "  {line}\n").join("")

@@ -1,12 +1,13 @@
 // What the command prints: a line for each party, and anything that somebody has to look into.
 import unicode
+import ./changes { Changes }
 import ./plan { Plan }
 import ./planner
 import ./schedule { Run }
 import ./staff
 import ./transfers
 
-pub fn text(plan: Plan) -> Text {
+pub fn text(plan: Plan, changed: Changes? = none) -> Text {
   var table: List<List<Text>> = [["Villa", "Guests", "Flight", "Runs", "Leaves"]]
   for departure in plan.departures() {
     party = departure.party
@@ -19,7 +20,16 @@ pub fn text(plan: Plan) -> Text {
     ])
   }
 
-  unicode.format_table(table, [:left, :right])
+  var after = ""
+  if changed is some(revised) {
+    table[0].push("Letter")
+    for index, letter in revised.letters { table[index + 1].push(letter.delivery.name) }
+    for entry in revised.taken_back {
+      after.add(staff.errand("Take back", entry.villa, entry.name))
+    }
+  }
+
+  unicode.format_table(table, [:left, :right]) + after
 }
 
 pub fn warnings(plan: Plan) -> Text {

@@ -12,6 +12,7 @@ pub fn say(phrase: Phrase) -> Text {
   match phrase {
     :title => "مغادرتكم"
     :villa(villa) => "فيلا {apart(villa)}"
+    :replaces_earlier => "تحل هذه الرسالة محل رسالتنا السابقة."
     :greeting(name) => "مرحبًا {apart(name)}،"
     :introduction => "شكرًا لإقامتكم معنا. إليكم ترتيبات مغادرتكم."
     :be_ready => "يُرجى الاستعداد لمغادرة الفيلا يوم"

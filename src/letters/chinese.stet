@@ -7,6 +7,7 @@ pub fn say(phrase: Phrase) -> Text {
   match phrase {
     :title => "离岛安排"
     :villa(villa) => "{villa} 号别墅"
+    :replaces_earlier => "本函取代此前的信函，请以本函为准。"
     :greeting(name) => "{name}，您好："
     :introduction => "感谢您的入住。以下是您的离岛安排。"
     :be_ready => "请于以下时间在别墅做好出发准备："

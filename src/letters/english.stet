@@ -8,6 +8,7 @@ pub fn say(phrase: Phrase) -> Text {
   match phrase {
     :title => "Your departure"
     :villa(villa) => "Villa {villa}"
+    :replaces_earlier => "This letter replaces the earlier letter."
     :greeting(name) => "Dear {name},"
     :introduction => "Thank you for staying with us. Here are the arrangements for your departure."
     :be_ready => "Please be ready to leave your villa on"

@@ -12,6 +12,7 @@ pub fn say(phrase: Phrase) -> Text {
   match phrase {
     :title => "Votre départ"
     :villa(villa) => "Villa {villa}"
+    :replaces_earlier => "Cette lettre remplace notre lettre précédente."
     :greeting(name) => "Bonjour {name},"
     :introduction => "Merci d’avoir séjourné parmi nous. Voici le programme de votre départ."
     :be_ready => "Merci de vous préparer à quitter votre villa le"

@@ -12,6 +12,7 @@ pub fn say(phrase: Phrase) -> Text {
   match phrase {
     :title => "Ihre Abreise"
     :villa(villa) => "Villa {villa}"
+    :replaces_earlier => "Dieses Schreiben ersetzt unser früheres Schreiben."
     :greeting(name) => "Guten Tag, {name},"
     :introduction =>
       "vielen Dank für Ihren Aufenthalt bei uns. Hier finden Sie alles zu Ihrer Abreise."

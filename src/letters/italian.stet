@@ -12,6 +12,7 @@ pub fn say(phrase: Phrase) -> Text {
   match phrase {
     :title => "La vostra partenza"
     :villa(villa) => "Villa {villa}"
+    :replaces_earlier => "Questa lettera sostituisce la precedente."
     :greeting(name) => "Buongiorno {name},"
     :introduction => "grazie per aver soggiornato da noi. Ecco il programma della vostra partenza."
     :be_ready => "Vi preghiamo di essere pronti a lasciare la villa"

@@ -7,6 +7,7 @@ pub fn say(phrase: Phrase) -> Text {
   match phrase {
     :title => "ご出発のご案内"
     :villa(villa) => "ヴィラ {villa}"
+    :replaces_earlier => "本状は、先にお渡ししたご案内に代わるものです。"
     :greeting(name) => "{name} 様"
     :introduction => "ご滞在いただき、誠にありがとうございました。ご出発の予定をご案内いたします。"
     :be_ready => "下記の時刻までに、ヴィラでご出発の準備をお願いいたします。"

@@ -62,13 +62,18 @@ fn Writer.about_clocks(self, arrival: Instant) -> Phrase {
   :clocks_differ(@time(arrival, :island), @time(arrival, :airport))
 }
 
-pub fn page(plan: Plan, departure: Departure) -> Html {
+pub fn page(plan: Plan, departure: Departure, is_replacement: Bool = false) -> Html {
   party = departure.party
   writer = Writer { language: party.language, offset: plan.schedule().offset }
   steps = timeline.preparations(departure) + timeline.journey(plan, departure)
   ready = departure.preparations.leaves_villa
   arrival = plan.runs_of(departure)[departure.legs.size - 1].arrives()
   title = "{writer.say(:title)} · {writer.say(:villa(party.villa))}"
+  notice: Html = if is_replacement {
+    "<p><strong>{writer.say(:replaces_earlier)}</strong></p>\n"
+  } else {
+    ""
+  }
 
   """
     <!doctype html>
@@ -77,7 +82,7 @@ pub fn page(plan: Plan, departure: Departure) -> Html {
     <meta name="viewport" content="width=device-width">
     <title>{title}</title>
     {style}<header><h1>{plan.resort_name}</h1>{title}</header>
-    <p>{writer.say(:greeting(party.name))}</p>
+    {notice}<p>{writer.say(:greeting(party.name))}</p>
     <p>{writer.say(:introduction)}</p>
     <p class="ready">{writer.say(:be_ready)} <strong>{writer.date(ready, :island)} · {writer.time(ready, :island)}</strong></p>
     <table>

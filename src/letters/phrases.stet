@@ -5,6 +5,7 @@ import ../timeline { Action }
 pub type Phrase =
   | title
   | villa(Text)
+  | replaces_earlier
   | greeting(name: Text)
   | introduction
   | be_ready  // comes before a date and a time

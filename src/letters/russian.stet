@@ -13,6 +13,7 @@ pub fn say(phrase: Phrase) -> Text {
   match phrase {
     :title => "Ваш отъезд"
     :villa(villa) => "Вилла {villa}"
+    :replaces_earlier => "Это письмо заменяет предыдущее."
     :greeting(name) => "Здравствуйте, {name}!"
     :introduction => "Благодарим вас за отдых у нас. Ниже приведено расписание вашего отъезда."
     :be_ready => "Пожалуйста, будьте готовы покинуть виллу:"

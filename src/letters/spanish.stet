@@ -12,6 +12,7 @@ pub fn say(phrase: Phrase) -> Text {
   match phrase {
     :title => "Su salida"
     :villa(villa) => "Villa {villa}"
+    :replaces_earlier => "Esta carta sustituye a la anterior."
     :greeting(name) => "Hola, {name}:"
     :introduction => "Gracias por alojarse con nosotros. Este es el programa de su salida."
     :be_ready => "Le rogamos que tenga todo listo para dejar su villa el"

@@ -13,6 +13,7 @@ fn every_phrase() -> List<Phrase> {
   words: List<Phrase> = [
     :title,
     :villa("VILLA"),
+    :replaces_earlier,
     :greeting("NAME"),
     :introduction,
     :be_ready,

@@ -1,5 +1,6 @@
 Your departure | مغادرتكم
 Villa VILLA | فيلا [VILLA]
+This letter replaces the earlier letter. | تحل هذه الرسالة محل رسالتنا السابقة.
 Dear NAME, | مرحبًا [NAME]،
 Thank you for staying with us. Here are the arrangements for your departure. | شكرًا لإقامتكم معنا. إليكم ترتيبات مغادرتكم.
 Please be ready to leave your villa on | يُرجى الاستعداد لمغادرة الفيلا يوم

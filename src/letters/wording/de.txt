@@ -1,5 +1,6 @@
 Your departure | Ihre Abreise
 Villa VILLA | Villa VILLA
+This letter replaces the earlier letter. | Dieses Schreiben ersetzt unser früheres Schreiben.
 Dear NAME, | Guten Tag, NAME,
 Thank you for staying with us. Here are the arrangements for your departure. | vielen Dank für Ihren Aufenthalt bei uns. Hier finden Sie alles zu Ihrer Abreise.
 Please be ready to leave your villa on | Bitte seien Sie in Ihrer Villa abreisebereit am

@@ -1,5 +1,6 @@
 Your departure | Su salida
 Villa VILLA | Villa VILLA
+This letter replaces the earlier letter. | Esta carta sustituye a la anterior.
 Dear NAME, | Hola, NAME:
 Thank you for staying with us. Here are the arrangements for your departure. | Gracias por alojarse con nosotros. Este es el programa de su salida.
 Please be ready to leave your villa on | Le rogamos que tenga todo listo para dejar su villa el

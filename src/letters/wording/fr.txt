@@ -1,5 +1,6 @@
 Your departure | Votre départ
 Villa VILLA | Villa VILLA
+This letter replaces the earlier letter. | Cette lettre remplace notre lettre précédente.
 Dear NAME, | Bonjour NAME,
 Thank you for staying with us. Here are the arrangements for your departure. | Merci d’avoir séjourné parmi nous. Voici le programme de votre départ.
 Please be ready to leave your villa on | Merci de vous préparer à quitter votre villa le

@@ -1,5 +1,6 @@
 Your departure | La vostra partenza
 Villa VILLA | Villa VILLA
+This letter replaces the earlier letter. | Questa lettera sostituisce la precedente.
 Dear NAME, | Buongiorno NAME,
 Thank you for staying with us. Here are the arrangements for your departure. | grazie per aver soggiornato da noi. Ecco il programma della vostra partenza.
 Please be ready to leave your villa on | Vi preghiamo di essere pronti a lasciare la villa

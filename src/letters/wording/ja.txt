@@ -1,5 +1,6 @@
 Your departure | ご出発のご案内
 Villa VILLA | ヴィラ VILLA
+This letter replaces the earlier letter. | 本状は、先にお渡ししたご案内に代わるものです。
 Dear NAME, | NAME 様
 Thank you for staying with us. Here are the arrangements for your departure. | ご滞在いただき、誠にありがとうございました。ご出発の予定をご案内いたします。
 Please be ready to leave your villa on | 下記の時刻までに、ヴィラでご出発の準備をお願いいたします。

@@ -1,5 +1,6 @@
 Your departure | Ваш отъезд
 Villa VILLA | Вилла VILLA
+This letter replaces the earlier letter. | Это письмо заменяет предыдущее.
 Dear NAME, | Здравствуйте, NAME!
 Thank you for staying with us. Here are the arrangements for your departure. | Благодарим вас за отдых у нас. Ниже приведено расписание вашего отъезда.
 Please be ready to leave your villa on | Пожалуйста, будьте готовы покинуть виллу:

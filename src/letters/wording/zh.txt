@@ -1,5 +1,6 @@
 Your departure | 离岛安排
 Villa VILLA | VILLA 号别墅
+This letter replaces the earlier letter. | 本函取代此前的信函，请以本函为准。
 Dear NAME, | NAME，您好：
 Thank you for staying with us. Here are the arrangements for your departure. | 感谢您的入住。以下是您的离岛安排。
 Please be ready to leave your villa on | 请于以下时间在别墅做好出发准备：

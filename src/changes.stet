@@ -1,0 +1,54 @@
+// Compares a revised plan's letters with those that were handed out.
+import ./letters/letter
+import ./plan { Departure, Plan }
+import ./record { Entry }
+import ./revision { PartyKey, Revision, Sent, key_of }
+import ./schedule { Party }
+
+pub type Delivery = new | same | replace
+
+pub data Letter { party: Party, delivery: Delivery, text: Text }
+
+pub data Changes {
+  letters: List<Letter>,    // one for each of the plan's departures, in their order
+  taken_back: List<Entry>,  // in the sent summary's order
+  left_without_letters: List<Entry>,
+}
+
+pub fn Changes.new(plan: Plan, revised: Revision) -> Changes {
+  // Every sent letter is word for word its party's new one, or is to be replaced or taken back.
+  claim every key, sent in revised.sent {
+    if sent.text is some(text) {
+      result.taken_back.has(sent.entry) or any own in result.letters {
+        key_of(own.party) == key and (own.delivery == :replace or own.text == text)
+      }
+    }
+  }
+
+  var letters = List<Letter>(), leaving = Set<PartyKey>()
+  for departure in plan.departures() {
+    key = key_of(departure.party)
+    letters.push(Letter(plan, departure, revised.sent.get(key)?.text))
+    leaving.add(key)
+  }
+
+  var taken_back = List<Entry>()
+  for key, sent in revised.sent {
+    if sent.text is not none and not leaving.has(key) { taken_back.push(sent.entry) }
+  }
+
+  Changes { letters, taken_back, left_without_letters: revised.left_without_letters(plan) }
+}
+
+fn Letter.new(plan: Plan, departure: Departure, sent: Text?) -> Letter {
+  claim result.party == departure.party
+  claim (result.delivery == :new) == (sent is none)
+  claim (result.delivery == :same) == (sent == result.text)
+
+  party = departure.party
+  first = letter.page(plan, departure).into_text()
+  had = sent else return Letter { party, delivery: :new, text: first }
+  if had == first { return Letter { party, delivery: :same, text: first } }
+  text = letter.page(plan, departure, is_replacement: true).into_text()
+  Letter { party, delivery: if had == text { :same } else { :replace }, text }
+}
