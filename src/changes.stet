@@ -1,4 +1,5 @@
 // Compares a revised plan's letters with those that were handed out.
+import ./fields
 import ./letters/letter
 import ./plan { Departure, Plan }
 import ./record { Entry }
@@ -9,9 +10,12 @@ pub type Delivery = new | same | replace
 
 pub data Letter { party: Party, delivery: Delivery, text: Text }
 
+// `host` is the party's, or its former one if it's no longer listed, spelled as on today's sheet.
+pub data TakenBack { entry: Entry, host: Text }
+
 pub data Changes {
-  letters: List<Letter>,    // one for each of the plan's departures, in their order
-  taken_back: List<Entry>,  // in the sent summary's order
+  letters: List<Letter>,        // one for each of the plan's departures, in their order
+  taken_back: List<TakenBack>,  // in the sent summary's order
   left_without_letters: List<Entry>,
 }
 
@@ -19,7 +23,7 @@ pub fn Changes.new(plan: Plan, revised: Revision) -> Changes {
   // Every sent letter is word for word its party's new one, or is to be replaced or taken back.
   claim every key, sent in revised.sent {
     if sent.text is some(text) {
-      result.taken_back.has(sent.entry) or any own in result.letters {
+      (any taken in result.taken_back { taken.entry == sent.entry }) or any own in result.letters {
         key_of(own.party) == key and (own.delivery == :replace or own.text == text)
       }
     }
@@ -32,9 +36,14 @@ pub fn Changes.new(plan: Plan, revised: Revision) -> Changes {
     leaving.add(key)
   }
 
-  var taken_back = List<Entry>()
+  var spellings = fields.Spellings {}, hosts = Map<PartyKey, Text>()
+  for party in plan.schedule().parties { hosts[key_of(party)] = spellings.first(party.host) }
+
+  var taken_back = List<TakenBack>()
   for key, sent in revised.sent {
-    if sent.text is not none and not leaving.has(key) { taken_back.push(sent.entry) }
+    if sent.text is none or leaving.has(key) { continue }
+    host: Text = hosts.get(key) else spellings.first(sent.entry.host)
+    taken_back.push(TakenBack { entry: sent.entry, host })
   }
 
   Changes { letters, taken_back, left_without_letters: revised.left_without_letters(plan) }

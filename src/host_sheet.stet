@@ -1,13 +1,17 @@
 // A host's run sheet: what to do for their parties in order of time, and then each party's journey.
 import time
+import ./changes { Changes }
 import ./fields
 import ./plan { Departure, Plan }
 import ./staff
 import ./timeline { Action, Step }
 
-// Hosts whose parties all lack a transfer get a sheet too.
-pub fn hosts(plan: Plan) -> List<Text> {
-  Set.of(plan.schedule().parties.map(party => party.host)).keys()
+// Hosts whose parties all lack a transfer get a sheet too, and so do those who only have a letter
+// to take back.
+pub fn hosts(plan: Plan, changed: Changes? = none) -> List<Text> {
+  var names = Set.of(plan.schedule().parties.map(party => party.host))
+  if changed is some(revised) { names.extend(revised.taken_back.map(taken => taken.host)) }
+  names.keys()
 }
 
 // A villa, whatever its case and spacing, on an island date.
@@ -35,16 +39,40 @@ fn island_date(plan: Plan, step: Step) -> time.Date {
 }
 
 // A task in one of the `shared_days` ends with its party's name.
-pub fn text(plan: Plan, host: Str, shared_days: Set<VillaDay>) -> Text {
+pub fn text(plan: Plan, host: Str, shared_days: Set<VillaDay>, changed: Changes? = none) -> Text {
   var sheet = "{plan.resort_name}: run sheet for {host}\n"
   for stranded in plan.stranded() {
     if stranded.party.host == host { sheet.add("\n{staff.no_transfer(plan, stranded)}") }
   }
 
+  if changed is some(revised) { sheet.add(errands(revised, host)) }
+
   departures = plan.departures().filter(departure => departure.party.host == host)
   sheet.add(tasks(plan, departures, shared_days))
   for departure in departures { sheet.add(journey(plan, departure)) }
   sheet
+}
+
+fn errands(changed: Changes, host: Str) -> Text {
+  var lines = List<Text>()
+  for letter in changed.letters {
+    if letter.party.host != host { continue }
+    verb = match letter.delivery {
+      :new => "Deliver"
+      :replace => "Replace"
+      :same => continue
+    }
+
+    lines.push(staff.errand(verb, letter.party.villa, letter.party.name))
+  }
+
+  for taken in changed.taken_back {
+    if taken.host == host {
+      lines.push(staff.errand("Take back", taken.entry.villa, taken.entry.name))
+    }
+  }
+
+  if lines.is_empty() { "" } else { "\nLetters\n  {lines.join("  ")}" }
 }
 
 fn tasks(plan: Plan, departures: [Departure], shared_days: Set<VillaDay>) -> Text {

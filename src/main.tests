@@ -811,3 +811,46 @@ test "a sent letter that was edited by hand is replaced" with scenarios {
     expect replaced == ["104"]
   })
 }
+
+test "a host's sheet lists their letters to deliver, replace and take back, above the tasks"
+    with scenarios {
+  with_sent(() => {
+    change("in/parties.csv", "Okafor", "OKAFOR")
+    remove_row("in/parties.csv", "203")
+    add_row("in/parties.csv", "230,Dr and Mr Lindqvist,2,Ibrahim,en,QR 677,2027-01-10")
+    change("in/parties.csv", "Ibrahim", "IBRA HIM")
+    _ = revise("09 20:00")
+    expect contents("sent/hosts/ibra-him.txt").starts_with("""
+      Coral Crescent Resort: run sheet for IBRA HIM
+
+      Letters
+        Replace the letter for Villa 104: Mr and Mrs OKAFOR
+        Deliver the letter for Villa 230: Dr and Mr Lindqvist
+        Replace the letter for Villa 215: 佐藤
+        Take back the letter for Villa 203: Familie Brandt
+
+      Sun 2027-01-10
+      """)
+    expect read_file("sent/hosts/ibrahim.txt") is none
+    expect not contents("sent/hosts/shifa.txt").contains("Letters")
+  })
+}
+
+test "a letter is taken back by its party's host, or by the former one if the party is gone"
+    with scenarios {
+  with_sent(() => {
+    for villa in ["118", "221"] { remove_row("in/parties.csv", villa) }
+    change("in/parties.csv", "Moreau,2,Shifa", "MOREAU,20,Hassan")
+    _ = revise("09 20:00")
+    expect contents("sent/hosts/shifa.txt") == """
+      Coral Crescent Resort: run sheet for Shifa
+
+      Letters
+        Take back the letter for Villa 118: Анна и Павел Орловы
+        Take back the letter for Villa 221: 王先生一家
+
+      """
+    expect contents("sent/hosts/hassan.txt")
+      .ends_with("Letters\n  Take back the letter for Villa 207: Claire et Luc Moreau\n")
+  })
+}

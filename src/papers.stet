@@ -13,9 +13,12 @@ pub fn for_plan(plan: Plan, changed: Changes? = none) -> List<Paper> {
   var papers: List<Paper> = [Paper { name: "jetty.txt", text: jetty_list.text(plan) }]
   var taken = Set<Text>()
   shared_days = host_sheet.shared_villas(plan)
-  for host in host_sheet.hosts(plan) {
+  for host in host_sheet.hosts(plan, changed) {
     name = unused_name(edit taken, "hosts/{slug(host)}")
-    papers.push(Paper { name: "{name}.txt", text: host_sheet.text(plan, host, shared_days) })
+    papers.push(Paper {
+      name: "{name}.txt",
+      text: host_sheet.text(plan, host, shared_days, changed),
+    })
   }
 
   var saved = Record { parties: [] }

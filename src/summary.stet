@@ -1,6 +1,6 @@
 // What the command prints: a line for each party, and anything that somebody has to look into.
 import unicode
-import ./changes { Changes }
+import ./changes { Changes, TakenBack }
 import ./plan { Plan }
 import ./planner
 import ./schedule { Run }
@@ -24,7 +24,7 @@ pub fn text(plan: Plan, changed: Changes? = none) -> Text {
   if changed is some(revised) {
     table[0].push("Letter")
     for index, letter in revised.letters { table[index + 1].push(letter.delivery.name) }
-    for entry in revised.taken_back {
+    for TakenBack { entry, .. } in revised.taken_back {
       after.add(staff.errand("Take back", entry.villa, entry.name))
     }
   }
