@@ -36,12 +36,14 @@ fn read_revision(options: Options) -> Revision? {
     fail Mistakes { messages: ["--sent {folder} can't be read as this program's papers: {e}"] }
   }
 
+  // This goes by the paths, since another run may be swapping the folder for a new one.
   target = options.output.path()
-  if io.is_within(target, folder) and not io.is_same_file(target, folder) {
+  is_in_place = io.is_within(target, folder) and io.is_within(folder, target)
+  if io.is_within(target, folder) and not is_in_place {
     fail Mistakes { messages: ["OUTPUT can't be inside --sent {folder}, which is only read"] }
   }
 
-  Revision { now: try options.now, sent }
+  Revision { now: try options.now, sent, is_in_place }
 }
 
 fn read_plan(folder: Path, revised: Revision?) -> Plan {
@@ -76,7 +78,13 @@ fn main() -> u8 {
   }
 
   changed = revised.map(earlier => Changes(planned, earlier))
-  output.save(options.output.path(), papers.for_plan(planned, changed)) catch e {
+  revising = if revised is some(earlier) and earlier.is_in_place {
+    some(earlier.sent)
+  } else {
+    none
+  }
+
+  output.save(options.output.path(), papers.for_plan(planned, changed), revising) catch e {
     return match e {
       output.NotOurs(file) => report(3, [
         "nothing was written, as OUTPUT holds \"{file.name}\", which isn't one of this program's papers",

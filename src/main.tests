@@ -854,3 +854,23 @@ test "a letter is taken back by its party's host, or by the former one if the pa
       .ends_with("Letters\n  Take back the letter for Villa 207: Claire et Luc Moreau\n")
   })
 }
+
+test "whatever fails, papers that are revised in place are all old or all new" with scenarios {
+  with_example(() => {
+    write_file("in/parties.csv", contents("in/parties.csv").lines()[..2].join("\n"))
+    _ = run_command("in out")
+    change("in/runs.csv", run_b1, run_b3)
+    check_all_or_nothing("in out --sent out --now '2027-01-09 20:00'")
+  })
+}
+
+test "of two revisions in place at once, neither overlooks the other's letters" with scenarios {
+  with_example(() => {
+    write_file("in/parties.csv", contents("in/parties.csv").lines()[..2].join("\n"))
+    for (name, _) in example { write_file("other/{name}", contents("in/{name}")) }
+    change("other/runs.csv", "06:15,island", "06:00,island")
+    _ = run_command("in out")
+    options = "out --sent out --now '2027-01-09 20:00'"
+    check_concurrent("in {options}", "other {options}", busy: ["busy"])
+  })
+}

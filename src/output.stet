@@ -17,7 +17,8 @@ const litter = [".DS_Store", "Thumbs.db"]
 
 pub data NotOurs { name: Text }
 
-pub fn save(folder: Path, papers: [Paper]) {
+// For a revision in place, `revising` is what was read from the folder.
+pub fn save(folder: Path, papers: [Paper], revising: Map<PartyKey, Sent>? = none) {
   claim before file_trees.save_tree_with(_, _, _) { last foreign_file(folder) returned none }
 
   if foreign_file(folder) is some(name) { fail NotOurs { name } }
@@ -29,6 +30,11 @@ pub fn save(folder: Path, papers: [Paper]) {
   }
 
   file_trees.save_tree_with(folder, options, tree => {
+    // No other run can save while this one does, but one may have since the folder was read.
+    if revising is some(sent) and read_sent(folder) != sent {
+      fail error.other("it's busy: another run has just changed them, so revise them again")
+    }
+
     for paper in papers { tree.add_file(paper.name, add => add(paper.text)) }
     tree.add_file(index_name, add => {
       for paper in papers { add("{paper.name}\n") }
@@ -52,7 +58,12 @@ fn foreign_file(folder: Path) -> Text? {
   none
 }
 
+// It tries twice, since another run's save removes the folder that's being read.
 pub fn read_sent(path: Path) -> Map<PartyKey, Sent> {
+  read_once(path) catch _ { read_once(path) }
+}
+
+fn read_once(path: Path) -> Map<PartyKey, Sent> {
   folder = io.Folder.open_to_read(path)
   var sent = Map<PartyKey, Sent>()
   for entry in record.parse(folder.read_text(record.file_name)).parties {

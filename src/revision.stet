@@ -18,8 +18,11 @@ pub fn key_of(party: Party) -> PartyKey { PartyKey(party.villa, party.name, part
 // A party in the sent papers, and the text of its letter.
 pub data Sent { entry: Entry, text: Text? }
 
-// `sent` is in the record's order.
-pub data Revision { now: IslandTime, sent: Map<PartyKey, Sent> }
+pub data Revision {
+  now: IslandTime,
+  sent: Map<PartyKey, Sent>,  // in the record's order
+  is_in_place: Bool = false,  // The new papers are to replace the sent ones.
+}
 
 // Finds today's runs by their names and dates.
 type RunIndex { positions: Map<(Text, TravelDate), Size> }
