@@ -24,6 +24,7 @@ type Planner {
   seating: Seating,
   choices: List<List<Transfer>>,  // for each party, with the best first
   may_ride: List<List<Size>>,  // for each run, the parties that have it among their choices
+  unheld: List<Int>,  // for each run, the seats that no holder has
   rng: random.Rng,  // Its seed is fixed, so the same input always gives the same plan.
 }
   claim @choices.size == @seating.schedule.parties.size
@@ -96,7 +97,7 @@ pub fn plan(schedule: Schedule) -> Seating {
   var planner = Planner.new(schedule)
   order = in_order_of_priority(schedule.parties)
   for party in order {
-    if planner.held_choice(party) is some(held) { planner.add(party, only: held) }
+    planner.hold(party)
     if schedule.parties[party].kept is not none { planner.add(party) }
   }
 
@@ -215,7 +216,8 @@ fn Planner.new(schedule: Schedule) -> Planner {
     for run in Set.of(own.flat_map(legs => legs)) { may_ride[run].push(party) }
   }
 
-  Planner { seating: Seating.new(schedule), choices, may_ride, rng: random.new(1) }
+  unheld = schedule.runs.map(run => Int(run.seats))
+  Planner { seating: Seating.new(schedule), choices, may_ride, unheld, rng: random.new(1) }
 }
 
 fn choices_among(schedule: Schedule, party: Party, in_time: [Transfer]) -> List<Transfer> {
@@ -303,6 +305,33 @@ spec fn moves_no_holder(earlier: Seating, later: [Transfer]) -> Bool {
   }
 }
 
+// Seats a party on the runs that it holds, if it may take them and room can be made.
+fn Planner.hold(edit self, party: Size) {
+  claim identical(@seating.schedule, old @seating.schedule)
+  claim keeps_seats(old @seating, @seating.bookings)
+
+  held = @held_choice(party) else return
+  if not @could_make_room(party, held) { return }
+  @add(party, only: held)
+  for run in @seating.bookings[party] { @unheld[run] -= @seating.schedule.parties[party].guests }
+}
+
+fn Planner.could_make_room(self, party: Size, legs: [Size]) -> Bool {
+  legs.all(run => @unheld[run] >= @seating.schedule.parties[party].guests)
+}
+
+// Draws one of a party's choices that holders haven't filled.
+fn Planner.draw_choice(edit self, party: Size) -> Transfer {
+  var to_skip = @rng.below(@choices[party].count(legs => @could_make_room(party, legs)))
+  for legs in @choices[party] {
+    if not @could_make_room(party, legs) { continue }
+    if to_skip == 0 { return legs }
+    to_skip -= 1
+  }
+
+  panic("the draw is less than the count")
+}
+
 // Seats one more party, moving others to different runs if that makes room. If it doesn't, everyone
 // goes back to where they were, so a party that has seats never ends up with none.
 //
@@ -315,7 +344,8 @@ fn Planner.add(edit self, newcomer: Size, only: Transfer? = none) {
   claim identical(@seating.schedule, old @seating.schedule)
   claim keeps_seats(old @seating, @seating.bookings)
 
-  if @choices[newcomer].is_empty() or not @seating.bookings[newcomer].is_empty() { return }
+  if not @seating.bookings[newcomer].is_empty() { return }
+  if not @choices[newcomer].any(legs => @could_make_room(newcomer, legs)) { return }
   var waiting: List<Size> = [newcomer], setbacks = Map<Size, Int>()
   var before = Map<Size, Transfer>.of_pairs([(newcomer, [])])
   for _ in 0..max_moves {
@@ -331,7 +361,7 @@ fn Planner.add(edit self, newcomer: Size, only: Transfer? = none) {
     if wanted is none and @seat_on_best(party) { continue }
 
     setbacks.increment(party)
-    legs = wanted else @choices[party][@rng.below(@choices[party].size)]
+    legs = wanted else @draw_choice(party)
     for run in legs {
       invariant is_on_record(old @seating.bookings, @seating.bookings, before, waiting + [party])
       invariant moves_no_holder(old @seating, @seating.bookings)

@@ -189,3 +189,22 @@ test "a party that has left comes before a kept one, and gets no runs but its ow
   expect plan(day(runs, parties)).bookings == [[], [], [0]]
   expect obstacle(day(runs), parties[1]) == :already_left
 }
+
+test "on a sold-out day, the rest are seated just as if the holders' seats weren't there" {
+  var busy = sold_out_day(each(0..30), each(5, 20, 40)), smaller = day(busy.runs)
+  one_in = each(2, 5)
+  sent = plan(busy).bookings
+  for index, legs in sent {
+    if index % one_in == 0 {
+      smaller.parties.push(busy.parties[index])
+    } else {
+      busy.parties[index].hold = schedule.Hold { legs }
+      smaller.runs[legs[0]].seats -= busy.parties[index].guests
+    }
+  }
+
+  rest = plan(smaller).bookings
+  for index, legs in plan(busy).bookings {
+    expect legs == if index % one_in == 0 { rest[index / one_in] } else { sent[index] }
+  }
+}

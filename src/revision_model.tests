@@ -1,0 +1,232 @@
+// Revises a small, busy day again and again, each time from the last papers, and compares each
+// revision with a model. The model is written from the ticket, and has its own memory of the
+// letters.
+import random { Rng }
+import ./changes { Changes }
+import ./example
+import ./papers
+import ./plan { Plan, Stranded }
+import ./record
+import ./resort { Resort }
+import ./revision { PartyKey, Revision, Sent }
+import ./samples
+import ./schedule { Kept, Party, Run, Schedule }
+import ./summary
+import ./timeline
+
+// A run whose name starts with D goes to the platform, and one with P goes on from there.
+const run_names = ["B1", "B2", "B3", "D1", "D2", "P1", "P2"]
+const kept_names = ["B1", "B2", "D1+P1"]
+const party_count = 7
+
+fn list_run(edit day: Schedule, name: Str, edit rng: Rng) {
+  var run = Run { ..samples.boat("06:00", 30, 2 + rng.below(5)), name }
+  run.leaves = run.leaves.plus(15 * rng.below(24))
+  if name.starts_with("D") { run.to = samples.platform }
+  if name.starts_with("P") { run.from = samples.platform }
+  day.runs.push(run)
+}
+
+fn list_party(edit day: Schedule, villa: Str, edit rng: Rng) {
+  var party = Party { ..samples.party(1 + rng.below(3), "10:00"), villa, host: "h{rng.below(3)}" }
+  party.flight.check_in_by = party.flight.check_in_by.plus(60 * rng.below(8))
+  if rng.below(4) == 0 {
+    party.kept = Kept { runs: kept_names[rng.below(3)], date: samples.date("2027-01-10") }
+  }
+
+  day.parties.push(party)
+}
+
+// Removes a run and a party, and usually lists each again with other details.
+fn change_some(edit day: Schedule, edit rng: Rng) {
+  name = run_names[rng.below(run_names.size)]
+  day.runs.retain(run => run.name != name)
+  if rng.below(3) > 0 { list_run(edit day, name, edit rng) }
+
+  villa = "{rng.below(party_count)}"
+  day.parties.retain(party => party.villa != villa)
+  if rng.below(3) > 0 { list_party(edit day, villa, edit rng) }
+}
+
+// What a party was last told. Times are minutes on the airport's clock.
+data Told { runs: List<Text>, since: Int, has_left: Bool, letter: Text?, host: Text }
+
+// `told` is by villa, in the order of the last summary.
+data Model { now: Int, told: Map<Text, Told> }
+
+fn names(runs: [Run]) -> List<Text> { runs.map(run => Text(run.name)) }
+
+fn Model.holds(self, party: Party, way: [Run]) -> Bool {
+  @told.get(party.villa)?.runs == names(way)
+}
+
+fn Model.has_left(self, party: Party) -> Bool { @told.get(party.villa)?.has_left else false }
+
+fn Model.is_bound(self, party: Party) -> Bool {
+  @has_left(party) and (party.kept is none or party.kept?.runs == @told[party.villa].runs.join("+"))
+}
+
+fn Model.ways(self, day: Schedule, party: Party) -> List<List<Run>> {
+  var ways = List<List<Run>>()
+  for first in day.runs.filter(run => run.from == :resort) {
+    if first.to == :airport { ways.push([first]) }
+    for next in day.runs {
+      if next.from == first.to and next.leaves >= first.leaves.plus(45) { ways.push([first, next]) }
+    }
+  }
+
+  deadline = party.flight.check_in_by.minute
+  ways.filter(way => {
+    start = way[0].leaves.minute
+    way[way.size - 1].leaves.minute + 40 <= deadline <= start + 600
+      and (party.kept is none or party.kept?.runs == names(way).join("+"))
+      and (@holds(party, way) or (not @is_bound(party) and start - 45 >= @now))
+  })
+}
+
+// The seats that would be left on each run, or none if the party doesn't fit.
+fn after(free: Map<Text, Int>, party: Party, way: [Run]) -> Map<Text, Int>? {
+  var left = copy free
+  for run in way { left[run.name] -= party.guests }
+  if left.values().all(seats => seats >= 0) { left } else { none }
+}
+
+fn Model.can_all_go(self, day: Schedule, parties: [Party], free: Map<Text, Int>) -> Bool {
+  party = parties.first() else return true
+  @ways(day, party)
+    .any(way => after(free, party, way) is some(left) and @can_all_go(day, parties[1..], left))
+}
+
+fn Model.check_seats(self, plan: Plan) {
+  day = plan.schedule()
+  booked = Map.of(plan.departures(), each => (each.party.villa, plan.runs_of(each)))
+  var free = Map.of(day.runs, run => (Text(run.name), Int(run.seats))), rest = List<Party>()
+  for party in day.parties.sorted_by(
+    each => (not @has_left(each), each.kept is none, each.flight.check_in_by, -each.guests)
+  ) {
+    own = @ways(day, party).filter(way => party.kept is not none or @holds(party, way))
+    if own.first() is some(way) and after(free, party, way) is some(left) {
+      expect booked.get(party.villa) == way
+      free = left
+    } else {
+      rest.push(party)
+    }
+  }
+
+  var going = List<Party>()
+  for party in rest {
+    expect booked.has(party.villa) == @can_all_go(day, going + [party], free)
+    way = booked.get(party.villa) else continue
+    expect @ways(day, party).has(way)
+    going.push(party)
+  }
+
+  for Stranded { party, obstacle } in plan.stranded() {
+    expect obstacle.message.contains("already left") == @is_bound(party)
+  }
+}
+
+const notice = "<p><strong>This letter replaces the earlier letter.</strong></p>\n"
+
+// Checks each party's times and what the staff are told of its letter, and then remembers them.
+fn Model.hand_out(edit self, plan: Plan, printed: Map<Text, Text>, shown: Str, is_revision: Bool) {
+  lines = shown.lines()[1..]
+  var told = Map<Text, Told>(), errands = List<(Text, Text)>()
+  for index, departure in plan.departures() {
+    party = departure.party
+    stays = @holds(party, plan.runs_of(departure))
+    since = if stays { @told[party.villa].since } else { @now }
+    for step in timeline.preparations(departure) {
+      if not stays or step.action is :bill(_) | :meal(_, _) { expect step.at.minute >= since }
+    }
+
+    letter = printed["letters/2027-01-10-villa-{party.villa}.html"]
+    match @told.get(party.villa)?.letter {
+      none => {
+        expect lines[index].ends_with("  new") == is_revision and not letter.contains(notice)
+        if is_revision {
+          errands.push((party.host, "Deliver the letter for Villa {party.villa}: Ann"))
+        }
+      }
+      some(had) if had.replace(notice, "") == letter.replace(notice, "") =>
+        expect lines[index].ends_with("  same") and letter == had
+      some(_) => {
+        expect lines[index].ends_with("  replace") and letter.contains(notice)
+        errands.push((party.host, "Replace the letter for Villa {party.villa}: Ann"))
+      }
+    }
+
+    told[party.villa] = Told {
+      runs: names(plan.runs_of(departure)),
+      since,
+      has_left: stays and @has_left(party),
+      letter,
+      host: party.host,
+    }
+  }
+
+  var taken_back = List<Text>()
+  for villa, earlier in @told {
+    if told.has(villa) { continue }
+    if earlier.has_left { told[villa] = Told { ..earlier, letter: none } }
+    if earlier.letter is none { continue }
+    line = "Take back the letter for Villa {villa}: Ann"
+    taken_back.push(line)
+    errands.push(
+      (
+        plan.schedule().parties.first_where(party => party.villa == villa)?.host else earlier.host,
+        line,
+      )
+    )
+  }
+
+  expect lines[plan.departures().size..].join("\n") == taken_back.join("\n")
+  for (host, line) in errands { expect printed["hosts/{host}.txt"].contains(line) }
+  expect printed.values().sum(text => text.count(" the letter for Villa")) == errands.size
+  @told = told
+}
+
+fn sent_in(printed: Map<Text, Text>) -> Map<PartyKey, Sent> {
+  Map.of(record.parse(printed[record.file_name]).parties, entry => {
+    (
+      PartyKey(entry.villa, entry.name, entry.flight_date),
+      Sent { entry, text: entry.letter.map(name => printed[name]) },
+    )
+  })
+}
+
+test "a day's revisions keep to the ticket's rules" (seed: u16) {
+  var rng = random.new(Int(seed)), day = samples.day([])
+  for name in run_names { list_run(edit day, name, edit rng) }
+  for villa in 0..party_count { list_party(edit day, "{villa}", edit rng) }
+  place = Resort {
+    name: "Resort",
+    offset: day.offset,
+    times: day.times,
+    routine: example.planned().routine,
+  }
+
+  first = Plan(place, day)
+  var printed = Map.of(papers.for_plan(first), paper => (paper.name, paper.text))
+  var model = Model { now: 0, told: Map() }, minute = 5 * 60
+  model.hand_out(first, printed, summary.text(first), is_revision: false)
+  for _ in 0..8 {
+    change_some(edit day, edit rng)
+    minute += 15 * rng.below(8)
+    model.now = samples.at("00:00").minute + minute - day.offset
+    for villa in model.told.keys() {
+      edit told = model.told[villa]
+      if day.runs.any(run => run.name == told.runs[0] and run.leaves.minute < model.now) {
+        told.has_left = true
+      }
+    }
+
+    now = samples.island_time("2027-01-10 {minute / 60}:{(minute % 60).zero_pad(2)}")
+    revised = Revision { now, sent: sent_in(printed) }
+    next = Plan(place, revised.applied_to(day, place.routine.allowances))
+    changed = Changes(next, revised)
+    printed = Map.of(papers.for_plan(next, changed), paper => (paper.name, paper.text))
+    model.check_seats(next)
+    model.hand_out(next, printed, summary.text(next, changed), is_revision: true)
+  }
+}
