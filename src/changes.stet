@@ -8,7 +8,7 @@ import ./schedule { Party }
 
 pub type Delivery = new | same | replace
 
-pub data Letter { party: Party, delivery: Delivery, text: Text }
+pub data Letter { party: Party, key: PartyKey, delivery: Delivery, text: Text }
 
 // `host` is the party's, or its former one if it's no longer listed, spelled as on today's sheet.
 pub data TakenBack { entry: Entry, host: Text }
@@ -24,15 +24,25 @@ pub fn Changes.new(plan: Plan, revised: Revision) -> Changes {
   claim every key, sent in revised.sent {
     if sent.text is some(text) {
       (any taken in result.taken_back { taken.entry == sent.entry }) or any own in result.letters {
-        key_of(own.party) == key and (own.delivery == :replace or own.text == text)
+        own.key == key and (own.delivery == :replace or own.text == text)
       }
     }
   }
 
   var letters = List<Letter>(), leaving = Set<PartyKey>()
   for departure in plan.departures() {
+    invariant every key in leaving {
+      any own in letters { own.key == key }
+    }
+
+    invariant every own in letters {
+      if revised.sent.get(own.key)?.text is some(text) {
+        own.delivery == :replace or own.text == text
+      }
+    }
+
     key = key_of(departure.party)
-    letters.push(Letter(plan, departure, revised.sent.get(key)?.text))
+    letters.push(Letter(plan, departure, key, revised.sent.get(key)?.text))
     leaving.add(key)
   }
 
@@ -41,6 +51,13 @@ pub fn Changes.new(plan: Plan, revised: Revision) -> Changes {
 
   var taken_back = List<TakenBack>()
   for key, sent in revised.sent {
+    invariant every done, earlier in revised.sent {
+      _rest.has(done)
+        or earlier.text is none
+        or leaving.has(done)
+        or any taken in taken_back { taken.entry == earlier.entry }
+    }
+
     if sent.text is none or leaving.has(key) { continue }
     host: Text = hosts.get(key) else spellings.first(sent.entry.host)
     taken_back.push(TakenBack { entry: sent.entry, host })
@@ -49,15 +66,15 @@ pub fn Changes.new(plan: Plan, revised: Revision) -> Changes {
   Changes { letters, taken_back, left_without_letters: revised.left_without_letters(plan) }
 }
 
-fn Letter.new(plan: Plan, departure: Departure, sent: Text?) -> Letter {
-  claim result.party == departure.party
+fn Letter.new(plan: Plan, departure: Departure, key: PartyKey, sent: Text?) -> Letter {
+  claim result.party == departure.party and result.key == key
   claim (result.delivery == :new) == (sent is none)
   claim (result.delivery == :same) == (sent == result.text)
 
   party = departure.party
   first = letter.page(plan, departure).into_text()
-  had = sent else return Letter { party, delivery: :new, text: first }
-  if had == first { return Letter { party, delivery: :same, text: first } }
+  had = sent else return Letter { party, key, delivery: :new, text: first }
+  if had == first { return Letter { party, key, delivery: :same, text: first } }
   text = letter.page(plan, departure, is_replacement: true).into_text()
-  Letter { party, delivery: if had == text { :same } else { :replace }, text }
+  Letter { party, key, delivery: if had == text { :same } else { :replace }, text }
 }

@@ -322,6 +322,9 @@ fn Planner.could_make_room(self, party: Size, legs: [Size]) -> Bool {
 
 // Draws one of a party's choices that holders haven't filled.
 fn Planner.draw_choice(edit self, party: Size) -> Transfer {
+  claim identical(self, Planner { ..old self, rng: @rng })
+  claim party < @choices.size and @choices[party].has(result)
+
   var to_skip = @rng.below(@choices[party].count(legs => @could_make_room(party, legs)))
   for legs in @choices[party] {
     if not @could_make_room(party, legs) { continue }
@@ -403,6 +406,9 @@ spec fn is_on_record(
 // Draws lots, in which each of a party's setbacks makes it less likely to be picked. Returns none
 // if all who are aboard hold their runs.
 fn Planner.easiest_to_move(edit self, run: Size, setbacks: Map<Size, Int>) -> Size? {
+  claim identical(self, Planner { ..old self, rng: @rng })
+  claim if result is some(party) { party < @choices.size and not @stays_put(party) }
+
   var movable = @aboard(run)
   movable.retain(party => not @stays_put(party))
   lots = movable.map(party => (@rng.below(100 * (1 + (setbacks.get(party) else 0))), party))
