@@ -7,8 +7,8 @@
 - **Has a party left if its boat turns out to be delayed?** Once a revision counts it as having left,
   so do all later ones, even if the run is retimed to after `--now`. Only `keep_runs` can move it.
 - **What is "too late" when seats are short as well?** It's the reason when every transfer that's
-  large enough for the party is past, full or not. If one that's still to come is full, or the party's
-  own runs are, the reason is "no room".
+  large enough for the party is past, full or not. If one that's still to come is full, or the only
+  one is the party's own, the reason is "no room".
 
 ## Rules that must always hold
 1. Nobody is sent on a transfer that reaches the airport after their check-in time, or that has a

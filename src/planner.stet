@@ -121,11 +121,17 @@ pub spec fn Obstacle.holds(self, schedule: Schedule, party: Party) -> Bool {
     may_take(schedule, party, legs) and is_large_enough(schedule, party, legs)
   }
 
+  all_are_past = every legs: Transfer {
+    if serves(schedule, party, legs) and is_large_enough(schedule, party, legs) {
+      not is_still_ahead(schedule, legs)
+    }
+  }
+
   match self {
     :no_runs => not has_runs
     :not_kept => has_runs and not may_go
     :too_large => may_go and not could_fit
-    :too_late => could_fit and not could_still_fit and not party.is_bound()
+    :too_late => could_fit and all_are_past and not party.is_bound()
     :already_left => party.is_bound()
     :full => could_still_fit
   }
@@ -142,7 +148,8 @@ pub fn obstacle(schedule: Schedule, party: Party) -> Obstacle {
   if allowed.is_empty() { return :not_kept }
   large_enough = allowed.filter(legs => can_hold(schedule, legs, party))
   if large_enough.is_empty() { return :too_large }
-  if large_enough.any(legs => is_still_open(schedule, legs, party)) { :full } else { :too_late }
+  if large_enough.all(legs => party.holds(legs)) { return :full }
+  if large_enough.all(legs => is_past(schedule, legs)) { :too_late } else { :full }
 }
 
 // Only the first kept run has a date, so a later one's name may fit runs on two. So may the
@@ -159,11 +166,13 @@ fn is_allowed(schedule: Schedule, legs: [Size], party: Party) -> Bool {
 }
 
 fn is_still_open(schedule: Schedule, legs: [Size], party: Party) -> Bool {
-  if party.holds(legs) { return true }
-  if party.is_bound() { return false }
-  cutoff = schedule.cutoff else return true
+  party.holds(legs) or not (party.is_bound() or is_past(schedule, legs))
+}
+
+fn is_past(schedule: Schedule, legs: [Size]) -> Bool {
+  cutoff = schedule.cutoff else return false
   luggage = schedule.runs[legs[0]].leaves.minus(cutoff.notice_minutes)
-  cutoff.now.instant(schedule.offset).minute <= luggage.minute
+  luggage.minute < cutoff.now.instant(schedule.offset).minute
 }
 
 fn is_named(schedule: Schedule, legs: [Size], name: Str) -> Bool {

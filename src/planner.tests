@@ -175,6 +175,13 @@ test "it's too late only if every transfer that's large enough is past" {
   expect obstacle(late, kept_on("B9", "12:00")) == :not_kept
 }
 
+test "it's too late for a party that lost its seats, if those runs and all its others are past" {
+  usual = day([boat("08:00"), boat("10:00")])
+  displaced = holding([1], party(2, "12:00"))
+  expect obstacle(revised_at("10:15", usual), displaced) == :full
+  expect obstacle(revised_at("10:16", usual), displaced) == :too_late
+}
+
 fn left_on(take legs: List<Size>, take gone: Party) -> Party {
   Party { ..gone, hold: schedule.Hold { legs, has_left: true } }
 }
