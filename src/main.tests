@@ -874,3 +874,37 @@ test "of two revisions in place at once, neither overlooks the other's letters" 
     check_concurrent("in {options}", "other {options}", busy: ["busy"])
   })
 }
+
+test "keep_date can move a party that has left to the next day's run of the same name"
+    with scenarios {
+  with_example(() => {
+    write_day(
+      flights: ["EK 653,2027-01-10,09:55,airport,120"],
+      runs: ["B1,boat,resort,airport,2027-01-09,22:30,airport,110,10", run_b1],
+      parties: ["101,Ann,2,Ali,en,EK 653,2027-01-10,B1,2027-01-09"],
+      more_columns: ",keep_runs,keep_date",
+    )
+    _ = run_command("in sent")
+    change("in/parties.csv", "B1,2027-01-09", "B1,2027-01-10")
+    expect revise("10 01:00", to: "out").stdout.contains("06:15 island time  replace")
+
+    // If its own boat was retimed past the island's midnight, that date names its own.
+    change("in/runs.csv", "22:30,airport,110,10", "23:30,airport,110,1")
+    expect fate(revise("10 01:00", to: "out"), "101").contains("already left")
+  })
+}
+
+test "papers for the calendar's first and last days can be revised" with scenarios {
+  (date, offset, leaves, departs) =
+    each(("0001-01-01", -60, "00:10", "09:00"), ("9998-12-31", 60, "23:10", "23:59"))
+  with_example(() => {
+    change("in/resort.json", `airport": 60`, "airport\": {offset}")
+    write_day(
+      flights: ["EK 653,{date},{departs},airport,0"],
+      runs: ["B1,boat,resort,airport,{date},{leaves},airport,10,10"],
+      parties: ["101,Ann,2,Ali,en,EK 653,{date}"],
+    )
+    _ = run_command("in sent")
+    expect run_command("in sent --sent sent --now '{date} 24:00'").stdout.ends_with("  same\n")
+  })
+}

@@ -55,3 +55,18 @@ test "$(grep 'check in by' warnings | grep -cvE '2027-..-(07|14|21|28)')" = 0
 guests=$(awk 'NR > 1 { sum += $2 } END { print sum }' summary)
 carried=$(awk '/seats are taken/ { if ($1 > $3) exit; sum += $1 } END { print sum }' out/jetty.txt)
 test "$guests" = "$carried"
+
+# With nothing changed, a revision in mid-season leaves every letter as it was.
+code=0
+"$PROGRAM" in revised --sent out --now "2027-02-10 09:00" > summary 2> warnings || code=$?
+test "$code" = 1
+test "$(grep -c ' same$' summary)" = "$letters"
+
+# Canceling every S2 changes the letters of its passengers, and nobody else's.
+passengers=$(grep -c ' S2 ' summary)
+grep -v '^S2,' in/runs.csv > runs && mv runs in/runs.csv
+code=0
+"$PROGRAM" in revised --sent revised --now "2027-02-10 09:30" > summary 2> warnings || code=$?
+test "$code" = 1
+test "$(grep -cE ' replace$|^Take back' summary)" = "$passengers"
+test "$(cat revised/hosts/* | grep -cE '^  (Replace|Take back) the letter')" = "$passengers"
