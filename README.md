@@ -14,6 +14,7 @@ That reads the folder `example`, prints a line for each party, and writes:
 | `letters/2027-01-10-villa-104.html` | the guests, to print from a browser |
 | `hosts/ibrahim.txt` | a host: their tasks in order of time, and each party's journey |
 | `jetty.txt` | the jetty: each run from the resort, and who is on it |
+| `.departure-record.json` | a later revision, so copy the folder whole |
 
 Each run replaces the whole output folder, so no old letter is left beside a new sheet. It refuses a
 folder that holds any other files.
@@ -22,8 +23,29 @@ folder that holds any other files.
 |-|-|
 | 0 | Every party has a letter. |
 | 1 | Some party has no transfer. It gets no letter, and is named on the screen, its host's sheet and the jetty list, with the reason. The other papers are written. |
-| 2 | The input has mistakes, which are listed. Nothing is written. |
+| 2 | The input, the options or the sent papers have mistakes, which are listed. Nothing is written. |
 | 3 | The papers couldn't be saved, or the summary couldn't be printed. |
+
+## Revising papers that have been handed out
+Edit the input, and name the sent papers and the time on the island's clock:
+
+    tmp/main example tmp/revised --sent tmp/papers --now "2027-01-10 08:00"
+
+The sent folder is only read, unless it's also the output. It may be an earlier revision, and is then
+taken to have been acted on. Papers from before these options existed can't be revised.
+
+- **Parties stay put.** A party with a letter holds its runs, even retimed, while it may take them and
+  they have room. Seats go first to parties that have left, then to those with `keep_runs`, and then to
+  other holders. A party is known by its villa, name and `flight_date`, and a run by its name and `date`.
+- **A party has left** if its first run, as now listed, leaves before `--now`. So leave past runs in
+  runs.csv: one that's removed counts as canceled. The party never gets other runs, unless `keep_runs`
+  names them. If its own no longer serve, it has no transfer ("already left").
+- **Nothing new is in the past.** A party gets other runs, or its first, only if the luggage pickup is at
+  `--now` or later ("too late"). While it holds them, the desk and restaurants count as shut for it before
+  that `--now`. If that leaves the desk no time, the bill is settled at the villa, at the luggage pickup.
+- **What to deliver.** The summary's `Letter` column says `new`, `same` or `replace`, and the letters to
+  take back follow the table. Each host's sheet lists theirs above the tasks. A replacement says that it
+  replaces the earlier letter.
 
 ## The input
 Copy [example/](example) and edit it. The CSV files are UTF-8, and may have extra columns. Dates are
@@ -45,12 +67,12 @@ pasted Arabic (U+200E, U+200F and U+061C) are ignored.
   is on another date then.
 - `language` is `ar`, `de`, `en`, `es`, `fr`, `it`, `ja`, `ru` or `zh`. No native speaker has
   checked the wording yet. It's in src/letters/wording/, with each phrase beside its English.
-- **Changing the input can move other parties to other runs.** Once a party has its letter, put its
-  runs in `keep_runs`, as in `D1+S2`, and in `keep_date` the island date on which the first leaves, as
+- **Without `--sent`, changing the input can move other parties to other runs.** To fix a party's runs, put
+  them in `keep_runs`, as in `D1+S2`, and in `keep_date` the island date on which the first leaves, as
   the summary prints them. It's then seated first, on those runs on that date or not at all. A row
   with only one of the two is a mistake. If a later run of the chain would do on two dates, or the first
-  fits twice on `keep_date`, the party may get either, and a warning says so. There's no warning if its runs are retimed, so check its
-  letter then.
+  fits twice on `keep_date`, the party may get either, and a warning says so. Without `--sent`, there's no
+  warning if its runs are retimed, so check its letter then.
 
 `resort.json` has the resort's `name`, and these:
 
@@ -81,15 +103,26 @@ past it:
 - The plan has an entry for every party, with the runs that it's booked on, or with none and a
   reason that's true of its runs. "No room" means as the other parties are seated.
 - No party is left behind while a transfer that it may take has room for it, and none is on an
-  earlier transfer while a later one has room. Moving parties to make room leaves none of them without
-  seats.
+  earlier transfer while a later one has room, unless it holds those runs. Moving parties to make room
+  leaves none of them without seats.
 - A transfer keeps to the longest journey, and never comes back to a place. A kept party's has the
   names in `keep_runs`, and leaves on `keep_date` by the island's clock.
 - In the plan, each party's times are worked back from its own first run by the resort's allowances.
   The bill and the meal fall within opening hours on the island's clock, don't overlap, and end by
   the luggage pickup. The bill is as late as it can be, and so is the meal around it. If no meal fits
   around that bill, the meal is as late as it can be, and so is the bill before it.
-- A meal is packed only if none would fit with the bill at any time.
+- A meal is packed only if none would fit with the bill at any time that's open to the party.
+
+**Proved of a revision,** given which runs each party holds, since when, and whether it has left. Finding
+those from the sent papers is only tested.
+- A party is off the runs that it holds only if it may not take them, or they have no room as the other
+  parties are seated. Once it's on them, nothing moves it. Who gets the seats first is only tested.
+- A party that has left gets no other runs, unless it's kept on others.
+- A party on runs that it doesn't hold has no meal, bill, luggage pickup or run before `--now`.
+- The bill is at the villa only if the desk has no time between the `--now` at which the party was given
+  its runs and the luggage pickup. The meal is then as late as it can be.
+- Each sent letter that was read is word for word its party's new one, or is marked to be replaced or
+  taken back. Printing those marks in the summary and on the sheets is only tested.
 
 **Proved of the printing,** and no more than this:
 - An instant is converted to the right date and minute on either clock, and the function that
@@ -107,6 +140,8 @@ The proofs are about runs of the program that finish. None says that it won't cr
   list is compared with the plan, for any offset and at every hour of the day. Every time names its
   clock, and each party with no transfer is reported with its reason.
 - Which of a host's task lines name their party, and when a kept party is warned about.
+- Revisions from one set of papers to the next. Chains of eight, on small busy days, are compared with a
+  model: who holds what, who has left, who gets seats, and what the staff are told of each letter.
 - Which of two meals that end together is taken.
 - That each phrase in each language is the one in src/letters/wording/.
 - That room is made for a party by moving others, who comes first when seats run out, and which of
@@ -114,7 +149,8 @@ The proofs are about runs of the program that finish. None says that it won't cr
   the end, so on a very full day it can miss a way. It matches an exhaustive search on small days,
   and fills every seat on 300 sold-out ones with direct runs and mostly small parties. On sold-out days
   with many connections or large parties, it does leave out parties that could have been seated.
-- That a crash, a power cut or a second run leaves the papers all old or all new.
+- That a crash, a power cut or a second run leaves the papers all old or all new. A revision in place
+  stops with code 3 if another run has changed the papers since it read them.
 - That a folder with other files in it is left alone, and so are the papers when the input is wrong.
 
 Twelve weeks of a large resort, with 5,500 parties, take about a second. Every chain of runs is

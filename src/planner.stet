@@ -96,6 +96,8 @@ pub fn plan(schedule: Schedule) -> Seating {
 
   var planner = Planner.new(schedule)
   order = in_order_of_priority(schedule.parties)
+
+  // Holders and kept parties are seated before the rest, among whom are those that lost their runs.
   for party in order {
     planner.hold(party)
     if schedule.parties[party].kept is not none { planner.add(party) }
@@ -183,8 +185,8 @@ fn can_hold(schedule: Schedule, legs: [Size], party: Party) -> Bool {
   legs.all(leg => schedule.runs[leg].seats >= party.guests)
 }
 
-// Parties that have left come first, and then those that are kept on their runs. Then
-// comes the earliest check-in, and then the largest party, which is the hardest to fit.
+// Parties that have left come first, and then those that are kept on their runs. Then comes the
+// earliest check-in, and then the largest party, which is the hardest to fit.
 fn in_order_of_priority(parties: [Party]) -> List<Size> {
   claim every party in 0..parties.size { result.has(party) }
 
