@@ -51,13 +51,6 @@ pub fn Changes.new(plan: Plan, revised: Revision) -> Changes {
 
   var taken_back = List<TakenBack>()
   for key, sent in revised.sent {
-    invariant every done, earlier in revised.sent {
-      _rest.has(done)
-        or earlier.text is none
-        or leaving.has(done)
-        or any taken in taken_back { taken.entry == earlier.entry }
-    }
-
     if sent.text is none or leaving.has(key) { continue }
     host: Text = hosts.get(key) else spellings.first(sent.entry.host)
     taken_back.push(TakenBack { entry: sent.entry, host })

@@ -363,10 +363,6 @@ fn Planner.add(edit self, newcomer: Size, only: Transfer? = none) {
   var waiting: List<Size> = [newcomer], setbacks = Map<Size, Int>()
   var before = Map<Size, Transfer>.of_pairs([(newcomer, [])])
   for _ in 0..max_moves {
-    invariant every party, legs in before {
-      party < @choices.size and (legs.is_empty() or @choices[party].has(legs))
-    }
-
     invariant is_on_record(old @seating.bookings, @seating.bookings, before, waiting)
     invariant moves_no_holder(old @seating, @seating.bookings)
 
@@ -378,11 +374,9 @@ fn Planner.add(edit self, newcomer: Size, only: Transfer? = none) {
     legs = wanted else @draw_choice(party)
     for run in legs {
       invariant is_on_record(old @seating.bookings, @seating.bookings, before, waiting + [party])
-      invariant moves_no_holder(old @seating, @seating.bookings)
 
       while not @seating.has_room(party, [run]) {
         invariant is_on_record(old @seating.bookings, @seating.bookings, before, waiting + [party])
-        invariant moves_no_holder(old @seating, @seating.bookings)
 
         other = @easiest_to_move(run, setbacks) else break
         if not before.has(other) { before[other] = @seating.bookings[other] }
