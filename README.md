@@ -108,13 +108,13 @@ past it:
 - A transfer keeps to the longest journey, and never comes back to a place. A kept party's has the
   names in `keep_runs`, and leaves on `keep_date` by the island's clock.
 - In the plan, each party's times are worked back from its own first run by the resort's allowances.
-  The bill and the meal fall within opening hours on the island's clock, don't overlap, and end by
+  The meal and a bill at the desk fall within opening hours on the island's clock, don't overlap, and end by
   the luggage pickup. The bill is as late as it can be, and so is the meal around it. If no meal fits
   around that bill, the meal is as late as it can be, and so is the bill before it.
 - A meal is packed only if none would fit with the bill at any time that's open to the party.
 
-**Proved of a revision,** given which runs each party holds, since when, and whether it has left. Finding
-those from the sent papers is only tested.
+**Proved of a revision,** given which runs each party holds, since when, whether it has left, and whether
+its `keep_runs` names others. Finding those from the sent papers is only tested.
 - A party is off the runs that it holds only if it may not take them, or they have no room as the other
   parties are seated. Once it's on them, nothing moves it. Who gets the seats first is only tested.
 - A party that has left gets no other runs, unless it's kept on others.
