@@ -364,7 +364,9 @@ fn Planner.add(edit self, newcomer: Size, only: Transfer? = none) {
   var before = Map<Size, Transfer>.of_pairs([(newcomer, [])])
   for _ in 0..max_moves {
     invariant is_on_record(old @seating.bookings, @seating.bookings, before, waiting)
-    invariant moves_no_holder(old @seating, @seating.bookings)
+    invariant every party, legs in before {
+      party < @choices.size and not @seating.schedule.parties[party].holds(legs)
+    }
 
     party = waiting.pop() else return
     wanted = if party == newcomer { only } else { none }
@@ -378,7 +380,7 @@ fn Planner.add(edit self, newcomer: Size, only: Transfer? = none) {
       while not @seating.has_room(party, [run]) {
         invariant is_on_record(old @seating.bookings, @seating.bookings, before, waiting + [party])
 
-        other = @easiest_to_move(run, setbacks) else break
+        other = @easiest_to_move(run, setbacks, before) else break
         if not before.has(other) { before[other] = @seating.bookings[other] }
         @seating.unseat(other)
         waiting.push(other)
@@ -409,13 +411,21 @@ spec fn is_on_record(
 }
 
 // Draws lots, in which each of a party's setbacks makes it less likely to be picked. Returns none
-// if all who are aboard hold their runs.
-fn Planner.easiest_to_move(edit self, run: Size, setbacks: Map<Size, Int>) -> Size? {
+// if all who are aboard hold their runs. One that this search has `moved` onto its own is only
+// trying them, and may have to give them back.
+fn Planner.easiest_to_move(
+  edit self,
+  run: Size,
+  setbacks: Map<Size, Int>,
+  moved: Map<Size, Transfer>,
+) -> Size? {
   claim identical(self, Planner { ..old self, rng: @rng })
-  claim if result is some(party) { party < @choices.size and not @stays_put(party) }
+  claim if result is some(party) {
+    party < @choices.size and (not @stays_put(party) or moved.has(party))
+  }
 
   var movable = @aboard(run)
-  movable.retain(party => not @stays_put(party))
+  movable.retain(party => not @stays_put(party) or moved.has(party))
   lots = movable.map(party => (@rng.below(100 * (1 + (setbacks.get(party) else 0))), party))
   (_, party) = try lots.min()
   party

@@ -215,3 +215,13 @@ test "on a sold-out day, the rest are seated just as if the holders' seats weren
     expect legs == if index % one_in == 0 { rest[index / one_in] } else { sent[index] }
   }
 }
+
+test "a party that lost its runs to a kept one doesn't get stuck on them in the search for room" {
+  runs = [boat("02:30", seats: 2), boat("08:00", seats: 2), boat("10:00", seats: 2)]
+  var busy =
+    day(runs, [kept_on("B1000", "12:00"), party(2, "12:00"), holding([2], party(2, "13:00"))])
+
+  // Each of these can't be seated, and only changes the lots that are drawn later.
+  for _ in 0..each(0..6) { busy.parties.push(kept_on("B1000", "12:30")) }
+  expect plan(busy).bookings[..3] == [[2], [0], [1]]
+}
