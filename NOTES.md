@@ -1,14 +1,11 @@
 # Notes
 
 ## Open questions about the spec
-- **Does a party that has left get its own runs back?** If its connection is canceled, its letter is
-  taken back. If a later revision lists the connection again, it gets those runs, ahead of others, and
-  a `new` letter with its old times, though some are past.
-- **Has a party left if its boat turns out to be delayed?** Once a revision counts it as having left,
-  so do all later ones, even if the run is retimed to after `--now`. Only `keep_runs` can move it.
-- **What is "too late" when seats are short as well?** It's the reason when every transfer that's
-  large enough for the party is past, full or not. If one that's still to come is full, or the only
-  one is the party's own, the reason is "no room".
+- **Should a party keep its runs if its way to the jetty grows too long to make them?** It does, as it's
+  still the same party (rule 13). Its letter is replaced, and may have it leave the villa before `--now`,
+  with no warning. `keep_runs` can move it.
+- **How should the jetty list show a run whose parties have different luggage pickups?** One time for the
+  run would break rule 4, so that run's table gets a column with each party's, in place of the line.
 
 ## Rules that must always hold
 1. Nobody is sent on a transfer that reaches the airport after their check-in time, or that has a
@@ -32,6 +29,10 @@
 14. A party given other runs, or its first, is asked to do nothing before `--now`.
 15. A party that has left never gets other runs, in that revision or a later one, unless `keep_runs`
     names them.
+16. A party leaves its villa exactly its own `villa_to_jetty_minutes`, or else the resort's, before it's
+    due at the jetty.
+17. A `villa_to_jetty_minutes` column of blanks gives the same papers as none, and papers from before the
+    column existed can be revised.
 
 ## Other rules
 - Every limit includes its last minute: guests may reach the desks at the check-in time, and a
@@ -41,6 +42,8 @@
 - The best transfer is the one that leaves the island last.
 - When seats run out, kept parties are seated first, and then those with an earlier check-in.
 - Of parties with the same check-in time, the larger is seated first, and then the one listed first.
+- A longer way to the jetty earns no priority for seats, and doesn't count toward the longest journey.
+  It does count toward the longest gap between the meal and the run.
 - A party that doesn't hold its runs may be moved to an earlier one to make room for another, but never
   left with none.
 - Two such parties trade transfers where that gives the later flight the later run, and both fit.
@@ -72,9 +75,9 @@
 - A flight at 24:00 airport time departs on the next date, so it has to be listed as 00:00 on that one.
 - Two rows for one run, one flight or daylight can't overlap in time, whatever their dates and clocks.
   A flight's row lasts from its check-in time to its departure.
-- A heading in parties.csv that's within two letters of `keep_runs` is refused as a misspelling. One
-  that's further off, such as `keep`, is an extra column, and is ignored. So is one that's only close
-  to `keep_date`, such as `dep_date`.
+- A heading in parties.csv that's within two letters of `keep_runs` or `villa_to_jetty_minutes` is refused
+  as a misspelling. One that's further off, such as `keep` or `villa_to_jetty`, is an extra column, and is
+  ignored. So is one that's only close to `keep_date`, such as `dep_date`.
 - A kept party with no transfer gets the reason about `keep_runs` only if other runs would reach its
   flight. If none would, or its own are full or too small, it gets that reason instead.
 - A quoted cell may have several lines, but a file is refused if such a cell takes in what looks like
@@ -82,12 +85,19 @@
 - Lengths of time are at most a week, parties and seats at most 9,999, and the offset under a day.
 - Edits to the saved papers are lost at the next run. The output folder's parent has to exist.
 - A party whose first run is no longer listed hasn't left, unless an earlier revision found that it had.
-  One that has left is remembered even while it's missing from parties.csv.
+  One that has left is remembered even while it's missing from parties.csv, or if its run is then
+  retimed to after `--now`.
+- A party that has left, and whose letter was taken back, gets its own runs again if they're restored,
+  ahead of others. Its letter is `new`, though some of its times are past.
+- The reason is "too late" when every transfer that's large enough for the party is past, full or not,
+  going by its own luggage pickup. If one that's still to come is full, or the only one is the party's
+  own, the reason is "no room".
 - A party that has left, and whose `keep_runs` or `keep_date` names other runs, is seated with those that
   have left. If it gets those runs, it no longer counts as having left. If not, it gets the usual
   reasons. Any other that has left and has no transfer gets "already left", even for lack of room.
 - A party holds its whole transfer or none of it, so a new connection from the same boat is "other runs".
-- A party that holds retimed runs has its times worked back as usual, even to before `--now`.
+- A party that holds its runs has its times worked back as usual, even to before `--now`, if the runs are
+  retimed or its minutes to the jetty change.
 - The bill isn't moved to the villa to make time for a meal.
 - A letter is compared with its file in the `--sent` folder, so one that was edited there is replaced.
   A folder that lacks one of its letters is a mistake, and so is an OUTPUT inside it.
