@@ -7,7 +7,8 @@ import ./example
 import ./papers
 import ./plan { Departure, Plan }
 import ./resort { Resort }
-import ./routine { Allowances, Routine }
+import ./routine { Routine }
+import ./schedule { Allowances }
 import ./summary
 
 // The example in English, with its runs, flights and daylight all moved by `shift` minutes. That

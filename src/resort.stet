@@ -2,8 +2,8 @@
 import json { Json }
 import ./clocks { Offset }
 import ./fields { Mistakes, Name, TypedTime }
-import ./routine { Allowances, Meal, Routine, Service, Venue }
-import ./schedule { Length, TransferTimes }
+import ./routine { Meal, Routine, Service, Venue }
+import ./schedule { Allowances, Length, TransferTimes }
 
 pub const file_name = "resort.json"
 

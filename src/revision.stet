@@ -3,8 +3,7 @@ import ./clocks { TravelDate }
 import ./fields { IslandTime }
 import ./plan { Plan }
 import ./record { Entry, ListedRun }
-import ./routine { Allowances }
-import ./schedule { Cutoff, Hold, Kept, Party, Schedule }
+import ./schedule { Allowances, Cutoff, Hold, Kept, Party, Schedule }
 
 // What makes a party the same as one in the sent papers.
 pub data PartyKey { villa: Text, name: Text, flight_date: TravelDate }

@@ -1,7 +1,6 @@
 // Works back from a run's departure to all that a party does before it.
-import json { Json }
-import ./clocks { DayMinute, Instant, Minutes, Offset, WallClock, minutes_per_day }
-import ./schedule { Length }
+import ./clocks { DayMinute, Instant, Offset, WallClock, minutes_per_day }
+import ./schedule { Allowances, Length }
 
 // Somewhere with the same hours each day on the island's clock, and how long a visit takes.
 pub data Venue { name: Text, opens: DayMinute, closes: DayMinute, minutes: Length }
@@ -10,18 +9,6 @@ pub data Venue { name: Text, opens: DayMinute, closes: DayMinute, minutes: Lengt
 pub type Meal = breakfast | lunch | dinner
 
 pub data Service { meal: Meal, venue: Venue }
-
-pub data Allowances is Json {
-  boarding_minutes: Minutes,  // from reaching the jetty to the run's departure
-  villa_to_jetty_minutes: Minutes,
-  luggage_minutes: Minutes,           // from the luggage pickup to leaving the villa
-  longest_meal_gap_minutes: Minutes,  // from the end of the meal to the run's departure
-}
-
-// From the luggage pickup to the run's departure.
-pub fn Allowances.notice_minutes(self) -> Int {
-  @luggage_minutes + @villa_to_jetty_minutes + @boarding_minutes
-}
 
 pub data Routine { allowances: Allowances, bill_desk: Venue, services: List<Service> }
 

@@ -72,6 +72,18 @@ pub fn Party.is_bound(self) -> Bool {
   @hold is some(hold) and hold.has_left and not hold.is_kept_elsewhere
 }
 
+pub data Allowances is Json {
+  boarding_minutes: Minutes,  // from reaching the jetty to the run's departure
+  villa_to_jetty_minutes: Minutes,
+  luggage_minutes: Minutes,           // from the luggage pickup to leaving the villa
+  longest_meal_gap_minutes: Minutes,  // from the end of the meal to the run's departure
+}
+
+// From the luggage pickup to the run's departure.
+pub fn Allowances.notice_minutes(self) -> Int {
+  @luggage_minutes + @villa_to_jetty_minutes + @boarding_minutes
+}
+
 // When a revision is made, and how long before a run its luggage is collected.
 pub data Cutoff { now: IslandTime, notice_minutes: Int }
 
