@@ -43,7 +43,8 @@ spec fn describes(outcome: Outcome, seating: Seating, index: Int, routine: Routi
       and departure.legs == legs
       and transfers.is_safe(schedule, party.flight, legs)
       and planner.may_take(schedule, party, legs)
-      and has_right_times(departure, schedule, routine)
+      and has_right_times(departure, schedule, routine.for_party(party))
+      and has_its_time_to_jetty(departure, routine)
       and (party.holds(legs) or asks_nothing_past(departure.preparations, schedule))
   }
 }
@@ -61,6 +62,16 @@ spec fn has_right_times(departure: Departure, schedule: Schedule, routine: Routi
     and at_check_in.minute <= party.flight.check_in_by.minute
 }
 
+// The party gets exactly its own minutes, or else the resort's. This is stated apart from
+// `for_party`, which the code uses.
+spec fn has_its_time_to_jetty(departure: Departure, routine: Routine) -> Bool {
+  given = departure.preparations.at_jetty.minute - departure.preparations.leaves_villa.minute
+  match departure.party.villa_to_jetty_minutes {
+    some(own) => given == own
+    none => given == routine.allowances.villa_to_jetty_minutes
+  }
+}
+
 spec fn asks_nothing_past(before: Preparations, schedule: Schedule) -> Bool {
   if schedule.cutoff is some(cutoff) {
     now = cutoff.now.date.day_number() * 1440 + cutoff.now.typed.minute - schedule.offset
@@ -71,9 +82,7 @@ spec fn asks_nothing_past(before: Preparations, schedule: Schedule) -> Bool {
 }
 
 spec fn gives_due_notice(schedule: Schedule, routine: Routine) -> Bool {
-  if schedule.cutoff is some(cutoff) {
-    cutoff.notice_minutes == routine.allowances.notice_minutes()
-  }
+  if schedule.cutoff is some(cutoff) { cutoff.allowances == routine.allowances }
 }
 
 fn shut_until(schedule: Schedule, party: Party, legs: [Size]) -> Instant? {
@@ -107,11 +116,12 @@ fn outcome_for(seating: Seating, index: Size, routine: Routine) -> Outcome {
     return :stranded(Stranded { party, obstacle: planner.obstacle(schedule, party) })
   }
 
+  leaves = schedule.runs[legs[0]].leaves
   since = shut_until(schedule, party, legs)
   :leaving(Departure {
     party,
     legs,
-    preparations: routine.work_back(schedule.runs[legs[0]].leaves, schedule.offset, since),
+    preparations: routine.for_party(party).work_back(leaves, schedule.offset, since),
     at_check_in: transfers.at_check_in(schedule, schedule.runs[legs[legs.size - 1]]),
   })
 }

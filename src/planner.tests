@@ -152,9 +152,16 @@ test "a kept party that could take either of two runs makes way for one that hol
   expect plan(day(runs, parties)).bookings == [[0], [1], []]
 }
 
-// The luggage is collected 45 minutes before a run, and `now` is on the island's clock.
+// The luggage is usually collected 45 minutes before a run, and `now` is on the island's clock.
 fn revised_at(now: Str, take usual: Schedule) -> Schedule {
-  cutoff = schedule.Cutoff { now: samples.island_time("2027-01-10 {now}"), notice_minutes: 45 }
+  allowances = schedule.Allowances {
+    boarding_minutes: 15,
+    villa_to_jetty_minutes: 10,
+    luggage_minutes: 20,
+    longest_meal_gap_minutes: 240,
+  }
+
+  cutoff = schedule.Cutoff { now: samples.island_time("2027-01-10 {now}"), allowances }
   Schedule { ..usual, cutoff }
 }
 
@@ -180,6 +187,25 @@ test "it's too late for a party that lost its seats, if those runs and all its o
   displaced = holding([1], party(2, "12:00"))
   expect obstacle(revised_at("10:15", usual), displaced) == :full
   expect obstacle(revised_at("10:16", usual), displaced) == :too_late
+}
+
+fn minutes_away(minutes: clocks.Minutes) -> Party {
+  Party { ..party(2, "12:00"), villa_to_jetty_minutes: minutes }
+}
+
+test "whether it's too late goes by the party's own luggage pickup" {
+  (minutes, last_chance, too_late) = each((40, "09:45", "09:46"), (0, "10:25", "10:26"))
+  usual = day([boat("10:00")], [minutes_away(minutes)])
+  expect plan(revised_at(last_chance, usual)).bookings == [[0]]
+  expect plan(revised_at(too_late, usual)).bookings == [[]]
+  expect obstacle(revised_at(too_late, usual), usual.parties[0]) == :too_late
+}
+
+test "the way to the jetty earns no priority for seats" {
+  parties = [minutes_away(each(0, 90)), minutes_away(each(0, 90))]
+  busy = day([boat("10:00", seats: 2)], parties)
+  expect plan(busy).bookings == [[0], []]
+  expect plan(revised_at("06:00", busy)).bookings == [[0], []]
 }
 
 fn left_on(take legs: List<Size>, take gone: Party) -> Party {

@@ -38,7 +38,7 @@ fn RunIndex.find(self, run: ListedRun) -> Size? {
 
 // Adds to today's schedule the time, and what each party holds.
 pub fn Revision.applied_to(self, today: Schedule, allowances: Allowances) -> Schedule {
-  claim result.cutoff == Cutoff { now: @now, notice_minutes: allowances.notice_minutes() }
+  claim result.cutoff == Cutoff { now: @now, allowances }
   claim result == Schedule { ..today, parties: result.parties, cutoff: result.cutoff }
   claim result.parties.size == today.parties.size and every index, party in result.parties {
     party == Party { ..today.parties[index], hold: party.hold }
@@ -48,7 +48,7 @@ pub fn Revision.applied_to(self, today: Schedule, allowances: Allowances) -> Sch
   Schedule {
     ..today,
     parties: today.parties.map(party => Party { ..party, hold: @hold_for(party, today, runs) }),
-    cutoff: Cutoff { now: @now, notice_minutes: allowances.notice_minutes() },
+    cutoff: Cutoff { now: @now, allowances },
   }
 }
 

@@ -30,6 +30,7 @@ fn list_run(edit day: Schedule, name: Str, edit rng: Rng) {
 fn list_party(edit day: Schedule, villa: Str, edit rng: Rng) {
   var party = Party { ..samples.party(1 + rng.below(3), "10:00"), villa, host: "h{rng.below(3)}" }
   party.flight.check_in_by = party.flight.check_in_by.plus(60 * rng.below(8))
+  if rng.below(2) == 0 { party.villa_to_jetty_minutes = 5 * rng.below(19) }
   if rng.below(4) == 0 {
     party.kept = Kept { runs: kept_names[rng.below(3)], date: samples.date("2027-01-10") }
   }
@@ -78,9 +79,10 @@ fn Model.ways(self, day: Schedule, party: Party) -> List<List<Run>> {
   deadline = party.flight.check_in_by.minute
   ways.filter(way => {
     start = way[0].leaves.minute
+    luggage = start - 15 - (party.villa_to_jetty_minutes else 10) - 20
     way[way.size - 1].leaves.minute + 40 <= deadline <= start + 600
       and (party.kept is none or party.kept?.runs == names(way).join("+"))
-      and (@holds(party, way) or (not @is_bound(party) and start - 45 >= @now))
+      and (@holds(party, way) or (not @is_bound(party) and luggage >= @now))
   })
 }
 
@@ -139,6 +141,11 @@ fn Model.hand_out(edit self, plan: Plan, printed: Map<Text, Text>, shown: Str, i
     for step in timeline.preparations(departure) {
       if not stays or step.action is :bill(_) | :meal(_, _) { expect step.at.minute >= since }
     }
+
+    before = departure.preparations
+    expect before.at_jetty == plan.runs_of(departure)[0].leaves.minus(15)
+    expect before.leaves_villa == before.at_jetty.minus(party.villa_to_jetty_minutes else 10)
+    expect before.luggage == before.leaves_villa.minus(20)
 
     letter = printed["letters/2027-01-10-villa-{party.villa}.html"]
     match @told.get(party.villa)?.letter {

@@ -1,6 +1,6 @@
 // Works back from a run's departure to all that a party does before it.
 import ./clocks { DayMinute, Instant, Offset, WallClock, minutes_per_day }
-import ./schedule { Allowances, Length }
+import ./schedule { Allowances, Length, Party }
 
 // Somewhere with the same hours each day on the island's clock, and how long a visit takes.
 pub data Venue { name: Text, opens: DayMinute, closes: DayMinute, minutes: Length }
@@ -11,6 +11,10 @@ pub type Meal = breakfast | lunch | dinner
 pub data Service { meal: Meal, venue: Venue }
 
 pub data Routine { allowances: Allowances, bill_desk: Venue, services: List<Service> }
+
+pub fn Routine.for_party(self, party: Party) -> Routine {
+  Routine { ..self, allowances: @allowances.for_party(party) }
+}
 
 pub data Visit { venue: Venue, starts: Instant, ends: Instant }
 

@@ -58,6 +58,7 @@ pub data Party {
   flight: Flight,
   // The only runs that it may take, if its host has said so.
   kept: Kept? = none,
+  villa_to_jetty_minutes: Minutes? = none,  // in place of the resort's
   hold: Hold? = none,
 }
 
@@ -79,13 +80,23 @@ pub data Allowances is Json {
   longest_meal_gap_minutes: Minutes,  // from the end of the meal to the run's departure
 }
 
+pub fn Allowances.for_party(self, party: Party) -> Allowances {
+  // Nothing else depends on the party, so all on one run are due at the jetty together.
+  claim result == Allowances { ..self, villa_to_jetty_minutes: result.villa_to_jetty_minutes }
+
+  Allowances {
+    ..self,
+    villa_to_jetty_minutes: party.villa_to_jetty_minutes else @villa_to_jetty_minutes,
+  }
+}
+
 // From the luggage pickup to the run's departure.
 pub fn Allowances.notice_minutes(self) -> Int {
   @luggage_minutes + @villa_to_jetty_minutes + @boarding_minutes
 }
 
-// When a revision is made, and how long before a run its luggage is collected.
-pub data Cutoff { now: IslandTime, notice_minutes: Int }
+// When a revision is made, and the resort's allowances, which say whether a luggage pickup is past.
+pub data Cutoff { now: IslandTime, allowances: Allowances }
 
 pub data TransferTimes is Json {
   connection_minutes: Minutes,            // from one run's arrival to the next one's departure
