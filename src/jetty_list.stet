@@ -39,8 +39,6 @@ fn heading(plan: Plan, run: Run) -> Text {
 }
 
 fn passengers(plan: Plan, run: Run, departures: [Departure]) -> Text {
-  // These are the same for every party on a run.
-  before = departures[0].preparations
   var rows: List<List<Text>> = [
     ["Villa", "Guests", "Host", "Then", "Flight", "Packed meal", "Name"],
   ]
@@ -58,9 +56,21 @@ fn passengers(plan: Plan, run: Run, departures: [Departure]) -> Text {
     ])
   }
 
-  """
-      Luggage is collected {staff.date_and_time_on(plan, before.luggage, :island)}
-      Guests are at the jetty {staff.date_and_time_on(plan, before.at_jetty, :island)}
+  // Pickups that differ get a column, which goes before the names.
+  pickups = departures.map(each => staff.date_and_time_on(plan, each.preparations.luggage, :island))
+  var shared_pickup = ""
+  if pickups.all(pickup => pickup == pickups[0]) {
+    shared_pickup = "  Luggage is collected {pickups[0]}\n"
+  } else {
+    column = rows[0].size - 1
+    rows[0].insert(column, "Luggage is collected")
+    for index, pickup in pickups { rows[index + 1].insert(column, pickup) }
+  }
+
+  // This is the same for every party on a run.
+  at_jetty = departures[0].preparations.at_jetty
+  shared_pickup + """
+      Guests are at the jetty {staff.date_and_time_on(plan, at_jetty, :island)}
       {departures.sum(each => each.party.guests)} of {run.seats} seats are taken
     {staff.indented_table(rows)}
     """

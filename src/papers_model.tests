@@ -2,7 +2,7 @@
 // cross midnight on either clock. The model starts from the Plan, whose times are proved, and
 // shares no code with the timeline, the clocks' readings or the papers.
 import time
-import ./clocks { Instant, Offset, WallClock }
+import ./clocks { Instant, Minutes, Offset, WallClock }
 import ./example
 import ./papers
 import ./plan { Departure, Plan }
@@ -12,8 +12,14 @@ import ./schedule { Allowances }
 import ./summary
 
 // The example in English, with its runs, flights and daylight all moved by `shift` minutes. That
-// changes nobody's transfer, so every party has a letter to check.
-fn moved_example(shift: Int, offset: Offset, allowances: Allowances? = none) -> Plan {
+// changes nobody's transfer, so every party has a letter to check. `to_jetty` has the first
+// parties' own minutes.
+fn moved_example(
+  shift: Int,
+  offset: Offset,
+  allowances: Allowances? = none,
+  to_jetty: [Minutes?] = [],
+) -> Plan {
   usual = example.planned()
   var day = copy usual.schedule()
   day.offset = offset
@@ -28,6 +34,8 @@ fn moved_example(shift: Int, offset: Offset, allowances: Allowances? = none) -> 
     party.flight.departs = party.flight.departs.plus(shift)
     party.flight.check_in_by = party.flight.check_in_by.plus(shift)
   }
+
+  for index, minutes in to_jetty { day.parties[index].villa_to_jetty_minutes = minutes }
 
   ways = Routine { ..usual.routine, allowances: allowances else usual.routine.allowances }
   Plan(Resort { name: "Resort", offset, times: day.times, routine: ways }, day)
@@ -154,16 +162,22 @@ fn check_jetty(plan: Plan, departure: Departure, jetty: Str) {
   Departure { party, legs, preparations: before, .. } = departure
   run = plan.schedule().runs[legs[0]]
   lines = section(jetty, "{run.name} (")
-  expect lines[1..4] == [
+  var expected: List<Text> = [
     "Leaves {stamp(plan, run.leaves, :island).for_staff()}, which is {stamp(plan, run.leaves, :airport).for_staff()}",
-    "Luggage is collected {stamp(plan, before.luggage, :island).for_staff()}",
     "Guests are at the jetty {stamp(plan, before.at_jetty, :island).for_staff()}",
   ]
 
+  // The party's pickup is given once, for its whole run or else in its own row.
+  pickup = stamp(plan, before.luggage, :island).for_staff()
+  is_shared = plan.departures()
+    .all(other => other.legs[0] != legs[0] or other.preparations.luggage == before.luggage)
+  if is_shared { expected.insert(1, "Luggage is collected {pickup}") }
+  expect lines[1..1 + expected.size] == expected
+
+  ending: Text = if is_shared { party.name } else { "{pickup} {party.name}" }
   onward = if legs.size == 1 { "-" } else { plan.schedule().runs[legs[1]].name }
   packed = if before.sitting is none { "yes" } else { "no" }
-  row =
-    "{party.villa} {party.guests} {party.host} {onward} {party.flight.name} {packed} {party.name}"
+  row = "{party.villa} {party.guests} {party.host} {onward} {party.flight.name} {packed} {ending}"
   expect lines.has(row)
   expect lines_of(jetty).count(line => line == row) == 1
 }
@@ -201,4 +215,12 @@ test "every date and time is right, on any day, for any offset and allowances" (
   allowances: Allowances,
 ) {
   check_papers(moved_example(shift, offset, allowances))
+}
+
+test "every date and time is right when parties have their own minutes to the jetty" (
+  shift: Shift,
+  offset: Offset,
+  to_jetty: [Minutes?; 9],
+) {
+  check_papers(moved_example(shift, offset, to_jetty: to_jetty))
 }
