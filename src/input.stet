@@ -50,6 +50,7 @@ data PartyRow is csv.Csv {
   flight_date: TravelDate,
   keep_runs: Name?,
   keep_date: TravelDate?,
+  villa_to_jetty_minutes: Minutes?,
 }
 
 data Rows {
@@ -78,10 +79,10 @@ pub fn parse(tables: Tables, resort: Resort) -> Schedule {
       "parties.csv",
       tables.parties,
       edit mistakes,
-      optional: ["keep_runs", "keep_date"],
+      optional: ["keep_runs", "keep_date", "villa_to_jetty_minutes"],
       // keep_date is too like the staff's own headings, such as dep_date. If it's misspelled, each
       // row with keep_runs is refused anyway.
-      spell_checked: ["keep_runs"],
+      spell_checked: ["keep_runs", "villa_to_jetty_minutes"],
     ),
   }
 
@@ -131,6 +132,7 @@ spec fn PartyRow.means(self, party: Party) -> Bool {
     and party.language == @language
     and party.kept?.runs == @keep_runs
     and party.kept?.date == @keep_date
+    and party.villa_to_jetty_minutes == @villa_to_jetty_minutes
 }
 
 // A ticket has the date that the airport's clock shows.
@@ -349,6 +351,7 @@ fn to_parties(
       language,
       flight,
       kept: row.cells.kept(),
+      villa_to_jetty_minutes: row.cells.villa_to_jetty_minutes,
     })
   }
 

@@ -267,6 +267,34 @@ test "a misspelled keep_runs heading isn't taken for a column of notes" {
     == [`parties.csv: the column "keep runs" looks like a misspelling of "keep_runs"`]
 }
 
+fn with_minutes_to_jetty(cell: Str) -> Tables {
+  parties = """
+    villa,name,guests,host,language,flight,flight_date,villa_to_jetty_minutes
+    1,Ann,2,Ali,en,EK 653,2027-01-10,{cell}
+    """
+  Tables { ..tables(), parties }
+}
+
+const minutes_cells: List<(Text, Minutes?)> = [
+  ("", none),
+  (" ", none),
+  ("0", 0),
+  (" 25 ", 25),
+  ("10080", 10_080),
+]
+
+test "a party's minutes to the jetty are blank, or from 0 to a week" {
+  (cell, minutes) = each(minutes_cells)
+  expect parsed(with_minutes_to_jetty(cell)).parties[0].villa_to_jetty_minutes == minutes
+}
+
+test "any other minutes to the jetty are a mistake that names the column" {
+  cell = each("-1", "10081", "2.5", `"2,5"`, "0:25", "1e2", "0x10", "-", "99999999999999999999")
+  mistakes = mistakes_in(with_minutes_to_jetty(cell))
+  expect mistakes.size == 1
+  expect mistakes[0].starts_with("parties.csv: line 2: villa_to_jetty_minutes ")
+}
+
 test "a run can't have the name of a chain of runs" {
   expect mistakes_in(tables(runs: ["D1+S2,boat,resort,airport,2027-01-10,11:30,island,60,6"]))
     == ["runs.csv: line 2: run can't hold a +, which joins the names of connecting runs"]

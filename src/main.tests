@@ -908,3 +908,144 @@ test "papers for the calendar's first and last days can be revised" with scenari
     expect run_command("in sent --sent sent --now '{date} 24:00'").stdout.ends_with("  same\n")
   })
 }
+
+// Five of the example's parties, with a last column for their minutes to the jetty.
+fn write_far_and_near(villa_104: Str, villa_118: Str = "") {
+  write_file(
+    "in/parties.csv",
+    """
+      villa,name,guests,host,language,flight,flight_date,villa_to_jetty_minutes
+      101,عائلة المنصوري,5,Aminath,ar,EK 653,2027-01-10,30
+      104,Mr and Mrs Okafor,2,Ibrahim,en,BA 060,2027-01-10,{villa_104}
+      118,Анна и Павел Орловы,2,Shifa,ru,SU 321,2027-01-10,{villa_118}
+      203,Familie Brandt,3,Ibrahim,de,SU 321,2027-01-10,
+      207,Claire et Luc Moreau,2,Shifa,fr,QR 677,2027-01-10,0
+
+      """,
+  )
+}
+
+// The times of a villa's meal, bill, luggage pickup, leaving and being at the jetty, on a sheet.
+fn task_times(sheet: Str, villa: Str) -> Text {
+  lines = contents(sheet).lines()
+  ["Table", "Settle", "Collect", "Meet", "Be at"]
+    .map(task => {
+      line =
+        lines.first_where(each => each.contains("Villa {villa}  {task}")) else return Text("packed")
+      Text(line.trim()[..5])
+    })
+    .join(" ")
+}
+
+test "parties have their own minutes to the jetty, and stay the same parties as those change"
+    with scenarios {
+  with_example(() => {
+    remove_row("in/runs.csv", "S4")
+    write_far_and_near(villa_104: "25")
+    expect run_command("in sent") == CommandResult {
+      stdout: """
+        Villa  Guests  Flight  Runs   Leaves
+        101         5  EK 653  B1     Sun 2027-01-10 06:15 island time
+        104         2  BA 060  S1     Sun 2027-01-10 10:15 island time
+        118         2  SU 321  D1+S2  Sun 2027-01-10 11:15 island time
+        203         3  SU 321  D1+S2  Sun 2027-01-10 11:15 island time
+        207         2  QR 677  S3     Sun 2027-01-10 17:30 island time
+
+        """,
+    }
+
+    expect task_times("sent/hosts/aminath.txt", "101") == "packed 21:45 05:10 05:30 06:00"
+    expect contents("sent/hosts/aminath.txt").contains("Sat 2027-01-09\n  21:45")
+    expect task_times("sent/hosts/ibrahim.txt", "104") == "08:15 09:00 09:15 09:35 10:00"
+    expect task_times("sent/hosts/shifa.txt", "207") == "14:00 16:40 16:55 17:15 17:15"
+
+    write_far_and_near(villa_104: "40", villa_118: "10")
+    expect revise("09 17:00", to: "second") == CommandResult {
+      stdout: """
+        Villa  Guests  Flight  Runs   Leaves                            Letter
+        101         5  EK 653  B1     Sun 2027-01-10 06:15 island time  same
+        104         2  BA 060  S1     Sun 2027-01-10 10:15 island time  replace
+        118         2  SU 321  D1+S2  Sun 2027-01-10 11:15 island time  same
+        203         3  SU 321  D1+S2  Sun 2027-01-10 11:15 island time  same
+        207         2  QR 677  S3     Sun 2027-01-10 17:30 island time  same
+
+        """,
+    }
+
+    expect task_times("second/hosts/ibrahim.txt", "104") == "08:00 08:45 09:00 09:20 10:00"
+    expect letter_in("second", "104").contains("· 09:20 island time</strong>")
+
+    add_row("in/parties.csv", "221,王先生一家,4,Shifa,zh,MU 236,2027-01-11,35")
+    expect revise("09 18:00", from: "second", to: "third") == CommandResult {
+      stdout: """
+        Villa  Guests  Flight  Runs   Leaves                            Letter
+        101         5  EK 653  B1     Sun 2027-01-10 06:15 island time  same
+        104         2  BA 060  S1     Sun 2027-01-10 10:15 island time  same
+        118         2  SU 321  D1+S2  Sun 2027-01-10 11:15 island time  same
+        203         3  SU 321  D1+S2  Sun 2027-01-10 11:15 island time  same
+        207         2  QR 677  S3     Sun 2027-01-10 17:30 island time  same
+        221         4  MU 236  B2     Sun 2027-01-10 21:00 island time  new
+
+        """,
+    }
+
+    expect task_times("third/hosts/shifa.txt", "221") == "18:35 18:20 19:50 20:10 20:45"
+
+    without_column = contents("in/parties.csv").lines().map(row => Text(row.cut_last(',').0))
+    write_file("in/parties.csv", without_column.join("\n"))
+    expect revise("09 19:00", from: "third", to: "fourth") == CommandResult {
+      stdout: """
+        Villa  Guests  Flight  Runs   Leaves                            Letter
+        101         5  EK 653  B1     Sun 2027-01-10 06:15 island time  replace
+        104         2  BA 060  S1     Sun 2027-01-10 10:15 island time  replace
+        118         2  SU 321  D1+S2  Sun 2027-01-10 11:15 island time  same
+        203         3  SU 321  D1+S2  Sun 2027-01-10 11:15 island time  same
+        207         2  QR 677  S3     Sun 2027-01-10 17:30 island time  replace
+        221         4  MU 236  B2     Sun 2027-01-10 21:00 island time  replace
+
+        """,
+    }
+  })
+}
+
+test "wrong minutes to the jetty, or a misspelled heading for them, are a mistake" with scenarios {
+  (cell, heading, words) = each(
+    ("-5", "villa_to_jetty_minutes", "line 3: villa_to_jetty_minutes"),
+    ("25 min", "villa_to_jetty_minutes", "line 3: villa_to_jetty_minutes"),
+    ("10081", "villa_to_jetty_minutes", "line 3: villa_to_jetty_minutes"),
+    ("25", "villa_to_jety_minute", `misspelling of "villa_to_jetty_minutes"`),
+  )
+  with_example(() => {
+    write_far_and_near(villa_104: cell)
+    change("in/parties.csv", "villa_to_jetty_minutes", heading)
+    outcome = run_command("in out")
+    expect (outcome.exit_code, outcome.stdout) == (2, "")
+    expect outcome.stderr.contains(words)
+  })
+}
+
+test "the jetty list has each party's luggage pickup, where a run's differ" with scenarios {
+  with_example(() => {
+    write_far_and_near(villa_104: "25", villa_118: "720")
+    _ = run_command("in out")
+    expect contents("out/jetty.txt").contains("""
+      D1 (boat) to Lagoon Platform
+        Leaves Sun 2027-01-10 11:15 island time, which is Sun 2027-01-10 10:15 airport time
+        Guests are at the jetty Sun 2027-01-10 11:00 island time
+        5 of 12 seats are taken
+        Villa  Guests  Host     Then  Flight  Packed meal  Luggage is collected              Name
+        118    2       Shifa    S2    SU 321  yes          Sat 2027-01-09 22:40 island time  Анна и Павел Орловы
+        203    3       Ibrahim  S2    SU 321  no           Sun 2027-01-10 10:30 island time  Familie Brandt
+      """)
+  })
+}
+
+test "a party keeps its runs even if more minutes to the jetty put its pickup in the past"
+    with scenarios {
+  with_sent(() => {
+    write_far_and_near(villa_104: "60")
+    expect fate(revise("10 09:00"), "104") == "S1"
+    expect task_times("sent/hosts/ibrahim.txt", "104") == "07:40 08:25 08:40 09:00 10:00"
+    expect contents("sent/hosts/ibrahim.txt").contains("Replace the letter for Villa 104")
+  })
+}

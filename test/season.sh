@@ -56,6 +56,21 @@ guests=$(awk 'NR > 1 { sum += $2 } END { print sum }' summary)
 carried=$(awk '/seats are taken/ { if ($1 > $3) exit; sum += $1 } END { print sum }' out/jetty.txt)
 test "$guests" = "$carried"
 
+# Adds villa_to_jetty_minutes to a folder's parties.csv. The cells are an expression in awk.
+add_minutes() {
+  awk '{ print $0 "," (NR == 1 ? "villa_to_jetty_minutes" : '"$2"') }' "$1/parties.csv" > rows
+  mv rows "$1/parties.csv"
+}
+
+# A column of blanks changes nothing.
+cp -R in blank
+add_minutes blank '""'
+code=0
+"$PROGRAM" blank blank_out > blank_summary 2> warnings || code=$?
+test "$code" = 1
+cmp summary blank_summary
+diff -r out blank_out
+
 # With nothing changed, a revision in mid-season leaves every letter as it was.
 code=0
 "$PROGRAM" in revised --sent out --now "2027-02-10 09:00" > summary 2> warnings || code=$?
@@ -70,3 +85,11 @@ code=0
 test "$code" = 1
 test "$(grep -cE ' replace$|^Take back' summary)" = "$passengers"
 test "$(cat revised/hosts/* | grep -cE '^  (Replace|Take back) the letter')" = "$passengers"
+
+# Minutes of their own, up to a week, move nobody. None is the resort's 10, so every letter is replaced.
+grep -v '^Take back' summary | sed -E 's/ (same|new)$/ replace/' > expected
+add_minutes in 'NR % 1441 * 7'
+code=0
+"$PROGRAM" in revised --sent revised --now "2027-02-10 09:30" > summary 2> warnings || code=$?
+test "$code" = 1
+cmp expected summary
