@@ -13,6 +13,10 @@ pub data Service { meal: Meal, venue: Venue }
 pub data Routine { allowances: Allowances, bill_desk: Venue, services: List<Service> }
 
 pub fn Routine.for_party(self, party: Party) -> Routine {
+  // The plan's claims use this too, so they rely on it to leave the resort's venues alone.
+  claim result.bill_desk == @bill_desk and result.services == @services
+  claim result.allowances == @allowances.for_party(party)
+
   Routine { ..self, allowances: @allowances.for_party(party) }
 }
 
