@@ -82,6 +82,7 @@
   flight. If none would, or its own are full or too small, it gets that reason instead.
 - A quoted cell may have several lines, but a file is refused if such a cell takes in what looks like
   another row, with every column and a date.
+- A whole number in a CSV file may be written as a spreadsheet might, as in `25.0` or `+25`.
 - Lengths of time are at most a week, parties and seats at most 9,999, and the offset under a day.
 - Edits to the saved papers are lost at the next run. The output folder's parent has to exist.
 - A party whose first run is no longer listed hasn't left, unless an earlier revision found that it had.

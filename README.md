@@ -13,7 +13,7 @@ That reads the folder `example`, prints a line for each party, and writes:
 |-|-|
 | `letters/2027-01-10-villa-104.html` | the guests, to print from a browser |
 | `hosts/ibrahim.txt` | a host: their tasks in order of time, and each party's journey |
-| `jetty.txt` | the jetty: each run from the resort, and who is on it |
+| `jetty.txt` | the jetty: each run from the resort, who is on it, and their luggage pickup: the run's, or each party's if they differ |
 | `.departure-record.json` | a later revision, so copy the folder whole |
 
 Each run replaces the whole output folder, so no old letter is left beside a new sheet. It refuses a
@@ -40,7 +40,7 @@ taken to have been acted on. Papers from before these options existed can't be r
 - **A party has left** if its first run, as now listed, leaves before `--now`. So leave past runs in
   runs.csv: one that's removed counts as canceled. The party never gets other runs, unless `keep_runs`
   names them. If its own no longer serve, it has no transfer ("already left").
-- **Nothing new is in the past.** A party gets other runs, or its first, only if the luggage pickup is at
+- **Nothing new is in the past.** A party gets other runs, or its first, only if its luggage pickup is at
   `--now` or later ("too late"). While it holds them, the desk and restaurants count as shut for it before
   that `--now`. If that leaves the desk no time, the bill is settled at the villa, at the luggage pickup.
 - **What to deliver.** The summary's `Letter` column says `new`, `same` or `replace`, and the letters to
@@ -58,7 +58,7 @@ pasted Arabic (U+200E, U+200F and U+061C) are ignored.
 | `flights.csv` | `flight`, `date`, `departs`, `clock`, and `check_in_minutes`: how long before departure guests have to be at the desks |
 | `runs.csv` | `run`, `mode` (`boat` or `seaplane`), `from`, `to`, `date`, `leaves`, `clock`, `minutes` that it takes, and `seats` that the resort has on it |
 | `daylight.csv` | `date`, `first_light`, `last_light`, `clock`, for each date that has a seaplane |
-| `parties.csv` | `villa`, `name` (as the letter greets them), `guests`, `host`, `language`, `flight`, `flight_date`, and if you like `keep_runs` and `keep_date` |
+| `parties.csv` | `villa`, `name` (as the letter greets them), `guests`, `host`, `language`, `flight`, `flight_date`, and if you like `keep_runs`, `keep_date` and `villa_to_jetty_minutes` |
 
 - `from` and `to` are `resort`, `airport`, or the name of a stop where guests change runs.
 - A run's name can't have a `+`, which joins the names of connecting runs.
@@ -67,6 +67,10 @@ pasted Arabic (U+200E, U+200F and U+061C) are ignored.
   is on another date then.
 - `language` is `ar`, `de`, `en`, `es`, `fr`, `it`, `ja`, `ru` or `zh`. No native speaker has
   checked the wording yet. It's in src/letters/wording/, with each phrase beside its English.
+- `villa_to_jetty_minutes` is a whole number from 0 to 10080 that takes the place of resort.json's for
+  that party, or blank for the resort's. Its luggage pickup, bill and meal are worked back from there. It
+  earns no priority for seats. If it changes, the party holds its runs in a revision and its letter is
+  replaced, so check that the new times aren't already past.
 - **Without `--sent`, changing the input can move other parties to other runs.** To fix a party's runs, put
   them in `keep_runs`, as in `D1+S2`, and in `keep_date` the island date on which the first leaves, as
   the summary prints them. It's then seated first, on those runs on that date or not at all. A row
@@ -83,7 +87,7 @@ pasted Arabic (U+200E, U+200F and U+061C) are ignored.
 | `boat_to_check_in_minutes`, `seaplane_to_check_in_minutes` | from arriving at the airport to the desks |
 | `longest_journey_minutes` | how long before the check-in time a party may be asked to leave |
 | `boarding_minutes` | how long before the run guests are at the jetty |
-| `villa_to_jetty_minutes` | how long before that they leave the villa |
+| `villa_to_jetty_minutes` | how long before that they leave the villa, unless parties.csv has the party's own |
 | `luggage_minutes` | how long before that their luggage is collected |
 | `bill`, `meals` | each one's venue, its hours **on the island's clock**, and the minutes that it takes |
 | `longest_meal_gap_minutes` | how long before the run a meal may end. If none fits, guests get a packed one |
@@ -107,7 +111,8 @@ past it:
   leaves none of them without seats.
 - A transfer keeps to the longest journey, and never comes back to a place. A kept party's has the
   names in `keep_runs`, and leaves on `keep_date` by the island's clock.
-- In the plan, each party's times are worked back from its own first run by the resort's allowances.
+- In the plan, each party's times are worked back from its own first run by the resort's allowances,
+  but it leaves its villa exactly its row's `villa_to_jetty_minutes`, if any, before it's due at the jetty.
   The meal and a bill at the desk fall within opening hours on the island's clock, don't overlap, and end by
   the luggage pickup. The bill is as late as it can be, and so is the meal around it. If no meal fits
   around that bill, the meal is as late as it can be, and so is the bill before it.
@@ -137,8 +142,8 @@ The proofs are about runs of the program that finish. None says that it won't cr
 - Which input is accepted and which is refused, and that each run has its row's `from` and `to`.
 - Which names match: of flights, hosts, villas, places, and the runs in `keep_runs`.
 - The text of the papers. Every date and time of a departure in the letters, run sheets and jetty
-  list is compared with the plan, for any offset and at every hour of the day. Every time names its
-  clock, and each party with no transfer is reported with its reason.
+  list is compared with the plan, for any offset, any parties' minutes to the jetty and at every hour of
+  the day. Every time names its clock, and each party with no transfer is reported with its reason.
 - Which of a host's task lines name their party, and when a kept party is warned about.
 - Revisions from one set of papers to the next. Chains of eight, on small busy days, are compared with a
   model: who holds what, who has left, who gets seats, and what the staff are told of each letter.
