@@ -99,35 +99,44 @@ past it:
   connection, and each seaplane leg is within daylight.
 - A party has one booking for all its guests, and no run has more guests than seats.
 
-**Proved, from the files' rows to the plan,** for any input that's accepted:
+**Proved, from the rows that were read to the plan,** for any input that's accepted:
 - Each flight, run and day's light that's planned with has the times that its row gives, on the
   clock that the row names. Each row of parties.csv becomes a party, with a flight of that name that
   departs on its `flight_date` by the airport's clock.
 - No two runs of one name leave at the same moment, whichever clocks their rows use.
-- The plan has an entry for every party, with the runs that it's booked on, or with none and a
-  reason that's true of its runs. "No room" means as the other parties are seated.
+- Every party is in the plan, with its runs or with a true reason why it has none. "No room" means with
+  the other parties seated where they are, so another seating might have had room.
+- A party may take a transfer only if it passes the check above, keeps to the longest journey, and never
+  comes back to a place. A kept party's also has the names in `keep_runs`, and leaves on `keep_date` by
+  the island's clock.
 - No party is left behind while a transfer that it may take has room for it, and none is on an
-  earlier transfer while a later one has room, unless it holds those runs. Moving parties to make room
-  leaves none of them without seats.
-- A transfer keeps to the longest journey, and never comes back to a place. A kept party's has the
-  names in `keep_runs`, and leaves on `keep_date` by the island's clock.
-- In the plan, each party's times are worked back from its own first run by the resort's allowances,
-  but it leaves its villa exactly its row's `villa_to_jetty_minutes`, if any, before it's due at the jetty.
-  The meal and a bill at the desk fall within opening hours on the island's clock, don't overlap, and end by
-  the luggage pickup. The bill is as late as it can be, and so is the meal around it. If no meal fits
-  around that bill, the meal is as late as it can be, and so is the bill before it.
+  earlier transfer while a later one has room, unless it holds those runs from the sent papers. Moving
+  parties to make room leaves none of them without seats.
+- Each party's times are worked back from its own first run. It leaves its villa exactly its own
+  `villa_to_jetty_minutes`, or else the resort's, before it's due at the jetty. The other allowances are
+  the resort's.
+- The meal and a bill at the desk fall within opening hours on the island's clock, don't overlap, and end
+  by the luggage pickup.
+- The bill is as late as it can be, and so is the meal around it. If no meal fits around that bill, the
+  meal is as late as it can be, and so is the bill before it.
 - A meal is packed only if none would fit with the bill at any time that's open to the party.
 
-**Proved of a revision,** given which runs each party holds, since when, whether it has left, and whether
-its `keep_runs` names others. Finding those from the sent papers is only tested.
-- A party is off the runs that it holds only if it may not take them, or they have no room as the other
-  parties are seated. Once it's on them, nothing moves it. Who gets the seats first is only tested.
-- A party that has left gets no other runs, unless it's kept on others.
-- A party on runs that it doesn't hold has no meal, bill, luggage pickup or run before `--now`.
-- The bill is at the villa only if the desk has no time between the `--now` at which the party was given
-  its runs and the luggage pickup. The meal is then as late as it can be.
-- Each sent letter that was read is word for word its party's new one, or is marked to be replaced or
-  taken back. Printing those marks in the summary and on the sheets is only tested.
+**Proved of a revision:**
+- A party loses the runs that it holds only if it may no longer take them, or other parties have the
+  seats. Who gets those seats first is only tested, even that a holder comes before a new party.
+- A party that has left gets no other runs, unless its `keep_runs` names others. One whose villa, name or
+  `flight_date` changes counts as a new party, so it can be booked again.
+- A party that's given other runs, or its first, has no meal, bill, luggage pickup or run before `--now`.
+  One that holds its runs may.
+- The bill is at the villa only if the desk has no time open to the party before the luggage pickup. The
+  meal is then as late as it can be.
+- Each sent letter is word for word the one in the new papers, or is marked to be replaced or taken back.
+  That a letter marked `same` still fits the plan is only tested, and so is printing the marks.
+
+In a revision, all the proofs above take these as given, and they're only tested:
+- Which runs each party holds, whether it has left, and whether its `keep_runs` names others.
+- That a transfer is ruled out as "too late" only if the party's luggage pickup would really be past.
+- Which `--now`, if any, shuts the desk and the restaurants for a party.
 
 **Proved of the printing,** and no more than this:
 - An instant is converted to the right date and minute on either clock, and the function that
@@ -138,7 +147,8 @@ its `keep_runs` names others. Finding those from the sent papers is only tested.
 The proofs are about runs of the program that finish. None says that it won't crash or loop.
 
 **Only tested:**
-- Turning the files' text into rows, reading resort.json, and that no day's light is overlooked.
+- Turning the files' text into rows without losing one, reading resort.json, and that no day's light is
+  overlooked. Stray quotation marks can still hide a party (see [REVIEWS.md](REVIEWS.md)).
 - Which input is accepted and which is refused, and that each run has its row's `from` and `to`.
 - Which names match: of flights, hosts, villas, places, and the runs in `keep_runs`.
 - The text of the papers. Every date and time of a departure in the letters, run sheets and jetty
