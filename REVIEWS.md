@@ -56,3 +56,68 @@ Each follows README.md or NOTES.md. Unless it says otherwise, each revises the e
 8. **The search can miss seats even with direct runs.** In first papers, take eight hourly boats of 15
    seats, and one flight's parties of 8 (five of them), 7 (four), 6 (two), 5 (three), 4 (one) and 3 (seven).
    All 120 guests fit, but a party of three gets "no room". Such a miss came on 4 of 950 sold-out days.
+
+## 2027-01-08, second review, of commit 5aa1e86
+Two bugs in reading the CSV files. The first is another way into the ditto-mark bug above, which is still
+there. Nothing was found in the planning, the revisions or the saving.
+
+### What was tried
+- 2,500 random three-day inputs, with two stops, inbound runs, rows on both clocks, offsets up to 1,439
+  minutes, allowances from 0 to a week, a leap day and the calendar's ends. A separate model agreed on
+  safety, seats, ties between transfers, and trades. Revising with no change, or twice with one, left every
+  letter `same`, and nothing panicked.
+- Sold-out seasons with shuttles to seaplane platforms, each revised three ways. The slowest were twelve
+  weeks with 931 parties left over (10 s), and a year with every seaplane cut to 12 seats (13 s).
+- Hosts named in Thaana, Sinhala, Persian or as `Con`; HTML in names; rows that start with `#`; repeated
+  headings; and CR line ends. Odd folder names and permissions, a hidden file in OUTPUT, a full standard
+  output, odd `--now` values, and 11 edits to the record, two of which point outside its folder.
+- Delays, cancellations and changes of villa on the day, which gave the gaps below.
+- The nine languages' wording was read in the source. No letter was seen in a browser or on paper.
+
+### Bug 1: ditto marks hide a party whose date is mistyped
+Use the example, with this parties.csv. Both rows have every column.
+
+    villa,name,guests,host,language,flight,flight_date,notes
+    104,Okafor,2,Ibrahim,en,BA 060,2027-01-10,"
+    105,Lee,2,Ibrahim,en,BA 060,2027-1-10,"
+
+- **Right:** exit 2, since no party may be forgotten (rule 6). The ditto marks alone are refused, and so is
+  `2027-1-10` alone.
+- **Seen:** exit 0, with no warning about it. Only Villa 104 is planned, and Villa 105 gets no letter.
+
+### Bug 2: an extra column that's headed with a date is refused, for a quotation mark that isn't there
+Use the example, with this parties.csv. The last column has the hosts' notes for the 8th.
+
+    villa,name,guests,host,language,flight,flight_date,2027-01-08
+    104,Okafor,2,Ibrahim,en,BA 060,2027-01-10,called
+
+- **Right:** exit 0 and a letter, as with the heading `8 Jan`. README.md says that the files may have extra
+  columns, and this one has no quoted cell.
+- **Seen:** exit 2 and no papers, with `parties.csv: line 1: a quotation mark (") joins this row to the next`.
+  The other three CSV files do the same.
+
+### More gaps that could hurt, for the owner to decide
+These also follow README.md or NOTES.md. Unless it says otherwise, each revises the example's papers on
+2027-01-10, and times are on the island's clock.
+
+9. **Forgetting `--sent` wipes out what was handed out.** Add a party of two on QR 677, and run into the sent
+   folder without `--sent`. Villa 207 moves from 17:30 to 11:15, with exit 0. Run it again with `--sent`, and
+   every letter is `same`, so nobody replaces Villa 207's or delivers the new party's. Should replacing
+   papers without `--sent` need an option of its own?
+10. **A boat that's delayed past midnight counts as canceled.** Make the first papers with B2 at 23:50 and
+    MU 236 at 04:10 airport time. At 23:30, move B2 to 00:05 on the 11th: Villa 221 gets "too late" and no
+    transfer, though at 23:59 it keeps its seats. With the flight at 06:10 and another boat at 02:00, the same
+    edit at 00:30 books the party again after it has left, with exit 0. Should a run keep its first date?
+11. **A new `flight_date` gives errands that contradict each other.** At 08:00, move SQ 437 and Villa 215 to
+    the 11th, at 00:05 airport time. The party is moved from S3, which still serves, to B2. Its host's sheet
+    says "Deliver the letter for Villa 215" and then "Take back the letter for Villa 215", with no dates, and
+    the new letter doesn't say that it replaces one. Should that be one "Replace"?
+12. **A daily flight that slips past midnight can't be entered.** If flights.csv also has the 11th's own
+    SQ 437, the edit in gap 11 is refused as "listed twice". Should rows that don't overlap be allowed?
+13. **Changing a party's villa can cost it its seats.** At 09:35, change Villa 104 to 105. Its luggage went at
+    09:30, so it gets "too late" and no transfer, and S1 leaves with its two seats empty. As in gap 1, should
+    a party be known by something that doesn't change?
+14. **Guests can be left on a platform overnight.** In first papers, take a flight at 09:30 airport time on
+    the 11th, a 21:30 boat to Lagoon Platform on the 10th, and a seaplane from there at 07:20. The party waits
+    at the platform for nine and a half hours, with no warning, though B2 goes straight to the airport at
+    21:00. Should there be a longest wait at a stop?
