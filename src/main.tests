@@ -1049,3 +1049,34 @@ test "a party keeps its runs even if more minutes to the jetty put its pickup in
     expect contents("sent/hosts/ibrahim.txt").contains("Replace the letter for Villa 104")
   })
 }
+
+test "ditto marks don't lose a party, whatever else is wrong with their rows" with scenarios {
+  (more_columns, first, second) = each(
+    (",notes", `2027-01-10,"`, `2027-1-10,"`),
+    (",notes,villa_to_jetty_minutes", `2027-01-10,"`, `2027-01-10,",25`),
+  )
+  with_example(() => {
+    write_rows(
+      "in/parties.csv",
+      ["104,Okafor,2,Ibrahim,en,BA 060,{first}", "105,Lee,2,Ibrahim,en,BA 060,{second}"],
+      more_columns,
+    )
+    outcome = run_command("in out")
+    expect (outcome.exit_code, outcome.stdout) == (2, "")
+    expect outcome.stderr.starts_with("departures: parties.csv: line 2: ")
+  })
+}
+
+test "a column that's headed with a date is an extra one" with scenarios {
+  with_example(() => {
+    write_rows(
+      "in/parties.csv",
+      [`104,Okafor,2,Ibrahim,en,BA 060,2027-01-10,"called, no answer"`],
+      ",2027-01-08",
+    )
+    outcome = run_command("in out")
+    expect outcome.exit_code == 0
+    expect outcome.stdout.lines()[1..]
+      == ["104         2  BA 060  S1    Sun 2027-01-10 10:15 island time"]
+  })
+}
