@@ -29,6 +29,41 @@ test "wherever quotes are typed, every row is read or the file is refused" {
   expect rows.map(row => row.cells.villa) == [0, 1, 2] or not mistakes.messages.is_empty()
 }
 
+// What's typed in a row between its villa and its notes.
+const typed_dates = [",2027-01-10,", ",2027-1-10,", ",2027-01-10", ",2027-01-10,,", ","]
+
+test "whatever else is mistyped, every line is read as a row or the file is refused" {
+  ending = each("\n", "\r\n", "\r")
+  var text: Text = "villa,date,notes,more\n"
+  for villa in 0..2 {
+    text.add("{villa}{each(typed_dates)}{each("", `"`, `"VIP"`)}{each("", ",")}")
+    if villa == 0 { text.add(ending) }
+  }
+
+  var mistakes = Mistakes { messages: [] }
+  rows = read_stays(text, edit mistakes)
+  expect rows.map(row => row.cells.villa) == [0, 1] or not mistakes.messages.is_empty()
+}
+
+test "a line break in any cell is a mistake, on the line where its row starts" {
+  var lines: List<List<Text>> = [
+    ["villa", "date", "notes"],
+    ["1", "2027-01-10", "VIP"],
+    ["", "", ""],
+    ["2", "2027-01-10", ""],
+  ]
+  (row, column, line_break) = (each(0..4), each(0..3), each("\n", "\r\n"))
+  cell = lines[row][column]
+  broken = each("{cell}{line_break}", "{line_break}{cell}", "{cell}{line_break}no nuts, eggs")
+
+  // The row may go wrong in another way too, on its second line.
+  lines[row][column] = "\"{broken}\"{each("", "VIP", ",", `,5"`, `,"`)}"
+  var mistakes = Mistakes { messages: [] }
+  _ = read_stays("\n{lines.map(cells => cells.join(",")).join("\n")}", edit mistakes)
+  expect mistakes.messages.first() is some(first)
+    and first.starts_with("stays.csv: line {row + 2}: ")
+}
+
 test "a note may have several lines, as a spreadsheet saves it" {
   note = each("\"VIP\nno nuts, eggs, milk, fish\"", "\"Birthday\n2027-01-09\"")
   text = with_notes("notes", [note, ""], each(0..3), ",")
@@ -60,4 +95,8 @@ test "an optional column isn't ignored for two slips in its heading" (first: Sli
 
 test "the staff's own columns are ignored" {
   expect is_ignored(each("", "notes", "housekeeping", "keep bags", "run", "runs", "arrival run"))
+}
+
+test "an extra column's heading may be anything that a cell may be" {
+  expect is_ignored(each("2027-01-08", "8", `"calls, by date"`, `"the ""VIP"" list"`))
 }
