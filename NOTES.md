@@ -33,6 +33,7 @@
     due at the jetty.
 17. A `villa_to_jetty_minutes` column of blanks gives the same papers as none, and papers from before the
     column existed can be revised.
+18. No quotation mark can hide a row: a cell with a line break is a mistake, in any of the CSV files.
 
 ## Other rules
 - Every limit includes its last minute: guests may reach the desks at the check-in time, and a
@@ -80,8 +81,6 @@
   ignored. So is one that's only close to `keep_date`, such as `dep_date`.
 - A kept party with no transfer gets the reason about `keep_runs` only if other runs would reach its
   flight. If none would, or its own are full or too small, it gets that reason instead.
-- A quoted cell may have several lines, but a file is refused if such a cell takes in what looks like
-  another row, with every column and a date.
 - A whole number in a CSV file may be written as a spreadsheet might, as in `25.0` or `+25`.
 - Lengths of time are at most a week, parties and seats at most 9,999, and the offset under a day.
 - Edits to the saved papers are lost at the next run. The output folder's parent has to exist.

@@ -60,6 +60,9 @@ pasted Arabic (U+200E, U+200F and U+061C) are ignored.
 | `daylight.csv` | `date`, `first_light`, `last_light`, `clock`, for each date that has a seaplane |
 | `parties.csv` | `villa`, `name` (as the letter greets them), `guests`, `host`, `language`, `flight`, `flight_date`, and if you like `keep_runs`, `keep_date` and `villa_to_jetty_minutes` |
 
+- **No cell may have a line break,** not even a heading or a note that a spreadsheet saved properly, as
+  it can't be told from rows that stray quotation marks have joined. The mistake names the line where the
+  row starts. So keep each note on one line, and don't type `"` for "ditto".
 - `from` and `to` are `resort`, `airport`, or the name of a stop where guests change runs.
 - A run's name can't have a `+`, which joins the names of connecting runs.
 - `flight_date` is the date on the ticket: the airport's date at departure. The flight's row in
@@ -148,7 +151,7 @@ The proofs are about runs of the program that finish. None says that it won't cr
 
 **Only tested:**
 - Turning the files' text into rows without losing one, reading resort.json, and that no day's light is
-  overlooked. Stray quotation marks can still hide a party (see [REVIEWS.md](REVIEWS.md)).
+  overlooked.
 - Which input is accepted and which is refused, and that each run has its row's `from` and `to`.
 - Which names match: of flights, hosts, villas, places, and the runs in `keep_runs`.
 - The text of the papers. Every date and time of a departure in the letters, run sheets and jetty

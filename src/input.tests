@@ -125,8 +125,9 @@ test "ditto marks in a column of notes don't hide a party" {
     2,Bo,2,Ali,en,EK 653,2027-01-10,"
     3,Cy,2,Ali,en,EK 653,2027-01-10,"
     """
-  expect mistakes_in(Tables { ..tables(), parties })
-    == [`parties.csv: line 3: a quotation mark (") joins this row to the next`]
+  expect mistakes_in(Tables { ..tables(), parties }) == [
+    `parties.csv: line 3: a cell can't hold a line break (a stray " may have joined this row to the next)`,
+  ]
 }
 
 test "every cell that's wrong is reported, with its line" {

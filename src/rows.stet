@@ -1,10 +1,9 @@
 // Reads a CSV file as a spreadsheet saves it, and collects a mistake from each row that has one. A
 // row that can't be split into the header's columns ends the reading.
 import csv
-import time
 import ./fields { Mistakes }
 
-const joined_rows = `a quotation mark (") joins this row to the next`
+const line_break = `a cell can't hold a line break (a stray " may have joined this row to the next)`
 
 pub data Row<T> { file: Text, line: Int, cells: T }
 
@@ -24,13 +23,12 @@ pub fn read_all<T: csv.Csv + Owned>(
   visible = without_direction_marks(text)
   var rows = List<Row<T>>()
   {
-    separator = csv.guess_separator(visible)
-    var reader = csv.named_reader(visible, separator)
-    reader.rename_columns(name => name.trim().lower_ascii())
-    if count_rows(reader.names, separator) > 0 {
-      mistakes.messages.push("{file}: line {reader.line}: {joined_rows}")
+    var reader = csv.named_reader(visible, csv.guess_separator(visible))
+    if has_line_break(reader.names) {
+      mistakes.messages.push("{file}: line {reader.line}: {line_break}")
     }
 
+    reader.rename_columns(name => name.trim().lower_ascii())
     missing =
       csv.column_names<T>().filter(name => not reader.names.has(name) and not optional.has(name))
     for name in missing {
@@ -46,12 +44,12 @@ pub fn read_all<T: csv.Csv + Owned>(
     }
 
     while missing.is_empty() and reader.next() {
-      if reader.row.all(cell => cell.is_blank()) { continue }
-      if count_rows(reader.row, separator) > 1 {
-        mistakes.messages.push("{file}: line {reader.line}: {joined_rows}")
+      if has_line_break(reader.row) {
+        mistakes.messages.push("{file}: line {reader.line}: {line_break}")
         continue
       }
 
+      if reader.row.all(cell => cell.is_blank()) { continue }
       cells = reader.decode<T>(csv.RecordOptions {
         trim_cells: true,
         allow_missing: optional,
@@ -64,7 +62,9 @@ pub fn read_all<T: csv.Csv + Owned>(
       rows.push(Row { file, line: reader.line, cells })
     }
   } catch e {
-    mistakes.messages.push("{file}: line {e.line}: {e.kind.message()}")
+    start = row_start(visible, e.line)
+    message = if start < e.line { "{line_break}" } else { "{e.kind.message()}" }
+    mistakes.messages.push("{file}: line {start}: {message}")
   }
 
   rows
@@ -75,13 +75,19 @@ fn without_direction_marks(text: Str) -> Text {
   text.replace("\u{200e}", "").replace("\u{200f}", "").replace("\u{61c}", "")
 }
 
-// Two stray quotes, such as ditto marks, make one cell of all the lines between them. This counts
-// the lines that were typed as rows. A long note's aren't, as a row has every column and a date.
-fn count_rows(cells: [Text], separator: csv.Separator) -> Int {
-  cells.join("{Char(separator)}").lines().count(line => {
-    parts = line.split(separator).list()
-    parts.size >= cells.size and parts.any(part => time.Date.parse(part.trim()) is not none)
-  })
+// Two stray quotes, such as ditto marks, make one cell of all the lines between them. That can't be
+// told from a long note, so neither is allowed.
+fn has_line_break(cells: [Text]) -> Bool { cells.any(cell => cell.has('\n') or cell.has('\r')) }
+
+// The first line of the row that this line is in. A row goes on while a quote is open.
+fn row_start(text: Str, line: Size) -> Size {
+  var start: Size = 1, quotes = 0
+  for index, earlier in text.lines().first_items(line) {
+    if quotes % 2 == 0 { start = index + 1 }
+    quotes += earlier.count(`"`)
+  }
+
+  start
 }
 
 // A misspelled optional column would otherwise be ignored, as the staff's notes are.

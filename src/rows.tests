@@ -52,9 +52,9 @@ test "a line break in any cell is a mistake, on the line where its row starts" {
     ["", "", ""],
     ["2", "2027-01-10", ""],
   ]
-  (row, column, line_break) = (each(0..4), each(0..3), each("\n", "\r\n"))
+  (row, column, ending) = (each(0..4), each(0..3), each("\n", "\r\n"))
   cell = lines[row][column]
-  broken = each("{cell}{line_break}", "{line_break}{cell}", "{cell}{line_break}no nuts, eggs")
+  broken = each("{cell}{ending}", "{ending}{cell}", "{cell}{ending}no nuts, eggs")
 
   // The row may go wrong in another way too, on its second line.
   lines[row][column] = "\"{broken}\"{each("", "VIP", ",", `,5"`, `,"`)}"
@@ -64,12 +64,12 @@ test "a line break in any cell is a mistake, on the line where its row starts" {
     and first.starts_with("stays.csv: line {row + 2}: ")
 }
 
-test "a note may have several lines, as a spreadsheet saves it" {
+test "each note of several lines is a mistake, even as a spreadsheet saves it" {
   note = each("\"VIP\nno nuts, eggs, milk, fish\"", "\"Birthday\n2027-01-09\"")
-  text = with_notes("notes", [note, ""], each(0..3), ",")
+  text = with_notes("notes", [note, "", note], each(0..3), ",")
   var mistakes = Mistakes { messages: [] }
-  expect read_stays(text, edit mistakes).size == 2
-  expect mistakes.messages == []
+  _ = read_stays(text, edit mistakes)
+  expect mistakes.messages == [2, 5].map(line => "stays.csv: line {line}: {line_break}")
 }
 
 // The file is accepted, though nothing under this heading is read.
