@@ -1080,3 +1080,35 @@ test "a column that's headed with a date is an extra one" with scenarios {
       == ["104         2  BA 060  S1    Sun 2027-01-10 10:15 island time"]
   })
 }
+
+// A villa's line in the summary, with single spaces.
+fn line_for(outcome: CommandResult, villa: Str) -> Text? {
+  (try outcome.stdout.lines().first_where(line => line.starts_with(villa))).words().list().join(" ")
+}
+
+fn slip_villa_215_past_midnight() {
+  change("in/flights.csv", "2027-01-10,23:25", "2027-01-11,00:30")
+  change("in/parties.csv", "SQ 437,2027-01-10", "SQ 437,2027-01-11")
+}
+
+test "a party that has left isn't booked again when its flight slips past midnight" with scenarios {
+  with_sent(() => {
+    slip_villa_215_past_midnight()
+    for (now, letter) in [("10 17:45", "replace"), ("10 17:50", "same")] {
+      outcome = revise(now)
+      expect outcome.exit_code == 0 and not outcome.stdout.contains("Take back")
+      expect line_for(outcome, "215") == "215 2 SQ 437 S3 Sun 2027-01-10 17:30 island time {letter}"
+    }
+  })
+}
+
+test "a party that changes villa keeps its seats, and its letter is replaced" with scenarios {
+  with_sent(() => {
+    change("in/parties.csv", "104,", "105,")
+    outcome = revise("10 09:35")
+    expect outcome.exit_code == 0 and not outcome.stdout.contains("Take back")
+    expect line_for(outcome, "105") == "105 2 BA 060 S1 Sun 2027-01-10 10:15 island time replace"
+    expect contents("sent/hosts/ibrahim.txt")
+      .contains("Letters\n  Replace the letter for Villa 105: Mr and Mrs Okafor\n\n")
+  })
+}
