@@ -17,6 +17,7 @@ import ./timeline
 // A run whose name starts with D goes to the platform, and one with P goes on from there.
 const run_names = ["B1", "B2", "B3", "D1", "D2", "P1", "P2"]
 const kept_names = ["B1", "B2", "D1+P1"]
+const party_names = ["Ann", "Bo", "Cy"]
 const party_count = 7
 
 fn list_run(edit day: Schedule, name: Str, edit rng: Rng) {
@@ -27,8 +28,14 @@ fn list_run(edit day: Schedule, name: Str, edit rng: Rng) {
   day.runs.push(run)
 }
 
-fn list_party(edit day: Schedule, villa: Str, edit rng: Rng) {
-  var party = Party { ..samples.party(1 + rng.below(3), "10:00"), villa, host: "h{rng.below(3)}" }
+fn list_party(edit day: Schedule, villa: Int, edit rng: Rng) {
+  var party = Party {
+    ..samples.party(1 + rng.below(3), "10:00"),
+    villa: "{villa}",
+    name: party_names[villa % party_names.size],
+    host: "h{rng.below(3)}",
+  }
+
   party.flight.check_in_by = party.flight.check_in_by.plus(60 * rng.below(8))
   if rng.below(2) == 0 { party.villa_to_jetty_minutes = 5 * rng.below(19) }
   if rng.below(4) == 0 {
@@ -44,27 +51,62 @@ fn change_some(edit day: Schedule, edit rng: Rng) {
   day.runs.retain(run => run.name != name)
   if rng.below(3) > 0 { list_run(edit day, name, edit rng) }
 
-  villa = "{rng.below(party_count)}"
-  day.parties.retain(party => party.villa != villa)
+  villa = rng.below(party_count)
+  day.parties.retain(party => party.villa != "{villa}")
   if rng.below(3) > 0 { list_party(edit day, villa, edit rng) }
 }
 
-// What a party was last told. Times are minutes on the airport's clock.
-data Told { runs: List<Text>, since: Int, has_left: Bool, letter: Text?, host: Text }
+// Gives some parties an empty villa, another flight date, or both. Their check-in times stay.
+fn move_some(edit day: Schedule, edit rng: Rng) {
+  for index in 0..day.parties.size {
+    villa = "{rng.below(party_count + 3)}"
+    if rng.below(5) == 0 and day.parties.all(party => party.villa != villa) {
+      day.parties[index].villa = villa
+    }
 
-// `told` is by villa, in the order of the last summary.
-data Model { now: Int, told: Map<Text, Told> }
+    edit flight = day.parties[index].flight
+    if rng.below(8) == 0 {
+      flight.departs = flight.check_in_by.plus(120 + 1440 * rng.below(3))
+    }
+  }
+}
+
+data Who { villa: Text, name: Text, day: Int }
+
+fn who(party: Party) -> Who {
+  Who { villa: party.villa, name: party.name, day: party.flight.departs.minute / 1440 }
+}
+
+fn Who.is_like(self, other: Who) -> Bool {
+  @name == other.name and Int(@villa != other.villa) + (@day - other.day).abs() == 1
+}
+
+// What a party was last told. Times are minutes on the airport's clock.
+data Told { villa: Text, runs: List<Text>, since: Int, has_left: Bool, letter: Text?, host: Text }
+
+// `told` is in the order of the last summary.
+data Model { now: Int, told: Map<Who, Told> }
+
+// Files what each party was told under its present villa and flight date.
+fn Model.recognize(edit self, day: Schedule) {
+  listed = day.parties.map(who)
+  strangers = listed.filter(row => not @told.has(row))
+  missing = @told.keys().filter(sent => not listed.has(sent))
+  @told = Map.of(@told.keys(), sent => {
+    rows = strangers.filter(row => missing.has(sent) and row.is_like(sent))
+    is_paired = rows.size == 1 and missing.count(other => other.is_like(rows[0])) == 1
+    (if is_paired { rows[0] } else { sent }, @told[sent])
+  })
+}
 
 fn names(runs: [Run]) -> List<Text> { runs.map(run => Text(run.name)) }
 
-fn Model.holds(self, party: Party, way: [Run]) -> Bool {
-  @told.get(party.villa)?.runs == names(way)
-}
+fn Model.holds(self, party: Party, way: [Run]) -> Bool { @told.get(who(party))?.runs == names(way) }
 
-fn Model.has_left(self, party: Party) -> Bool { @told.get(party.villa)?.has_left else false }
+fn Model.has_left(self, party: Party) -> Bool { @told.get(who(party))?.has_left else false }
 
 fn Model.is_bound(self, party: Party) -> Bool {
-  @has_left(party) and (party.kept is none or party.kept?.runs == @told[party.villa].runs.join("+"))
+  @has_left(party) and (party.kept is none or party.kept?.runs == @told[who(party)].runs.join("+"))
 }
 
 fn Model.ways(self, day: Schedule, party: Party) -> List<List<Run>> {
@@ -133,11 +175,11 @@ const notice = "<p><strong>This letter replaces the earlier letter.</strong></p>
 // Checks each party's times and what the staff are told of its letter, and then remembers them.
 fn Model.hand_out(edit self, plan: Plan, printed: Map<Text, Text>, shown: Str, is_revision: Bool) {
   lines = shown.lines()[1..]
-  var told = Map<Text, Told>(), errands = List<(Text, Text)>()
+  var told = Map<Who, Told>(), errands = List<(Text, Text)>()
   for index, departure in plan.departures() {
     party = departure.party
     stays = @holds(party, plan.runs_of(departure))
-    since = if stays { @told[party.villa].since } else { @now }
+    since = if stays { @told[who(party)].since } else { @now }
     for step in timeline.preparations(departure) {
       if not stays or step.action is :bill(_) | :meal(_, _) { expect step.at.minute >= since }
     }
@@ -148,22 +190,23 @@ fn Model.hand_out(edit self, plan: Plan, printed: Map<Text, Text>, shown: Str, i
     expect before.luggage == before.leaves_villa.minus(20)
 
     letter = printed["letters/2027-01-10-villa-{party.villa}.html"]
-    match @told.get(party.villa)?.letter {
+    match @told.get(who(party))?.letter {
       none => {
         expect lines[index].ends_with("  new") == is_revision and not letter.contains(notice)
         if is_revision {
-          errands.push((party.host, "Deliver the letter for Villa {party.villa}: Ann"))
+          errands.push((party.host, "Deliver the letter for Villa {party.villa}: {party.name}"))
         }
       }
       some(had) if had.replace(notice, "") == letter.replace(notice, "") =>
         expect lines[index].ends_with("  same") and letter == had
       some(_) => {
         expect lines[index].ends_with("  replace") and letter.contains(notice)
-        errands.push((party.host, "Replace the letter for Villa {party.villa}: Ann"))
+        errands.push((party.host, "Replace the letter for Villa {party.villa}: {party.name}"))
       }
     }
 
-    told[party.villa] = Told {
+    told[who(party)] = Told {
+      villa: party.villa,
       runs: names(plan.runs_of(departure)),
       since,
       has_left: stays and @has_left(party),
@@ -173,15 +216,15 @@ fn Model.hand_out(edit self, plan: Plan, printed: Map<Text, Text>, shown: Str, i
   }
 
   var taken_back = List<Text>()
-  for villa, earlier in @told {
-    if told.has(villa) { continue }
-    if earlier.has_left { told[villa] = Told { ..earlier, letter: none } }
+  for key, earlier in @told {
+    if told.has(key) { continue }
+    if earlier.has_left { told[key] = Told { ..earlier, letter: none } }
     if earlier.letter is none { continue }
-    line = "Take back the letter for Villa {villa}: Ann"
+    line = "Take back the letter for Villa {earlier.villa}: {key.name}"
     taken_back.push(line)
     errands.push(
       (
-        plan.schedule().parties.first_where(party => party.villa == villa)?.host else earlier.host,
+        plan.schedule().parties.first_where(party => who(party) == key)?.host else earlier.host,
         line,
       )
     )
@@ -205,7 +248,7 @@ fn sent_in(printed: Map<Text, Text>) -> Map<PartyKey, Sent> {
 test "a day's revisions keep to the ticket's rules" (seed: u16) {
   var rng = random.new(Int(seed)), day = samples.day([])
   for name in run_names { list_run(edit day, name, edit rng) }
-  for villa in 0..party_count { list_party(edit day, "{villa}", edit rng) }
+  for villa in 0..party_count { list_party(edit day, villa, edit rng) }
   place = Resort {
     name: "Resort",
     offset: day.offset,
@@ -219,10 +262,12 @@ test "a day's revisions keep to the ticket's rules" (seed: u16) {
   model.hand_out(first, printed, summary.text(first), is_revision: false)
   for _ in 0..8 {
     change_some(edit day, edit rng)
+    move_some(edit day, edit rng)
+    model.recognize(day)
     minute += 15 * rng.below(8)
     model.now = samples.at("00:00").minute + minute - day.offset
-    for villa in model.told.keys() {
-      edit told = model.told[villa]
+    for key in model.told.keys() {
+      edit told = model.told[key]
       if day.runs.any(run => run.name == told.runs[0] and run.leaves.minute < model.now) {
         told.has_left = true
       }
