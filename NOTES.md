@@ -34,6 +34,8 @@
 17. A `villa_to_jetty_minutes` column of blanks gives the same papers as none, and papers from before the
     column existed can be revised.
 18. No quotation mark can hide a row: a cell with a line break is a mistake, in any of the CSV files.
+19. A party that's paired with a sent one, after a change of villa or `flight_date`, is that party in
+    every way, in later revisions too.
 
 ## Other rules
 - Every limit includes its last minute: guests may reach the desks at the check-in time, and a
@@ -103,3 +105,7 @@
   A folder that lacks one of its letters is a mistake, and so is an OUTPUT inside it.
 - A listed party's letter is on its present host's sheet, to deliver, replace or take back.
 - A party whose letter was taken back has none, so its next is `new`.
+- A letter to take back is listed by the villa that it names, even if its party has moved.
+- The sent parties that a row can be paired with are those with a letter, and those that have left, even
+  if their rows were deleted in an earlier revision. A row that had no transfer, and hasn't left, is
+  unmatched, like a new one.

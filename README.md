@@ -36,7 +36,14 @@ taken to have been acted on. Papers from before these options existed can't be r
 
 - **Parties stay put.** A party with a letter holds its runs, even retimed, while it may take them and
   they have room. Seats go first to parties that have left, then to those with `keep_runs`, and then to
-  other holders. A party is known by its villa, name and `flight_date`, and a run by its name and `date`.
+  other holders. A run is known by its name and `date`.
+- **A party is known by its villa, name and `flight_date`.** A row that matches no sent party is paired with
+  one of the same name that no row matches, if only the villa differs, or only `flight_date`, by one day
+  either way. It's then the same party, and its letter is replaced.
+- **Pairing has limits.** A row is a new party if its name changes, if both its villa and its date do, if the
+  date moves by two days or more, or if it or the sent party could be paired in two ways. It can then lose
+  its seats, or be booked again after it has left. To change both villa and date, revise once for each. And
+  a different party of the same name is taken for a deleted one, if it differs as little.
 - **A party has left** if its first run, as now listed, leaves before `--now`. So leave past runs in
   runs.csv: one that's removed counts as canceled. The party never gets other runs, unless `keep_runs`
   names them. If its own no longer serve, it has no transfer ("already left").
@@ -127,8 +134,8 @@ past it:
 **Proved of a revision:**
 - A party loses the runs that it holds only if it may no longer take them, or other parties have the
   seats. Who gets those seats first is only tested, even that a holder comes before a new party.
-- A party that has left gets no other runs, unless its `keep_runs` names others. One whose villa, name or
-  `flight_date` changes counts as a new party, so it can be booked again.
+- A party that has left gets no other runs, unless its `keep_runs` names others. One whose row changes
+  too much to be paired counts as a new party, so it can be booked again.
 - A party that's given other runs, or its first, has no meal, bill, luggage pickup or run before `--now`.
   One that holds its runs may.
 - The bill is at the villa only if the desk has no time open to the party before the luggage pickup. The
@@ -137,7 +144,7 @@ past it:
   That a letter marked `same` still fits the plan is only tested, and so is printing the marks.
 
 In a revision, all the proofs above take these as given, and they're only tested:
-- Which runs each party holds, whether it has left, and whether its `keep_runs` names others.
+- Which sent party a row is, which runs it holds, whether it has left, and whether its `keep_runs` names others.
 - That a transfer is ruled out as "too late" only if the party's luggage pickup would really be past.
 - Which `--now`, if any, shuts the desk and the restaurants for a party.
 
@@ -159,7 +166,7 @@ The proofs are about runs of the program that finish. None says that it won't cr
   the day. Every time names its clock, and each party with no transfer is reported with its reason.
 - Which of a host's task lines name their party, and when a kept party is warned about.
 - Revisions from one set of papers to the next. Chains of eight, on small busy days, are compared with a
-  model: who holds what, who has left, who gets seats, and what the staff are told of each letter.
+  model: who is who, who holds what, who has left, who gets seats, and what the staff are told of each letter.
 - Which of two meals that end together is taken.
 - That each phrase in each language is the one in src/letters/wording/.
 - That room is made for a party by moving others, who comes first when seats run out, and which of

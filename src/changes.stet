@@ -1,9 +1,10 @@
 // Compares a revised plan's letters with those that were handed out.
 import ./fields
 import ./letters/letter
+import ./pairing { PartyKey }
 import ./plan { Departure, Plan }
 import ./record { Entry }
-import ./revision { PartyKey, Revision, Sent, key_of }
+import ./revision { Revision, Sent, sent_key }
 import ./schedule { Party }
 
 pub type Delivery = new | same | replace
@@ -41,13 +42,13 @@ pub fn Changes.new(plan: Plan, revised: Revision) -> Changes {
       }
     }
 
-    key = key_of(departure.party)
+    key = sent_key(departure.party)
     letters.push(Letter(plan, departure, key, revised.sent.get(key)?.text))
     leaving.add(key)
   }
 
   var spellings = fields.Spellings {}, hosts = Map<PartyKey, Text>()
-  for party in plan.schedule().parties { hosts[key_of(party)] = spellings.first(party.host) }
+  for party in plan.schedule().parties { hosts[sent_key(party)] = spellings.first(party.host) }
 
   var taken_back = List<TakenBack>()
   for key, sent in revised.sent {

@@ -1112,3 +1112,18 @@ test "a party that changes villa keeps its seats, and its letter is replaced" wi
       .contains("Letters\n  Replace the letter for Villa 105: Mr and Mrs Okafor\n\n")
   })
 }
+
+test "a paired party with no transfer has its letter taken back, and is still known to have left"
+    with scenarios {
+  with_sent(() => {
+    change("in/parties.csv", "215,佐藤,2,Ibrahim", "216,佐藤,9,Shifa")
+    expect fate(revise("10 17:45"), "216").contains("already left")
+    expect contents("sent/hosts/shifa.txt").contains("Take back the letter for Villa 215: 佐藤")
+
+    // This differs from the letter in two ways, but from the last revision in one.
+    change("in/parties.csv", "佐藤,9", "佐藤,2")
+    slip_villa_215_past_midnight()
+    expect line_for(revise("10 17:50"), "216")
+      == "216 2 SQ 437 S3 Sun 2027-01-10 17:30 island time new"
+  })
+}

@@ -5,9 +5,10 @@ import error
 import file_trees
 import io
 import system
+import ./pairing { PartyKey }
 import ./papers { Paper }
 import ./record
-import ./revision { PartyKey, Sent }
+import ./revision { Sent }
 
 // Lists the papers in the folder, one on each line.
 const index_name = ".departure-papers"

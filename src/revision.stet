@@ -1,18 +1,15 @@
 // Matches the papers that were handed out with today's parties and runs.
 import ./clocks { TravelDate }
 import ./fields { IslandTime }
+import ./pairing { PartyKey }
 import ./plan { Plan }
 import ./record { Entry, ListedRun }
 import ./schedule { Allowances, Cutoff, Hold, Kept, Party, Schedule }
 
-// What makes a party the same as one in the sent papers.
-pub data PartyKey { villa: Text, name: Text, flight_date: TravelDate }
+fn key_of(party: Party) -> PartyKey { PartyKey(party.villa, party.name, party.flight.date()) }
 
-pub fn PartyKey.new(villa: Str, name: Str, flight_date: TravelDate) -> PartyKey {
-  PartyKey { villa: fields.code(villa), name: fields.code(name), flight_date }
-}
-
-pub fn key_of(party: Party) -> PartyKey { PartyKey(party.villa, party.name, party.flight.date()) }
+// What to look a party up by in the sent papers, once the revision has been applied to it.
+pub fn sent_key(party: Party) -> PartyKey { party.hold?.former_key else key_of(party) }
 
 // A party in the sent papers, and the text of its letter.
 pub data Sent { entry: Entry, text: Text? }
@@ -45,21 +42,31 @@ pub fn Revision.applied_to(self, today: Schedule, allowances: Allowances) -> Sch
   }
 
   runs = RunIndex(today)
+  former_keys = pairing.former_keys(today.parties.map(key_of), @sent.keys())
   Schedule {
     ..today,
-    parties: today.parties.map(party => Party { ..party, hold: @hold_for(party, today, runs) }),
+    parties: today.parties.map(party => {
+      Party { ..party, hold: @hold_for(party, former_keys.get(key_of(party)), today, runs) }
+    }),
     cutoff: Cutoff { now: @now, allowances },
   }
 }
 
-fn Revision.hold_for(self, party: Party, today: Schedule, runs: RunIndex) -> Hold? {
-  entry = (try @sent.get(key_of(party))).entry
+fn Revision.hold_for(
+  self,
+  party: Party,
+  former_key: PartyKey?,
+  today: Schedule,
+  runs: RunIndex,
+) -> Hold? {
+  entry = (try @sent.get(former_key else key_of(party))).entry
   legs = entry.runs.filter_map(run => runs.find(run))
   Hold {
     legs: if legs.size == entry.runs.size { legs } else { [] },
     given_at: entry.given_at,
     has_left: @has_left(entry, today, runs),
     is_kept_elsewhere: party.kept is some(kept) and not names_own_runs(kept, entry, today, runs),
+    former_key,
   }
 }
 
@@ -78,15 +85,21 @@ fn names_own_runs(kept: Kept, entry: Entry, today: Schedule, runs: RunIndex) -> 
 }
 
 // The parties that have left, and have no letter in this plan. Later revisions have to know of
-// them.
+// them, by the villa and flight date that they were last listed with.
 pub fn Revision.left_without_letters(self, plan: Plan) -> List<Entry> {
   runs = RunIndex(plan.schedule())
-  leaving = Set.of(plan.departures().map(departure => key_of(departure.party)))
+  leaving = Set.of(plan.departures().map(departure => sent_key(departure.party)))
+  stranded = Map.of(plan.stranded(), each => (sent_key(each.party), each.party))
   var entries = List<Entry>()
   for key, sent in @sent {
-    if not leaving.has(key) and @has_left(sent.entry, plan.schedule(), runs) {
-      entries.push(Entry { ..sent.entry, has_left: true, letter: none })
+    if leaving.has(key) or not @has_left(sent.entry, plan.schedule(), runs) { continue }
+    var entry = Entry { ..sent.entry, has_left: true, letter: none }
+    if stranded.get(key) is some(party) {
+      entry.villa = party.villa
+      entry.flight_date = party.flight.date()
     }
+
+    entries.push(entry)
   }
 
   entries

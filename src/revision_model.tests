@@ -4,11 +4,12 @@
 import random { Rng }
 import ./changes { Changes }
 import ./example
+import ./pairing { PartyKey }
 import ./papers
 import ./plan { Plan, Stranded }
 import ./record
 import ./resort { Resort }
-import ./revision { PartyKey, Revision, Sent }
+import ./revision { Revision, Sent }
 import ./samples
 import ./schedule { Kept, Party, Run, Schedule }
 import ./summary

@@ -3,6 +3,7 @@ import json { Json }
 import ./clocks { Instant, Minutes, Offset, TravelDate }
 import ./fields { IslandTime, Name }
 import ./language { Language }
+import ./pairing { PartyKey }
 
 pub type Mode = boat | seaplane
 
@@ -47,6 +48,7 @@ pub data Hold {
   given_at: IslandTime? = none,  // the --now of the revision that gave it those runs, if one did
   has_left: Bool = false,
   is_kept_elsewhere: Bool = false,  // Its keep_runs names other runs.
+  former_key: PartyKey? = none,  // its key in those papers, if its villa or flight date has changed
 }
 
 pub data Party {
