@@ -1127,3 +1127,31 @@ test "a paired party with no transfer has its letter taken back, and is still kn
       == "216 2 SQ 437 S3 Sun 2027-01-10 17:30 island time new"
   })
 }
+
+// Villas 118 and 203 have five of S2's eight seats. Their rows are deleted, and a party of six
+// could reach S2 by a later boat.
+fn delete_parties_on_d1() {
+  for villa in ["118", "203"] { remove_row("in/parties.csv", villa) }
+  change("in/runs.csv", "10:55,airport", "11:55,airport")
+  add_row("in/runs.csv", "D2,boat,resort,Lagoon Platform,2027-01-10,12:15,island,20,12")
+  add_row("in/parties.csv", "230,The Lindqvist family,6,Shifa,en,SU 321,2027-01-10")
+}
+
+test "nobody is given the seats of a deleted party that has left" with scenarios {
+  with_sent(() => {
+    delete_parties_on_d1()
+    outcome = revise("10 11:20")
+    expect outcome.exit_code == 1 and fate(outcome, "230").contains("no room")
+    expect outcome.stdout.lines()[8..] == [
+      "Take back the letter for Villa 118: Анна и Павел Орловы",
+      "Take back the letter for Villa 203: Familie Brandt",
+    ]
+
+    // They keep their seats on S2 in later revisions, even without their boat, and no more.
+    remove_row("in/runs.csv", "D1")
+    change("in/parties.csv", "family,6", "family,4")
+    expect fate(revise("10 11:21"), "230").contains("no room")
+    change("in/parties.csv", "family,4", "family,3")
+    expect fate(revise("10 11:22"), "230") == "D2+S2"
+  })
+}
