@@ -83,7 +83,15 @@ fn Who.is_like(self, other: Who) -> Bool {
 }
 
 // What a party was last told. Times are minutes on the airport's clock.
-data Told { villa: Text, runs: List<Text>, since: Int, has_left: Bool, letter: Text?, host: Text }
+data Told {
+  villa: Text,
+  guests: Int,
+  runs: List<Text>,
+  since: Int,
+  has_left: Bool,
+  letter: Text?,
+  host: Text,
+}
 
 // `told` is in the order of the last summary.
 data Model { now: Int, told: Map<Who, Told> }
@@ -133,7 +141,7 @@ fn Model.ways(self, day: Schedule, party: Party) -> List<List<Run>> {
 fn after(free: Map<Text, Int>, party: Party, way: [Run]) -> Map<Text, Int>? {
   var left = copy free
   for run in way { left[run.name] -= party.guests }
-  if left.values().all(seats => seats >= 0) { left } else { none }
+  if way.all(run => left[run.name] >= 0) { left } else { none }
 }
 
 fn Model.can_all_go(self, day: Schedule, parties: [Party], free: Map<Text, Int>) -> Bool {
@@ -142,10 +150,28 @@ fn Model.can_all_go(self, day: Schedule, parties: [Party], free: Map<Text, Int>)
     .any(way => after(free, party, way) is some(left) and @can_all_go(day, parties[1..], left))
 }
 
+// The guests on a run who have left, and are no longer listed.
+fn Model.unlisted_on(self, run: Run, day: Schedule) -> Int {
+  @told.keys().filter(key => not day.parties.map(who).has(key)).sum(key => {
+    told = @told[key]
+    if told.has_left and told.runs.has(run.name) { told.guests } else { 0 }
+  })
+}
+
 fn Model.check_seats(self, plan: Plan) {
   day = plan.schedule()
   booked = Map.of(plan.departures(), each => (each.party.villa, plan.runs_of(each)))
-  var free = Map.of(day.runs, run => (Text(run.name), Int(run.seats))), rest = List<Party>()
+
+  // Whoever is booked on a run finds a seat, when all who are on their way to it have come.
+  for run in day.runs {
+    guests = day.parties
+      .filter(party => booked.get(party.villa) is some(way) and way.has(run))
+      .sum(party => party.guests)
+    expect guests == 0 or guests + @unlisted_on(run, day) <= run.seats
+  }
+
+  var free = Map.of(day.runs, run => (Text(run.name), run.seats - @unlisted_on(run, day)))
+  var rest = List<Party>()
   for party in day.parties.sorted_by(
     each => (not @has_left(each), each.kept is none, each.flight.check_in_by, -each.guests)
   ) {
@@ -208,6 +234,7 @@ fn Model.hand_out(edit self, plan: Plan, printed: Map<Text, Text>, shown: Str, i
 
     told[who(party)] = Told {
       villa: party.villa,
+      guests: party.guests,
       runs: names(plan.runs_of(departure)),
       since,
       has_left: stays and @has_left(party),
