@@ -36,6 +36,7 @@
 18. No quotation mark can hide a row: a cell with a line break is a mistake, in any of the CSV files.
 19. A party that's paired with a sent one, after a change of villa or `flight_date`, is that party in
     every way, in later revisions too.
+20. Nobody is given the seats of a party that has left and is missing from parties.csv.
 
 ## Other rules
 - Every limit includes its last minute: guests may reach the desks at the check-in time, and a
@@ -89,6 +90,9 @@
 - A party whose first run is no longer listed hasn't left, unless an earlier revision found that it had.
   One that has left is remembered even while it's missing from parties.csv, or if its run is then
   retimed to after `--now`.
+- The seats that are set aside for a deleted party are those of its last letter, even if it had no
+  transfer after that. They count as taken, so others get "no room", and never "larger than any transfer".
+  The jetty list only shows and counts listed parties.
 - A party that has left, and whose letter was taken back, gets its own runs again if they're restored,
   ahead of others. Its letter is `new`, though some of its times are past.
 - The reason is "too late" when every transfer that's large enough for the party is past, full or not,

@@ -47,6 +47,9 @@ taken to have been acted on. Papers from before these options existed can't be r
 - **A party has left** if its first run, as now listed, leaves before `--now`. So leave past runs in
   runs.csv: one that's removed counts as canceled. The party never gets other runs, unless `keep_runs`
   names them. If its own no longer serve, it has no transfer ("already left").
+- **A party that has left keeps its seats if its row is deleted,** on each of its runs that's still listed.
+  They're set aside before anyone is seated, in later revisions too, and its letter is taken back. Papers
+  from before this rule don't record seats, so revise them once before you delete such a row.
 - **Nothing new is in the past.** A party gets other runs, or its first, only if its luggage pickup is at
   `--now` or later ("too late"). While it holds them, the desk and restaurants count as shut for it before
   that `--now`. If that leaves the desk no time, the bill is settled at the villa, at the luggage pickup.
@@ -107,7 +110,8 @@ pasted Arabic (U+200E, U+200F and U+061C) are ignored.
 past it:
 - A transfer leads from the resort to the check-in desks by the check-in time, with time for each
   connection, and each seaplane leg is within daylight.
-- A party has one booking for all its guests, and no run has more guests than seats.
+- A party has one booking for all its guests, and no run has more guests than seats. Nobody gets a seat
+  that's set aside.
 
 **Proved, from the rows that were read to the plan,** for any input that's accepted:
 - Each flight, run and day's light that's planned with has the times that its row gives, on the
@@ -145,6 +149,7 @@ past it:
 
 In a revision, all the proofs above take these as given, and they're only tested:
 - Which sent party a row is, which runs it holds, whether it has left, and whether its `keep_runs` names others.
+- How many seats are set aside on each run, for deleted parties that have left.
 - That a transfer is ruled out as "too late" only if the party's luggage pickup would really be past.
 - Which `--now`, if any, shuts the desk and the restaurants for a party.
 

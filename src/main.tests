@@ -1155,3 +1155,28 @@ test "nobody is given the seats of a deleted party that has left" with scenarios
     expect fate(revise("10 11:22"), "230") == "D2+S2"
   })
 }
+
+test "a deleted party's seats come before a listed one's, but only once it has left"
+    with scenarios {
+  with_sent(() => {
+    remove_row("in/parties.csv", "118")
+    change("in/runs.csv", "10:55,airport,35,8", "10:55,airport,35,4")
+    expect fate(revise("10 11:15", to: "out"), "203") == "D1+S2"
+    expect fate(revise("10 11:16", to: "out"), "203").contains("already left")
+  })
+}
+
+test "papers from before seats were recorded can be revised, and then record them" with scenarios {
+  with_sent(() => {
+    for guests in 2..=5 {
+      change("sent/.departure-record.json", "\"guests\":{guests},", "")
+    }
+
+    expect not contents("sent/.departure-record.json").contains("guests")
+    expect revise("10 11:20", to: "out").stdout.count("  same\n") == 9
+
+    delete_parties_on_d1()
+    expect fate(revise("10 11:20"), "230") == "D2+S2"
+    expect fate(revise("10 11:20", from: "out", to: "out"), "230").contains("no room")
+  })
+}

@@ -24,7 +24,7 @@ type Planner {
   seating: Seating,
   choices: List<List<Transfer>>,  // for each party, with the best first
   may_ride: List<List<Size>>,  // for each run, the parties that have it among their choices
-  unheld: List<Int>,  // for each run, the seats that no holder has
+  unheld: List<Int>,  // for each run, the seats that aren't held or set aside
   rng: random.Rng,  // Its seed is fixed, so the same input always gives the same plan.
 }
   claim @choices.size == @seating.schedule.parties.size
@@ -228,8 +228,8 @@ fn Planner.new(schedule: Schedule) -> Planner {
     for run in Set.of(own.flat_map(legs => legs)) { may_ride[run].push(party) }
   }
 
-  unheld = schedule.runs.map(run => Int(run.seats))
-  Planner { seating: Seating.new(schedule), choices, may_ride, unheld, rng: random.new(1) }
+  empty = Seating.new(schedule)
+  Planner { seating: empty, choices, may_ride, unheld: empty.free, rng: random.new(1) }
 }
 
 fn choices_among(schedule: Schedule, party: Party, in_time: [Transfer]) -> List<Transfer> {

@@ -4,7 +4,7 @@ import time
 import ./clocks { TravelDate }
 import ./fields { IslandTime, Name }
 import ./plan { Departure, Plan }
-import ./schedule { RunName }
+import ./schedule { Guests, RunName }
 
 pub const file_name = ".departure-record.json"
 
@@ -18,6 +18,7 @@ pub data Entry {
   villa: Name,
   name: Name,
   flight_date: TravelDate,
+  guests: Guests? = none,  // the seats that it has on each run, which older papers don't give
   host: Name,
   runs: ListedRuns,
   leaves_on: time.Date,  // by the island's clock, as keep_date is
@@ -38,6 +39,7 @@ pub fn Entry.new(plan: Plan, departure: Departure, letter: Str) -> Entry {
     villa: party.villa,
     name: party.name,
     flight_date: party.flight.date(),
+    guests: party.guests,
     host: party.host,
     runs: runs.map(run => ListedRun { name: run.name, date: run.date }),
     leaves_on: runs[0].leaves.on(:island, plan.schedule().offset).date,

@@ -15,6 +15,7 @@ test "the papers' record has each party's runs and letter" {
     villa: "221",
     name: "王先生一家",
     flight_date: date("2027-01-11"),
+    guests: 4,
     host: "Shifa",
     runs: [ListedRun { name: "B2", date: date("2027-01-10") }],
     leaves_on: date("2027-01-10"),

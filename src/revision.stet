@@ -33,23 +33,51 @@ fn RunIndex.find(self, run: ListedRun) -> Size? {
   @positions.get((fields.code(run.name), run.date))
 }
 
-// Adds to today's schedule the time, and what each party holds.
+// Adds to today's schedule the time, what each party holds, and the seats to set aside.
 pub fn Revision.applied_to(self, today: Schedule, allowances: Allowances) -> Schedule {
   claim result.cutoff == Cutoff { now: @now, allowances }
-  claim result == Schedule { ..today, parties: result.parties, cutoff: result.cutoff }
+  claim result == Schedule {
+    ..today,
+    parties: result.parties,
+    cutoff: result.cutoff,
+    set_aside: result.set_aside,
+  }
+
   claim result.parties.size == today.parties.size and every index, party in result.parties {
     party == Party { ..today.parties[index], hold: party.hold }
   }
 
   runs = RunIndex(today)
   former_keys = pairing.former_keys(today.parties.map(key_of), @sent.keys())
+  parties = today.parties.map(party => {
+    Party { ..party, hold: @hold_for(party, former_keys.get(key_of(party)), today, runs) }
+  })
+
   Schedule {
     ..today,
-    parties: today.parties.map(party => {
-      Party { ..party, hold: @hold_for(party, former_keys.get(key_of(party)), today, runs) }
-    }),
+    parties,
     cutoff: Cutoff { now: @now, allowances },
+    set_aside: @seats_of_unlisted(Set.of(parties.map(sent_key)), today, runs),
   }
+}
+
+// A party that has left is still on its way to its runs, though its row has been deleted.
+fn Revision.seats_of_unlisted(
+  self,
+  listed: Set<PartyKey>,
+  today: Schedule,
+  runs: RunIndex,
+) -> Map<Size, Size> {
+  var seats = Map<Size, Size>()
+  for key, sent in @sent {
+    if listed.has(key) or not @has_left(sent.entry, today, runs) { continue }
+    guests = sent.entry.guests else continue
+    for leg in sent.entry.runs.filter_map(run => runs.find(run)) {
+      seats.get_or_insert(leg, 0) += guests
+    }
+  }
+
+  seats
 }
 
 fn Revision.hold_for(

@@ -114,6 +114,8 @@ pub data Schedule {
   daylight: List<Daylight>,
   parties: List<Party>,
   cutoff: Cutoff? = none,
+  // By each run's position, the seats of parties that have left and are no longer listed.
+  set_aside: Map<Size, Size> = Map(),
 }
 
 // The time before which the desk and the restaurants count as shut, for a party on these runs.

@@ -15,10 +15,11 @@ pub type Seating {
   claim every party, legs in @bookings {
     legs.is_empty() or transfers.is_safe(@schedule, @schedule.parties[party].flight, legs)
   }
-  // No run is overfilled.
+  // No run is overfilled, and nobody has a seat that's set aside.
   claim every run, left in @free {
     left >= 0
-      and guests_aboard(@schedule.parties, @bookings, run) + left == @schedule.runs[run].seats
+      and guests_aboard(@schedule.parties, @bookings, run) + left
+        == max(@schedule.runs[run].seats - (@schedule.set_aside.get(run) else 0), 0)
   }
 
 // Counts the whole of each party on every run that it's booked on.
@@ -41,7 +42,12 @@ pub fn Seating.new(take schedule: Schedule) -> Seating {
   claim every legs in result.bookings { legs.is_empty() }
 
   bookings = List.filled(schedule.parties.size, List<Size>())
-  free = schedule.runs.map(run => Int(run.seats))
+
+  // A run that has been made smaller may have fewer seats than are set aside.
+  free = List.filled_by(
+    schedule.runs.size,
+    run => max(schedule.runs[run].seats - (schedule.set_aside.get(run) else 0), 0),
+  )
   Seating { schedule, bookings, free }
 }
 
