@@ -1180,3 +1180,27 @@ test "papers from before seats were recorded can be revised, and then record the
     expect fate(revise("10 11:20", from: "out", to: "out"), "230").contains("no room")
   })
 }
+
+test "staff are warned of a letter whose luggage pickup is already past" with scenarios {
+  with_sent(() => {
+    rows = contents("in/parties.csv").lines()[1..].map(row => {
+      if row.starts_with("104,") { "{row},40" } else { "{row}," }
+    })
+
+    write_rows("in/parties.csv", [rows.join("\n")], ",villa_to_jetty_minutes")
+    expect revise("10 09:00", to: "in_time").stderr == ""
+
+    warning = """
+      WARNING for Villa 104 (2 guests): Mr and Mrs Okafor: its letter's luggage pickup, Sun 2027-01-10 09:00 island time, is already past
+
+      """
+    outcome = revise(each("10 09:01", "10 09:40"))
+    expect (outcome.exit_code, outcome.stderr) == (0, warning)
+    expect line_for(outcome, "104") == "104 2 BA 060 S1 Sun 2027-01-10 10:15 island time replace"
+    expect contents("sent/hosts/ibrahim.txt").contains(warning)
+    expect letter_in("sent", "104") == letter_in("in_time", "104")
+
+    // Once it has been handed over, there's nothing to warn of.
+    expect revise("10 09:45").stderr == ""
+  })
+}
