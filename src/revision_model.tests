@@ -264,6 +264,25 @@ fn Model.hand_out(edit self, plan: Plan, printed: Map<Text, Text>, shown: Str, i
   @told = told
 }
 
+// Staff are warned of each letter to hand over whose luggage pickup is past, and of no other.
+fn Model.check_warnings(self, plan: Plan, printed: Map<Text, Text>, shown: Str, warnings: Str) {
+  var due = 0
+  for index, departure in plan.departures() {
+    party = departure.party
+    if shown.lines()[index + 1].ends_with("  same") { continue }
+    if departure.preparations.luggage.minute >= @now { continue }
+    due += 1
+    for text in [warnings, printed["hosts/{party.host}.txt"]] {
+      expect text.lines().any(line => {
+        ["Villa {party.villa} ", "{party.name}", "already past"].all(words => line.contains(words))
+      })
+    }
+  }
+
+  expect warnings.count("already past") == due
+  expect printed.values().sum(text => text.count("already past")) == due
+}
+
 fn sent_in(printed: Map<Text, Text>) -> Map<PartyKey, Sent> {
   Map.of(record.parse(printed[record.file_name]).parties, entry => {
     (
@@ -307,6 +326,7 @@ test "a day's revisions keep to the ticket's rules" (seed: u16) {
     changed = Changes(next, revised)
     printed = Map.of(papers.for_plan(next, changed), paper => (paper.name, paper.text))
     model.check_seats(next)
+    model.check_warnings(next, printed, summary.text(next, changed), summary.warnings(next))
     model.hand_out(next, printed, summary.text(next, changed), is_revision: true)
   }
 }
