@@ -1,11 +1,9 @@
 # Notes
 
 ## Open questions about the spec
-- **Should a party keep its runs if its way to the jetty grows too long to make them?** It does, as it's
-  still the same party (rule 13). Its letter is replaced, and may have it leave the villa before `--now`,
-  with no warning. `keep_runs` can move it.
-- **How should the jetty list show a run whose parties have different luggage pickups?** One time for the
-  run would break rule 4, so that run's table gets a column with each party's, in place of the line.
+- **Should a deleted party's row be paired with a namesake's that had no transfer?** It is, since the record
+  only has parties with a letter and those that have left, so that row is unmatched, like a new one. The
+  namesake then gets the deleted party's runs, even if it has left on them. It takes two parties of one name.
 
 ## Rules that must always hold
 1. Nobody is sent on a transfer that reaches the airport after their check-in time, or that has a
@@ -37,6 +35,7 @@
 19. A party that's paired with a sent one, after a change of villa or `flight_date`, is that party in
     every way, in later revisions too.
 20. Nobody is given the seats of a party that has left and is missing from parties.csv.
+21. Staff are warned of every letter to hand over whose luggage pickup is before `--now`.
 
 ## Other rules
 - Every limit includes its last minute: guests may reach the desks at the check-in time, and a
@@ -46,6 +45,8 @@
 - The best transfer is the one that leaves the island last.
 - When seats run out, kept parties are seated first, and then those with an earlier check-in.
 - Of parties with the same check-in time, the larger is seated first, and then the one listed first.
+- Where a run's parties have different luggage pickups, its table on the jetty list has a column of them,
+  in place of the line.
 - A longer way to the jetty earns no priority for seats, and doesn't count toward the longest journey.
   It does count toward the longest gap between the meal and the run.
 - A party that doesn't hold its runs may be moved to an earlier one to make room for another, but never
@@ -104,6 +105,7 @@
 - A party holds its whole transfer or none of it, so a new connection from the same boat is "other runs".
 - A party that holds its runs has its times worked back as usual, even to before `--now`, if the runs are
   retimed or its minutes to the jetty change.
+- Only the luggage pickup decides the "already past" warning. A past meal or bill alone gives none.
 - The bill isn't moved to the villa to make time for a meal.
 - A letter is compared with its file in the `--sent` folder, so one that was edited there is replaced.
   A folder that lacks one of its letters is a mistake, and so is an OUTPUT inside it.
@@ -111,5 +113,4 @@
 - A party whose letter was taken back has none, so its next is `new`.
 - A letter to take back is listed by the villa that it names, even if its party has moved.
 - The sent parties that a row can be paired with are those with a letter, and those that have left, even
-  if their rows were deleted in an earlier revision. A row that had no transfer, and hasn't left, is
-  unmatched, like a new one.
+  if their rows were deleted in an earlier revision.

@@ -56,6 +56,9 @@ taken to have been acted on. Papers from before these options existed can't be r
 - **What to deliver.** The summary's `Letter` column says `new`, `same` or `replace`, and the letters to
   take back follow the table. Each host's sheet lists theirs above the tasks. A replacement says that it
   replaces the earlier letter.
+- **A letter may ask for what's past,** as when a party that keeps its runs gets more minutes to the jetty.
+  If a `new` or `replace` letter has its luggage pickup before `--now`, a warning on standard error and on
+  its host's sheet says that it's "already past". The letter and the exit code don't change.
 
 ## The input
 Copy [example/](example) and edit it. The CSV files are UTF-8, and may have extra columns. Dates are
@@ -83,7 +86,7 @@ pasted Arabic (U+200E, U+200F and U+061C) are ignored.
 - `villa_to_jetty_minutes` is a whole number from 0 to 10080 that takes the place of resort.json's for
   that party, or blank for the resort's. Its luggage pickup, bill and meal are worked back from there. It
   earns no priority for seats. If it changes, the party holds its runs in a revision and its letter is
-  replaced, so check that the new times aren't already past.
+  replaced, with a warning if the new pickup is already past.
 - **Without `--sent`, changing the input can move other parties to other runs.** To fix a party's runs, put
   them in `keep_runs`, as in `D1+S2`, and in `keep_date` the island date on which the first leaves, as
   the summary prints them. It's then seated first, on those runs on that date or not at all. A row
@@ -171,7 +174,8 @@ The proofs are about runs of the program that finish. None says that it won't cr
   the day. Every time names its clock, and each party with no transfer is reported with its reason.
 - Which of a host's task lines name their party, and when a kept party is warned about.
 - Revisions from one set of papers to the next. Chains of eight, on small busy days, are compared with a
-  model: who is who, who holds what, who has left, who gets seats, and what the staff are told of each letter.
+  model: who is who, who holds what, who has left, who gets seats, and what the staff are told of each letter,
+  including the warning that its luggage pickup is already past.
 - Which of two meals that end together is taken.
 - That each phrase in each language is the one in src/letters/wording/.
 - That room is made for a party by moving others, who comes first when seats run out, and which of

@@ -17,6 +17,7 @@ pub data TakenBack { entry: Entry, host: Text }
 pub data Changes {
   letters: List<Letter>,        // one for each of the plan's departures, in their order
   taken_back: List<TakenBack>,  // in the sent summary's order
+  overdue: List<Departure>,     // those with a letter to hand over, whose luggage pickup is past
   left_without_letters: List<Entry>,
 }
 
@@ -30,7 +31,8 @@ pub fn Changes.new(plan: Plan, revised: Revision) -> Changes {
     }
   }
 
-  var letters = List<Letter>(), leaving = Set<PartyKey>()
+  now = revised.now.instant(plan.schedule().offset)
+  var letters = List<Letter>(), leaving = Set<PartyKey>(), overdue = List<Departure>()
   for departure in plan.departures() {
     invariant every key in leaving {
       any own in letters { own.key == key }
@@ -43,7 +45,9 @@ pub fn Changes.new(plan: Plan, revised: Revision) -> Changes {
     }
 
     key = sent_key(departure.party)
-    letters.push(Letter(plan, departure, key, revised.sent.get(key)?.text))
+    next = Letter(plan, departure, key, revised.sent.get(key)?.text)
+    if next.delivery != :same and departure.preparations.luggage < now { overdue.push(departure) }
+    letters.push(next)
     leaving.add(key)
   }
 
@@ -57,7 +61,7 @@ pub fn Changes.new(plan: Plan, revised: Revision) -> Changes {
     taken_back.push(TakenBack { entry: sent.entry, host })
   }
 
-  Changes { letters, taken_back, left_without_letters: revised.left_without_letters(plan) }
+  Changes { letters, taken_back, overdue, left_without_letters: revised.left_without_letters(plan) }
 }
 
 fn Letter.new(plan: Plan, departure: Departure, key: PartyKey, sent: Text?) -> Letter {

@@ -45,7 +45,13 @@ pub fn text(plan: Plan, host: Str, shared_days: Set<VillaDay>, changed: Changes?
     if stranded.party.host == host { sheet.add("\n{staff.no_transfer(plan, stranded)}") }
   }
 
-  if changed is some(revised) { sheet.add(errands(revised, host)) }
+  if changed is some(revised) {
+    for departure in revised.overdue {
+      if departure.party.host == host { sheet.add("\n{staff.pickup_is_past(plan, departure)}") }
+    }
+
+    sheet.add(errands(revised, host))
+  }
 
   departures = plan.departures().filter(departure => departure.party.host == host)
   sheet.add(tasks(plan, departures, shared_days))

@@ -93,7 +93,7 @@ fn main() -> u8 {
     }
   }
 
-  for line in summary.warnings(planned).lines() { io.print_error(line) }
+  for line in summary.warnings(planned, changed).lines() { io.print_error(line) }
   io.with_stdout(add => add(summary.text(planned, changed))) catch e {
     return report(3, ["the summary is incomplete: {e}"])
   }

@@ -1098,6 +1098,7 @@ test "a party that has left isn't booked again when its flight slips past midnig
       outcome = revise(now)
       expect outcome.exit_code == 0 and not outcome.stdout.contains("Take back")
       expect line_for(outcome, "215") == "215 2 SQ 437 S3 Sun 2027-01-10 17:30 island time {letter}"
+      expect outcome.stderr.contains("already past") == (letter == "replace")
     }
   })
 }
@@ -1108,6 +1109,7 @@ test "a party that changes villa keeps its seats, and its letter is replaced" wi
     outcome = revise("10 09:35")
     expect outcome.exit_code == 0 and not outcome.stdout.contains("Take back")
     expect line_for(outcome, "105") == "105 2 BA 060 S1 Sun 2027-01-10 10:15 island time replace"
+    expect outcome.stderr.starts_with("WARNING for Villa 105 ")
     expect contents("sent/hosts/ibrahim.txt")
       .contains("Letters\n  Replace the letter for Villa 105: Mr and Mrs Okafor\n\n")
   })

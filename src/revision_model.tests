@@ -326,7 +326,8 @@ test "a day's revisions keep to the ticket's rules" (seed: u16) {
     changed = Changes(next, revised)
     printed = Map.of(papers.for_plan(next, changed), paper => (paper.name, paper.text))
     model.check_seats(next)
-    model.check_warnings(next, printed, summary.text(next, changed), summary.warnings(next))
-    model.hand_out(next, printed, summary.text(next, changed), is_revision: true)
+    shown = summary.text(next, changed)
+    model.check_warnings(next, printed, shown, summary.warnings(next, changed))
+    model.hand_out(next, printed, shown, is_revision: true)
   }
 }

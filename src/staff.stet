@@ -2,7 +2,7 @@
 import time
 import unicode
 import ./clocks { Instant, WallClock }
-import ./plan { Plan, Stranded }
+import ./plan { Departure, Plan, Stranded }
 import ./schedule { Party, Place }
 
 const weekdays = ["Mon", "Tue", "Wed", "Thu", "Fri", "Sat", "Sun"]
@@ -37,6 +37,11 @@ pub fn no_transfer(plan: Plan, stranded: Stranded) -> Text {
       Reason: {stranded.obstacle.message}
 
     """
+}
+
+pub fn pickup_is_past(plan: Plan, departure: Departure) -> Text {
+  pickup = date_and_time_on(plan, departure.preparations.luggage, :island)
+  "WARNING for {party(departure.party)}: its letter's luggage pickup, {pickup}, is already past\n"
 }
 
 pub fn errand(verb: Str, villa: Str, name: Str) -> Text {

@@ -32,7 +32,7 @@ pub fn text(plan: Plan, changed: Changes? = none) -> Text {
   unicode.format_table(table, [:left, :right]) + after
 }
 
-pub fn warnings(plan: Plan) -> Text {
+pub fn warnings(plan: Plan, changed: Changes?) -> Text {
   schedule = plan.schedule()
   starts = Set.of(schedule.runs.map(run => run.from))
   ends = Set.of(schedule.runs.map(run => run.to))
@@ -53,6 +53,10 @@ pub fn warnings(plan: Plan) -> Text {
         "Check the letter for {staff.party(departure.party)}: its keep_runs fits more than one date\n"
       )
     }
+  }
+
+  if changed is some(revised) {
+    for departure in revised.overdue { text.add(staff.pickup_is_past(plan, departure)) }
   }
 
   for stranded in plan.stranded() { text.add(staff.no_transfer(plan, stranded)) }
