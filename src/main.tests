@@ -1206,3 +1206,18 @@ test "staff are warned of a letter whose luggage pickup is already past" with sc
     expect revise("10 09:45").stderr == ""
   })
 }
+
+test "a party gets a new connection from its own boat, and keeps its times" with scenarios {
+  with_sent(() => {
+    change("in/runs.csv", "S2,", "S5,")
+    for (now, letter) in [("10 11:00", "replace"), ("10 11:05", "same")] {
+      outcome = revise(now)
+      expect outcome.exit_code == 0
+      expect outcome.stdout.count("D1+S5  Sun 2027-01-10 11:15 island time  {letter}\n") == 2
+      expect outcome.stderr.count("already past") == if letter == "replace" { 2 } else { 0 }
+      for (host, villa) in [("shifa", "118"), ("ibrahim", "203")] {
+        expect task_times("sent/hosts/{host}.txt", villa) == "09:30 10:15 10:30 10:50 11:00"
+      }
+    }
+  })
+}
