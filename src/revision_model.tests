@@ -57,6 +57,13 @@ fn change_some(edit day: Schedule, edit rng: Rng) {
   if rng.below(3) > 0 { list_party(edit day, villa, edit rng) }
 }
 
+// Gives a run from the platform the other one's name, which is then no longer listed.
+fn rename_a_connection(edit day: Schedule, edit rng: Rng) {
+  (from, to) = if rng.below(2) == 0 { ("P1", "P2") } else { ("P2", "P1") }
+  day.runs.retain(run => run.name != to)
+  if edit day.runs.first_where(each => each.name == from) is some(run) { run.name = to }
+}
+
 // Gives some parties an empty villa, another flight date, or both. Their check-in times stay.
 fn move_some(edit day: Schedule, edit rng: Rng) {
   for index in 0..day.parties.size {
@@ -112,6 +119,11 @@ fn names(runs: [Run]) -> List<Text> { runs.map(run => Text(run.name)) }
 
 fn Model.holds(self, party: Party, way: [Run]) -> Bool { @told.get(who(party))?.runs == names(way) }
 
+// The party is on the island, and its letter has it get ready for this way's first run.
+fn Model.is_ready_for(self, party: Party, way: [Run]) -> Bool {
+  @told.get(who(party)) is some(told) and not told.has_left and told.runs[0] == way[0].name
+}
+
 fn Model.has_left(self, party: Party) -> Bool { @told.get(who(party))?.has_left else false }
 
 fn Model.is_bound(self, party: Party) -> Bool {
@@ -133,7 +145,9 @@ fn Model.ways(self, day: Schedule, party: Party) -> List<List<Run>> {
     luggage = start - 15 - (party.villa_to_jetty_minutes else 10) - 20
     way[way.size - 1].leaves.minute + 40 <= deadline <= start + 600
       and (party.kept is none or party.kept?.runs == names(way).join("+"))
-      and (@holds(party, way) or (not @is_bound(party) and luggage >= @now))
+      and (@holds(party, way)
+        or @is_ready_for(party, way)
+        or (not @is_bound(party) and luggage >= @now))
   })
 }
 
@@ -194,6 +208,9 @@ fn Model.check_seats(self, plan: Plan) {
 
   for Stranded { party, obstacle } in plan.stranded() {
     expect obstacle.message.contains("already left") == @is_bound(party)
+    if obstacle.message.contains("too late") {
+      expect @ways(day, party).all(way => way.any(run => run.seats < party.guests))
+    }
   }
 }
 
@@ -206,9 +223,10 @@ fn Model.hand_out(edit self, plan: Plan, printed: Map<Text, Text>, shown: Str, i
   for index, departure in plan.departures() {
     party = departure.party
     stays = @holds(party, plan.runs_of(departure))
-    since = if stays { @told[who(party)].since } else { @now }
+    keeps_times = stays or @is_ready_for(party, plan.runs_of(departure))
+    since = if keeps_times { @told[who(party)].since } else { @now }
     for step in timeline.preparations(departure) {
-      if not stays or step.action is :bill(_) | :meal(_, _) { expect step.at.minute >= since }
+      if not keeps_times or step.action is :bill(_) | :meal(_, _) { expect step.at.minute >= since }
     }
 
     before = departure.preparations
@@ -292,8 +310,8 @@ fn sent_in(printed: Map<Text, Text>) -> Map<PartyKey, Sent> {
   })
 }
 
-test "a day's revisions keep to the ticket's rules" (seed: u16) {
-  var rng = random.new(Int(seed)), day = samples.day([])
+fn check_revisions(seed: Int) {
+  var rng = random.new(seed), day = samples.day([])
   for name in run_names { list_run(edit day, name, edit rng) }
   for villa in 0..party_count { list_party(edit day, villa, edit rng) }
   place = Resort {
@@ -310,6 +328,7 @@ test "a day's revisions keep to the ticket's rules" (seed: u16) {
   for _ in 0..8 {
     change_some(edit day, edit rng)
     move_some(edit day, edit rng)
+    if rng.below(3) == 0 { rename_a_connection(edit day, edit rng) }
     model.recognize(day)
     minute += 15 * rng.below(8)
     model.now = samples.at("00:00").minute + minute - day.offset
@@ -331,3 +350,8 @@ test "a day's revisions keep to the ticket's rules" (seed: u16) {
     model.hand_out(next, printed, shown, is_revision: true)
   }
 }
+
+test "a day's revisions keep to the ticket's rules" (seed: u16) { check_revisions(seed) }
+
+// Some mistakes only show on a few days in a hundred, and a quick run draws fewer than that.
+test "so do those of five hundred more days" { check_revisions(each(0..500)) }
