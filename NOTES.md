@@ -24,7 +24,8 @@
 12. Every sent letter is still right in every word, or the staff are told to replace it or take it back.
 13. A revision never moves a party whose runs still serve and have room. Seats go first to parties that
     have left, then to kept ones, then to others that hold their runs.
-14. A party given other runs, or its first, is asked to do nothing before `--now`.
+14. A party given other runs, or its first, is asked to do nothing before `--now`, unless it hasn't left
+    and they begin with its letter's first run. Such a transfer is never too late for it.
 15. A party that has left never gets other runs, in that revision or a later one, unless `keep_runs`
     names them.
 16. A party leaves its villa exactly its own `villa_to_jetty_minutes`, or else the resort's, before it's
@@ -97,12 +98,13 @@
 - A party that has left, and whose letter was taken back, gets its own runs again if they're restored,
   ahead of others. Its letter is `new`, though some of its times are past.
 - The reason is "too late" when every transfer that's large enough for the party is past, full or not,
-  going by its own luggage pickup. If one that's still to come is full, or the only one is the party's
-  own, the reason is "no room".
+  going by its own luggage pickup. If one that's still to come is full, or one that begins with the
+  first run of a party that hasn't left, the reason is "no room". That includes its own transfer.
 - A party that has left, and whose `keep_runs` or `keep_date` names other runs, is seated with those that
   have left. If it gets those runs, it no longer counts as having left. If not, it gets the usual
   reasons. Any other that has left and has no transfer gets "already left", even for lack of room.
-- A party holds its whole transfer or none of it, so a new connection from the same boat is "other runs".
+- A party holds its whole transfer or none of it, so a new connection from the same boat is "other runs":
+  it earns no priority, and a party that has left can't have it.
 - A party that holds its runs has its times worked back as usual, even to before `--now`, if the runs are
   retimed or its minutes to the jetty change.
 - Only the luggage pickup decides the "already past" warning. A past meal or bill alone gives none.
@@ -110,7 +112,7 @@
 - A letter is compared with its file in the `--sent` folder, so one that was edited there is replaced.
   A folder that lacks one of its letters is a mistake, and so is an OUTPUT inside it.
 - A listed party's letter is on its present host's sheet, to deliver, replace or take back.
-- A party whose letter was taken back has none, so its next is `new`.
+- A party whose letter was taken back has none, so its next is `new`, and its old boat can be too late.
 - A letter to take back is listed by the villa that it names, even if its party has moved.
 - The sent parties that a row can be paired with are those with a letter, and those that have left, even
   if their rows were deleted in an earlier revision.

@@ -1221,3 +1221,25 @@ test "a party gets a new connection from its own boat, and keeps its times" with
     }
   })
 }
+
+test "a new connection is open until the boat leaves, and then not even by keep_runs"
+    with scenarios {
+  with_sent(() => {
+    change("in/runs.csv", "S2,", "S5,")
+    keep("203", "D1+S5,2027-01-10")
+    for villa in ["118", "203"] { expect fate(revise("10 11:15", to: "out"), villa) == "D1+S5" }
+    outcome = revise("10 11:16", to: "out")
+    expect fate(outcome, "118").contains("already left")
+      and fate(outcome, "203").contains("too late")
+  })
+}
+
+test "a party that was given its boat late keeps those times with a new connection" with scenarios {
+  with_sent(() => {
+    add_row("in/parties.csv", "230,Dr and Mr Lindqvist,2,Ibrahim,en,SU 321,2027-01-10")
+    _ = revise("10 10:00")
+    change("in/runs.csv", "S2,", "S5,")
+    expect fate(revise("10 11:00"), "230") == "D1+S5"
+    expect task_times("sent/hosts/ibrahim.txt", "230") == "packed 10:15 10:30 10:50 11:00"
+  })
+}

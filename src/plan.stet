@@ -45,7 +45,9 @@ spec fn describes(outcome: Outcome, seating: Seating, index: Int, routine: Routi
       and planner.may_take(schedule, party, legs)
       and has_right_times(departure, schedule, routine.for_party(party))
       and has_its_time_to_jetty(departure, routine)
-      and (party.holds(legs) or asks_nothing_past(departure.preparations, schedule))
+      and (party.holds(legs)
+        or party.is_ready_for(legs)
+        or asks_nothing_past(departure.preparations, schedule))
   }
 }
 

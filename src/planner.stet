@@ -36,16 +36,17 @@ type Planner {
 // A party may take these runs if they have room.
 pub spec fn may_take(schedule: Schedule, party: Party, legs: [Size]) -> Bool {
   serves(schedule, party, legs)
-    and (party.holds(legs) or (not party.is_bound() and is_still_ahead(schedule, party, legs)))
+    and (party.holds(legs) or (not party.is_bound() and can_be_ready(schedule, party, legs)))
 }
 
-// The party's luggage pickup isn't in the past.
-spec fn is_still_ahead(schedule: Schedule, party: Party, legs: [Size]) -> Bool {
-  if schedule.cutoff is some(cutoff) {
-    notice = cutoff.allowances.for_party(party).notice_minutes()
-    transfers.leaves_resort(schedule, legs) + schedule.offset - notice
-      >= cutoff.now.date.day_number() * 1440 + cutoff.now.typed.minute
-  }
+// The party is ready for the first run anyway, or its luggage pickup isn't in the past.
+spec fn can_be_ready(schedule: Schedule, party: Party, legs: [Size]) -> Bool {
+  party.is_ready_for(legs)
+    or if schedule.cutoff is some(cutoff) {
+      notice = cutoff.allowances.for_party(party).notice_minutes()
+      transfers.leaves_resort(schedule, legs) + schedule.offset - notice
+        >= cutoff.now.date.day_number() * 1440 + cutoff.now.typed.minute
+    }
 }
 
 // The rules that don't depend on the time of day.
@@ -126,7 +127,7 @@ pub spec fn Obstacle.holds(self, schedule: Schedule, party: Party) -> Bool {
 
   all_are_past = every legs: Transfer {
     if serves(schedule, party, legs) and is_large_enough(schedule, party, legs) {
-      not is_still_ahead(schedule, party, legs)
+      not can_be_ready(schedule, party, legs)
     }
   }
 
@@ -151,8 +152,7 @@ pub fn obstacle(schedule: Schedule, party: Party) -> Obstacle {
   if allowed.is_empty() { return :not_kept }
   large_enough = allowed.filter(legs => can_hold(schedule, legs, party))
   if large_enough.is_empty() { return :too_large }
-  if large_enough.all(legs => party.holds(legs)) { return :full }
-  if large_enough.all(legs => is_past(schedule, legs, party)) { :too_late } else { :full }
+  if large_enough.all(legs => is_too_late(schedule, legs, party)) { :too_late } else { :full }
 }
 
 // Only the first kept run has a date, so a later one's name may fit runs on two. So may the
@@ -169,10 +169,11 @@ fn is_allowed(schedule: Schedule, legs: [Size], party: Party) -> Bool {
 }
 
 fn is_still_open(schedule: Schedule, legs: [Size], party: Party) -> Bool {
-  party.holds(legs) or not (party.is_bound() or is_past(schedule, legs, party))
+  party.holds(legs) or not (party.is_bound() or is_too_late(schedule, legs, party))
 }
 
-fn is_past(schedule: Schedule, legs: [Size], party: Party) -> Bool {
+fn is_too_late(schedule: Schedule, legs: [Size], party: Party) -> Bool {
+  if party.is_ready_for(legs) { return false }
   cutoff = schedule.cutoff else return false
   luggage = schedule.runs[legs[0]].leaves.minus(cutoff.allowances.for_party(party).notice_minutes())
   luggage.minute < cutoff.now.instant(schedule.offset).minute

@@ -113,7 +113,7 @@ test "a party can't be kept on a run that's late, dark or unknown" {
 }
 
 fn holding(take legs: List<Size>, take holder: Party) -> Party {
-  Party { ..holder, hold: schedule.Hold { legs } }
+  Party { ..holder, hold: schedule.Hold { legs, first_run: legs[0] } }
 }
 
 test "a party that holds its runs isn't moved to a later one, even by a trade" {
@@ -182,11 +182,23 @@ test "it's too late only if every transfer that's large enough is past" {
   expect obstacle(late, kept_on("B9", "12:00")) == :not_kept
 }
 
-test "it's too late for a party that lost its seats, if those runs and all its others are past" {
+test "a party that lost its seats has no room, and isn't too late, even after its pickup" {
   usual = day([boat("08:00"), boat("10:00")])
   displaced = holding([1], party(2, "12:00"))
-  expect obstacle(revised_at("10:15", usual), displaced) == :full
-  expect obstacle(revised_at("10:16", usual), displaced) == :too_late
+  expect obstacle(revised_at(each("10:15", "10:16"), usual), displaced) == :full
+}
+
+// Its letter has that first run, and then a connection that's no longer listed.
+fn ready_for(first_run: Size, take ready: Party) -> Party {
+  Party { ..ready, hold: schedule.Hold { legs: [], first_run } }
+}
+
+test "a new connection from a party's own boat isn't held, so it's no better and no sooner seated" {
+  runs = [boat("09:00", 20, to: platform), seaplane("10:00", seats: 2, from: platform)]
+  ready = ready_for(0, party(2, "13:00"))
+  expect plan(revised_at("09:45", day(runs, [ready]))).bookings == [[0, 1]]
+  expect plan(revised_at("09:45", day(runs + [boat("11:00")], [ready]))).bookings == [[2]]
+  expect plan(revised_at("09:00", day(runs, [ready, party(2, "12:00")]))).bookings == [[], [0, 1]]
 }
 
 fn minutes_away(minutes: clocks.Minutes) -> Party {
@@ -209,7 +221,7 @@ test "the way to the jetty earns no priority for seats" {
 }
 
 fn left_on(take legs: List<Size>, take gone: Party) -> Party {
-  Party { ..gone, hold: schedule.Hold { legs, has_left: true } }
+  Party { ..gone, hold: schedule.Hold { legs, first_run: legs[0], has_left: true } }
 }
 
 test "a party that has left comes before a kept one, and gets no runs but its own" {
@@ -231,7 +243,7 @@ test "on a sold-out day, the rest are seated just as if the holders' seats weren
     if index % one_in == 0 {
       smaller.parties.push(busy.parties[index])
     } else {
-      busy.parties[index].hold = schedule.Hold { legs }
+      busy.parties[index].hold = schedule.Hold { legs, first_run: legs[0] }
       smaller.runs[legs[0]].seats -= busy.parties[index].guests
     }
   }

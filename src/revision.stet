@@ -91,6 +91,7 @@ fn Revision.hold_for(
   legs = entry.runs.filter_map(run => runs.find(run))
   Hold {
     legs: if legs.size == entry.runs.size { legs } else { [] },
+    first_run: runs.find(entry.runs[0]),
     given_at: entry.given_at,
     has_left: @has_left(entry, today, runs),
     is_kept_elsewhere: party.kept is some(kept) and not names_own_runs(kept, entry, today, runs),

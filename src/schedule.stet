@@ -45,7 +45,8 @@ pub data Kept { runs: Text, date: TravelDate }
 pub data Hold {
   // Its runs, as positions in the schedule's list. It's empty if any is no longer listed.
   legs: List<Size>,
-  given_at: IslandTime? = none,  // the --now of the revision that gave it those runs, if one did
+  first_run: Size?,  // the first of them, if it's still listed, even if a later one isn't
+  given_at: IslandTime? = none,  // the --now of the revision that gave it its first run, if one did
   has_left: Bool = false,
   is_kept_elsewhere: Bool = false,  // Its keep_runs names other runs.
   former_key: PartyKey? = none,  // its key in those papers, if its villa or flight date has changed
@@ -66,6 +67,11 @@ pub data Party {
 
 pub fn Party.holds(self, legs: [Size]) -> Bool {
   @hold is some(hold) and not legs.is_empty() and hold.legs == legs
+}
+
+// It hasn't left, and its letter already has it get ready for the first of these runs.
+pub fn Party.is_ready_for(self, legs: [Size]) -> Bool {
+  @hold is some(hold) and not hold.has_left and not legs.is_empty() and hold.first_run == legs[0]
 }
 
 pub fn Party.has_left(self) -> Bool { @hold is some(hold) and hold.has_left }
@@ -120,5 +126,5 @@ pub data Schedule {
 
 // The time before which the desk and the restaurants count as shut, for a party on these runs.
 pub fn Schedule.given_at(self, party: Party, legs: [Size]) -> IslandTime? {
-  if party.holds(legs) { party.hold?.given_at } else { @cutoff?.now }
+  if party.holds(legs) or party.is_ready_for(legs) { party.hold?.given_at } else { @cutoff?.now }
 }
