@@ -1243,3 +1243,15 @@ test "a party that was given its boat late keeps those times with a new connecti
     expect task_times("sent/hosts/ibrahim.txt", "230") == "packed 10:15 10:30 10:50 11:00"
   })
 }
+
+test "each of the four files refuses a line break in a cell, and names the row's line"
+    with scenarios {
+  file = each("flights.csv", "runs.csv", "daylight.csv", "parties.csv")
+  (heading, note, line) = each(("\"my\nnotes\"", "", 1), ("notes", "\"call\nfirst\"", 2))
+  with_example(() => {
+    write_rows("in/{file}", ["{contents("in/{file}").lines()[1]},{note}"], ",{heading}")
+    outcome = run_command("in out")
+    expect outcome.exit_code == 2
+    expect outcome.stderr.starts_with("departures: {file}: line {line}: a cell can't hold a line")
+  })
+}

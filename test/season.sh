@@ -93,3 +93,23 @@ code=0
 "$PROGRAM" in revised --sent revised --now "2027-02-10 09:30" > summary 2> warnings || code=$?
 test "$code" = 1
 cmp expected summary
+
+# Moving every party to another villa moves nobody, and each letter whose pickup is past is warned of.
+awk '{ print (NR == 1 ? "" : "N") $0 }' in/parties.csv > rows && mv rows in/parties.csv
+code=0
+"$PROGRAM" in revised --sent revised --now "2027-02-10 09:30" > summary 2> warnings || code=$?
+test "$code" = 1
+sed '1!s/^/N/' expected | tr -s ' ' > moved
+tr -s ' ' < summary | cmp moved -
+past=$(cat revised/hosts/* | awk '
+  /^[A-Z][a-z][a-z] 202[67]-/ { date = $2 }
+  /Collect the luggage/ && date " " $1 < "2027-02-10 09:30" { count++ }
+  END { print count }')
+test "$(grep -c 'already past' warnings)" = "$past"
+test "$(cat revised/hosts/* | grep -c 'already past')" = "$past"
+
+# Once everyone has left, deleting all the rows takes back every letter.
+letters=$(ls revised/letters | wc -l)
+head -n 1 in/parties.csv > rows && mv rows in/parties.csv
+"$PROGRAM" in revised --sent revised --now "2027-04-01 00:00" > summary
+test "$(grep -c '^Take back' summary)" = "$letters"
