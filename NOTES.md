@@ -1,9 +1,10 @@
 # Notes
 
 ## Open questions about the spec
-- **Should a deleted party's row be paired with a namesake's that had no transfer?** It is, since the record
-  only has parties with a letter and those that have left, so that row is unmatched, like a new one. The
-  namesake then gets the deleted party's runs, even if it has left on them. It takes two parties of one name.
+- **Should a row that had no transfer be paired with a deleted party of the same name?** It is, if only the
+  villa or the date differs. The record only has parties with a letter and those that have left, so that row
+  is unmatched, like a new one. It then gets the deleted party's runs, even if that party has left on them,
+  in which case only the "already past" warning shows it.
 
 ## Rules that must always hold
 1. Nobody is sent on a transfer that reaches the airport after their check-in time, or that has a
@@ -104,7 +105,7 @@
   have left. If it gets those runs, it no longer counts as having left. If not, it gets the usual
   reasons. Any other that has left and has no transfer gets "already left", even for lack of room.
 - A party holds its whole transfer or none of it, so a new connection from the same boat is "other runs":
-  it earns no priority, and a party that has left can't have it.
+  it earns no priority, and it's too late for a party that has left.
 - A party that holds its runs has its times worked back as usual, even to before `--now`, if the runs are
   retimed or its minutes to the jetty change.
 - Only the luggage pickup decides the "already past" warning. A past meal or bill alone gives none.

@@ -47,16 +47,17 @@ taken to have been acted on. Papers from before these options existed can't be r
 - **A party has left** if its first run, as now listed, leaves before `--now`. So leave past runs in
   runs.csv: one that's removed counts as canceled. The party never gets other runs, unless `keep_runs`
   names them. If its own no longer serve, it has no transfer ("already left"). The program can't know
-  who boarded, so **guests who stayed on after their run left need `keep_runs`** and `keep_date`.
+  who boarded, so **guests who stayed on after their run left need `keep_runs`,** with `keep_date`, to name
+  their new runs.
 - **A party that has left keeps its seats if its row is deleted,** on each of its runs that's still listed.
   They're set aside before anyone is seated, in later revisions too, and its letter is taken back. Papers
   from before this rule don't record seats, so revise them once before you delete such a row.
 - **Nothing new is in the past.** A party gets other runs, or its first, only if its luggage pickup is at
   `--now` or later ("too late"). While it holds them, the desk and restaurants count as shut for it before
   that `--now`. If that leaves the desk no time, the bill is settled at the villa, at the luggage pickup.
-- **A party's own boat is never too late.** Until it has left, it may get any transfer that begins with its
-  letter's first run, such as one with a new connection. Its times are then worked back as if it still held
-  its runs, even to before `--now`. That transfer is no better than any other, and earns no priority.
+- **A party's own boat is the exception.** Until the party has left, a transfer that begins with its letter's
+  first run, such as one with a new connection, is never too late. Its times are then worked back as if it
+  still held its runs, even to before `--now`. That transfer is no better than any other, and earns no priority.
 - **What to deliver.** The summary's `Letter` column says `new`, `same` or `replace`, and the letters to
   take back follow the table. Each host's sheet lists theirs above the tasks. A replacement says that it
   replaces the earlier letter.
@@ -143,8 +144,9 @@ past it:
 - A meal is packed only if none would fit with the bill at any time that's open to the party.
 
 **Proved of a revision:**
-- A party loses the runs that it holds only if it may no longer take them, or other parties have the
-  seats. Who gets those seats first is only tested, even that a holder comes before a new party.
+- A party loses the runs that it holds only if it may no longer take them, or other parties, listed or
+  deleted, have the seats. Who gets those seats first is only tested, even that a holder comes before a
+  new party.
 - A party that has left gets no other runs, unless its `keep_runs` names others. One whose row changes
   too much to be paired counts as a new party, so it can be booked again.
 - A party that's given other runs, or its first, has no meal, bill, luggage pickup or run before `--now`.
@@ -157,7 +159,9 @@ past it:
   That a letter marked `same` still fits the plan is only tested, and so is printing the marks.
 
 In a revision, all the proofs above take these as given, and they're only tested:
-- Which sent party a row is, which runs it holds, its first run, whether it has left, and whether its `keep_runs` names others.
+- Which sent party a row is, which runs it holds, whether it has left, and whether its `keep_runs` names
+  others.
+- Which transfers begin with the first run in a party's letter.
 - How many seats are set aside on each run, for deleted parties that have left.
 - That a transfer is ruled out as "too late" only if the party's luggage pickup would really be past.
 - Which `--now`, if any, shuts the desk and the restaurants for a party.

@@ -1,4 +1,6 @@
 # Reviews
+Each review describes the program at its own commit. Their bugs have since been mended, and so have gaps 1, 2,
+3, 5, 11 and 13, within the limits that README.md gives. The other gaps remain.
 
 ## 2027-01-08, of commit 7b14874
 One bug, which takes two slips in a hand-typed file. Nothing was found in the planning or the times.
