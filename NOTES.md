@@ -1,11 +1,5 @@
 # Notes
 
-## Open questions about the spec
-- **Should a row that had no transfer be paired with a deleted party of the same name?** It is, if only the
-  villa or the date differs. The record only has parties with a letter and those that have left, so that row
-  is unmatched, like a new one. It then gets the deleted party's runs, even if that party has left on them,
-  in which case only the "already past" warning shows it.
-
 ## Rules that must always hold
 1. Nobody is sent on a transfer that reaches the airport after their check-in time, or that has a
    connection they can't make.

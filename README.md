@@ -44,6 +44,8 @@ taken to have been acted on. Papers from before these options existed can't be r
   date moves by two days or more, or if it or the sent party could be paired in two ways. It can then lose
   its seats, or be booked again after it has left. To change both villa and date, revise once for each. And
   a different party of the same name is taken for a deleted one, if it differs as little.
+  So if a party is deleted, its namesake with no transfer can be shown on its runs, even ones that have
+  left. Give each villa of one family a different `name`.
 - **A party has left** if its first run, as now listed, leaves before `--now`. So leave past runs in
   runs.csv: one that's removed counts as canceled. The party never gets other runs, unless `keep_runs`
   names them. If its own no longer serve, it has no transfer ("already left"). The program can't know
