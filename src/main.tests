@@ -487,13 +487,23 @@ fn remove_row(path: Str, start: Str) {
   )
 }
 
-// Adds keep_runs and keep_date to parties.csv, with these cells for one villa.
-fn keep(villa: Str, cells: Str) {
-  rows = contents("in/parties.csv").lines()[1..].map(row => {
-    if row.starts_with("{villa},") { "{row},{cells}" } else { "{row},," }
-  })
+// Fills in a villa's cell in parties.csv. If the column is new, it's blank for the other villas.
+fn set_cell(villa: Str, heading: Str, value: Str) {
+  var rows = contents("in/parties.csv").lines().map(row => row.split(',').map(cell => Text(cell)))
+  column = rows[0].find(heading) else rows[0].size
+  for edit row in rows {
+    row.grow_to(column + 1, "")
+    if row[0] == villa { row[column] = value }
+  }
 
-  write_rows("in/parties.csv", [rows.join("\n")], ",keep_runs,keep_date")
+  rows[0][column] = heading
+  write_file("in/parties.csv", rows.map(row => "{row.join(",")}\n").join(""))
+}
+
+// Keeps a villa's party on these runs, on the example's day.
+fn keep(villa: Str, runs: Str) {
+  set_cell(villa, "keep_runs", runs)
+  set_cell(villa, "keep_date", "2027-01-10")
 }
 
 // The example, without its seaplane in the dark, has been handed out from the folder `sent`.
@@ -512,10 +522,7 @@ fn revise(now: Str, from: Str = "sent", to: Str = "sent") -> CommandResult {
 
 // A villa's runs in the summary, or else the reason that it has none.
 fn fate(outcome: CommandResult, villa: Str) -> Text {
-  if outcome.stdout.lines().first_where(line => line.starts_with(villa)) is some(line) {
-    return line.words().list()[4]
-  }
-
+  if line_for(outcome, villa) is some(line) { return line.words().list()[4] }
   (_, some(report)) =
     outcome.stderr.cut_text("NO TRANSFER for Villa {villa}") else panic("forgotten")
   report.lines()[2].trim_prefix("  Reason: ")
@@ -569,7 +576,7 @@ test "a party that has left gets no other runs in later revisions" with scenario
 test "only keep_runs that names other runs moves a party that has left" with scenarios {
   with_sent(() => {
     change("in/runs.csv", run_s2, run_s5)
-    keep("203", "d1 + s2,2027-01-10")
+    keep("203", "d1 + s2")
     expect fate(revise("10 11:20"), "203").contains("already left")
     change("in/parties.csv", "d1 + s2", "S1")
     expect fate(revise("10 11:21"), "203").contains("too late")
@@ -711,7 +718,8 @@ test "a party that's given runs late settles at the villa, in later revisions to
     replacement = letter_in("late", "101")
     expect replacement.contains("تحل هذه الرسالة محل رسالتنا السابقة.")
     expect replacement.contains("06:00 بتوقيت الجزيرة</th><td>يُرجى تسديد الفاتورة في الفيلا")
-    expect_packed("late/hosts/aminath.txt", "101", bill: "06:00", at: "the villa")
+    expect tasks_for("late/hosts/aminath.txt", "101")
+      == "06:00 bill at the villa, 06:00 luggage, 06:20 leave, 06:30 jetty, 06:30 packed meal"
 
     change("in/runs.csv", "35,6", "35,8")
     add_row("in/parties.csv", "230,Dr and Mr Lindqvist,2,Ibrahim,en,BA 060,2027-01-10")
@@ -734,15 +742,11 @@ test "a party that's given runs late settles at the villa, in later revisions to
     expect letter_in("late", "101") == replacement
     expect letter_in("late", "230")
       .contains("09:30 island time</th><td>Please settle your bill at your villa")
-    expect_packed("late/hosts/aminath.txt", "101", bill: "06:00", at: "the villa")
-    expect_packed("late/hosts/ibrahim.txt", "230", bill: "09:30", at: "the villa")
+    expect tasks_for("late/hosts/aminath.txt", "101")
+      == "06:00 bill at the villa, 06:00 luggage, 06:20 leave, 06:30 jetty, 06:30 packed meal"
+    expect tasks_for("late/hosts/ibrahim.txt", "230")
+      == "09:30 bill at the villa, 09:30 luggage, 09:50 leave, 10:00 jetty, 10:00 packed meal"
   })
-}
-
-// The sheet has the villa's bill at that time and place, and a packed meal.
-fn expect_packed(sheet: Str, villa: Str, bill: Str, at: Str) {
-  expect contents(sheet).contains("{bill} island time  Villa {villa}  Settle the bill at {at}\n")
-  expect contents(sheet).contains("Villa {villa}  Hand over a packed meal")
 }
 
 test "parties that have left for a canceled connection aren't given another run" with scenarios {
@@ -767,7 +771,8 @@ test "parties that have left for a canceled connection aren't given another run"
 
       """
     for villa in ["118", "203"] { expect fate(outcome, villa).contains("already left") }
-    expect_packed("out/hosts/ibrahim.txt", "230", bill: "11:45", at: "Palm Lounge")
+    expect tasks_for("out/hosts/ibrahim.txt", "230")
+      == "11:45 bill, 12:00 luggage, 12:20 leave, 12:30 jetty, 12:30 packed meal"
 
     // Their letters are only taken back once.
     expect not revise("10 11:25", from: "out", to: "out").stdout.contains("Take back")
@@ -779,7 +784,7 @@ test "a kept party takes a holder's seats, and a newcomer is a minute too late" 
     change("in/runs.csv", "35,6", "35,8")
     add_row("in/parties.csv", "230,Dr and Mr Lindqvist,2,Ibrahim,en,BA 060,2027-01-10")
     add_row("in/parties.csv", "231,Familie Huber,2,Shifa,de,SQ 437,2027-01-10")
-    keep("231", "S3,2027-01-10")
+    keep("231", "S3")
     outcome = revise("10 09:31", to: "out")
     expect outcome.exit_code == 1
     expect outcome.stdout == """
@@ -797,7 +802,8 @@ test "a kept party takes a holder's seats, and a newcomer is a minute too late" 
 
       """
     expect fate(outcome, "230").contains("too late")
-    expect_packed("out/hosts/ibrahim.txt", "215", bill: "10:15", at: "Palm Lounge")
+    expect tasks_for("out/hosts/ibrahim.txt", "215")
+      == "10:15 bill, 10:30 luggage, 10:50 leave, 11:00 jetty, 11:00 packed meal"
   })
 }
 
@@ -909,39 +915,45 @@ test "papers for the calendar's first and last days can be revised" with scenari
   })
 }
 
-// Five of the example's parties, with a last column for their minutes to the jetty.
-fn write_far_and_near(villa_104: Str, villa_118: Str = "") {
-  write_file(
-    "in/parties.csv",
-    """
-      villa,name,guests,host,language,flight,flight_date,villa_to_jetty_minutes
-      101,عائلة المنصوري,5,Aminath,ar,EK 653,2027-01-10,30
-      104,Mr and Mrs Okafor,2,Ibrahim,en,BA 060,2027-01-10,{villa_104}
-      118,Анна и Павел Орловы,2,Shifa,ru,SU 321,2027-01-10,{villa_118}
-      203,Familie Brandt,3,Ibrahim,de,SU 321,2027-01-10,
-      207,Claire et Luc Moreau,2,Shifa,fr,QR 677,2027-01-10,0
+fn set_minutes(villa: Str, minutes: Str) { set_cell(villa, "villa_to_jetty_minutes", minutes) }
 
-      """,
-  )
+// Leaves five of the example's parties, of which three have their own minutes to the jetty.
+fn list_far_and_near() {
+  for villa in ["112", "210", "215", "221"] { remove_row("in/parties.csv", villa) }
+  for (villa, minutes) in [("101", "30"), ("104", "25"), ("207", "0")] {
+    set_minutes(villa, minutes)
+  }
 }
 
-// The times of a villa's meal, bill, luggage pickup, leaving and being at the jetty, on a sheet.
-fn task_times(sheet: Str, villa: Str) -> Text {
-  lines = contents(sheet).lines()
-  ["Table", "Settle", "Collect", "Meet", "Be at"]
-    .map(task => {
-      line =
-        lines.first_where(each => each.contains("Villa {villa}  {task}")) else return Text("packed")
-      Text(line.trim()[..5])
-    })
-    .join(" ")
+// A villa's tasks on a host's sheet, as in "09:00 bill, 09:15 luggage".
+fn tasks_for(sheet: Str, villa: Str) -> Text {
+  var tasks = List<Text>()
+  for line in contents(sheet).lines() {
+    (time, some(task)) = line.trim().cut_text(" island time  Villa {villa}  ") else continue
+    tasks.push("{time} {in_short(task)}")
+  }
+
+  tasks.join(", ")
+}
+
+table in_short(task: Str) -> Str {
+  "Table for breakfast at Lagoon Terrace"    => "breakfast"
+  "Table for lunch at Beach Grill"           => "lunch"
+  "Table for dinner at Reef House"           => "dinner"
+  "Hand over a packed meal (order it ahead)" => "packed meal"
+  "Settle the bill at Palm Lounge"           => "bill"
+  "Settle the bill at the villa"             => "bill at the villa"
+  "Collect the luggage"                      => "luggage"
+  "Meet the guests at the villa"             => "leave"
+  "Be at the jetty"                          => "jetty"
+  else                                       => "an unknown task"
 }
 
 test "parties have their own minutes to the jetty, and stay the same parties as those change"
     with scenarios {
   with_example(() => {
     remove_row("in/runs.csv", "S4")
-    write_far_and_near(villa_104: "25")
+    list_far_and_near()
     expect run_command("in sent") == CommandResult {
       stdout: """
         Villa  Guests  Flight  Runs   Leaves
@@ -954,12 +966,16 @@ test "parties have their own minutes to the jetty, and stay the same parties as 
         """,
     }
 
-    expect task_times("sent/hosts/aminath.txt", "101") == "packed 21:45 05:10 05:30 06:00"
+    expect tasks_for("sent/hosts/aminath.txt", "101")
+      == "21:45 bill, 05:10 luggage, 05:30 leave, 06:00 jetty, 06:00 packed meal"
     expect contents("sent/hosts/aminath.txt").contains("Sat 2027-01-09\n  21:45")
-    expect task_times("sent/hosts/ibrahim.txt", "104") == "08:15 09:00 09:15 09:35 10:00"
-    expect task_times("sent/hosts/shifa.txt", "207") == "14:00 16:40 16:55 17:15 17:15"
+    expect tasks_for("sent/hosts/ibrahim.txt", "104")
+      == "08:15 breakfast, 09:00 bill, 09:15 luggage, 09:35 leave, 10:00 jetty"
+    expect tasks_for("sent/hosts/shifa.txt", "207")
+      == "14:00 lunch, 16:40 bill, 16:55 luggage, 17:15 leave, 17:15 jetty"
 
-    write_far_and_near(villa_104: "40", villa_118: "10")
+    set_minutes("104", "40")
+    set_minutes("118", "10")
     expect revise("09 17:00", to: "second") == CommandResult {
       stdout: """
         Villa  Guests  Flight  Runs   Leaves                            Letter
@@ -972,7 +988,8 @@ test "parties have their own minutes to the jetty, and stay the same parties as 
         """,
     }
 
-    expect task_times("second/hosts/ibrahim.txt", "104") == "08:00 08:45 09:00 09:20 10:00"
+    expect tasks_for("second/hosts/ibrahim.txt", "104")
+      == "08:00 breakfast, 08:45 bill, 09:00 luggage, 09:20 leave, 10:00 jetty"
     expect letter_in("second", "104").contains("· 09:20 island time</strong>")
 
     add_row("in/parties.csv", "221,王先生一家,4,Shifa,zh,MU 236,2027-01-11,35")
@@ -989,7 +1006,8 @@ test "parties have their own minutes to the jetty, and stay the same parties as 
         """,
     }
 
-    expect task_times("third/hosts/shifa.txt", "221") == "18:35 18:20 19:50 20:10 20:45"
+    expect tasks_for("third/hosts/shifa.txt", "221")
+      == "18:20 bill, 18:35 dinner, 19:50 luggage, 20:10 leave, 20:45 jetty"
 
     without_column = contents("in/parties.csv").lines().map(row => Text(row.cut_last(',').0))
     write_file("in/parties.csv", without_column.join("\n"))
@@ -1016,7 +1034,8 @@ test "wrong minutes to the jetty, or a misspelled heading for them, are a mistak
     ("25", "villa_to_jety_minute", `misspelling of "villa_to_jetty_minutes"`),
   )
   with_example(() => {
-    write_far_and_near(villa_104: cell)
+    list_far_and_near()
+    set_minutes("104", cell)
     change("in/parties.csv", "villa_to_jetty_minutes", heading)
     outcome = run_command("in out")
     expect (outcome.exit_code, outcome.stdout) == (2, "")
@@ -1026,7 +1045,8 @@ test "wrong minutes to the jetty, or a misspelled heading for them, are a mistak
 
 test "the jetty list has each party's luggage pickup, where a run's differ" with scenarios {
   with_example(() => {
-    write_far_and_near(villa_104: "25", villa_118: "720")
+    list_far_and_near()
+    set_minutes("118", "720")
     _ = run_command("in out")
     expect contents("out/jetty.txt").contains("""
       D1 (boat) to Lagoon Platform
@@ -1043,9 +1063,11 @@ test "the jetty list has each party's luggage pickup, where a run's differ" with
 test "a party keeps its runs even if more minutes to the jetty put its pickup in the past"
     with scenarios {
   with_sent(() => {
-    write_far_and_near(villa_104: "60")
+    list_far_and_near()
+    set_minutes("104", "60")
     expect fate(revise("10 09:00"), "104") == "S1"
-    expect task_times("sent/hosts/ibrahim.txt", "104") == "07:40 08:25 08:40 09:00 10:00"
+    expect tasks_for("sent/hosts/ibrahim.txt", "104")
+      == "07:40 breakfast, 08:25 bill, 08:40 luggage, 09:00 leave, 10:00 jetty"
     expect contents("sent/hosts/ibrahim.txt").contains("Replace the letter for Villa 104")
   })
 }
@@ -1185,11 +1207,7 @@ test "papers from before seats were recorded can be revised, and then record the
 
 test "staff are warned of a letter whose luggage pickup is already past" with scenarios {
   with_sent(() => {
-    rows = contents("in/parties.csv").lines()[1..].map(row => {
-      if row.starts_with("104,") { "{row},40" } else { "{row}," }
-    })
-
-    write_rows("in/parties.csv", [rows.join("\n")], ",villa_to_jetty_minutes")
+    set_minutes("104", "40")
     expect revise("10 09:00", to: "in_time").stderr == ""
 
     warning = """
@@ -1216,7 +1234,8 @@ test "a party gets a new connection from its own boat, and keeps its times" with
       expect outcome.stdout.count("D1+S5  Sun 2027-01-10 11:15 island time  {letter}\n") == 2
       expect outcome.stderr.count("already past") == if letter == "replace" { 2 } else { 0 }
       for (host, villa) in [("shifa", "118"), ("ibrahim", "203")] {
-        expect task_times("sent/hosts/{host}.txt", villa) == "09:30 10:15 10:30 10:50 11:00"
+        expect tasks_for("sent/hosts/{host}.txt", villa)
+          == "09:30 breakfast, 10:15 bill, 10:30 luggage, 10:50 leave, 11:00 jetty"
       }
     }
   })
@@ -1226,7 +1245,7 @@ test "a new connection is open until the boat leaves, and then not even by keep_
     with scenarios {
   with_sent(() => {
     change("in/runs.csv", "S2,", "S5,")
-    keep("203", "D1+S5,2027-01-10")
+    keep("203", "D1+S5")
     for villa in ["118", "203"] { expect fate(revise("10 11:15", to: "out"), villa) == "D1+S5" }
     outcome = revise("10 11:16", to: "out")
     expect fate(outcome, "118").contains("already left")
@@ -1240,7 +1259,8 @@ test "a party that was given its boat late keeps those times with a new connecti
     _ = revise("10 10:00")
     change("in/runs.csv", "S2,", "S5,")
     expect fate(revise("10 11:00"), "230") == "D1+S5"
-    expect task_times("sent/hosts/ibrahim.txt", "230") == "packed 10:15 10:30 10:50 11:00"
+    expect tasks_for("sent/hosts/ibrahim.txt", "230")
+      == "10:15 bill, 10:30 luggage, 10:50 leave, 11:00 jetty, 11:00 packed meal"
   })
 }
 
