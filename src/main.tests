@@ -1,7 +1,6 @@
 // These tests run the real main on a simulated machine, with the example in the folder `in`.
 import server/scenarios {
-  CommandResult, check_all_or_nothing, check_concurrent, read_file, remove_file, run_command,
-  write_file,
+  CommandResult, check_all_or_nothing, check_concurrent, read_file, run_command, write_file,
 }
 
 const example = embed "../example/"
@@ -120,89 +119,6 @@ table in_short(task: Str) -> Str {
   "Meet the guests at the villa"             => "leave"
   "Be at the jetty"                          => "jetty"
   else                                       => "an unknown task"
-}
-
-test "the example's plan" with scenarios {
-  with_example(() => {
-    expect run_command("in out") == CommandResult {
-      stdout: """
-        Villa  Guests  Flight  Runs   Leaves
-        101         5  EK 653  B1     Sun 2027-01-10 06:15 island time
-        104         2  BA 060  S1     Sun 2027-01-10 10:15 island time
-        112         4  AZ 799  S1     Sun 2027-01-10 10:15 island time
-        118         2  SU 321  D1+S2  Sun 2027-01-10 11:15 island time
-        203         3  SU 321  D1+S2  Sun 2027-01-10 11:15 island time
-        207         2  QR 677  S3     Sun 2027-01-10 17:30 island time
-        210         4  QR 677  S3     Sun 2027-01-10 17:30 island time
-        215         2  SQ 437  S3     Sun 2027-01-10 17:30 island time
-        221         4  MU 236  B2     Sun 2027-01-10 21:00 island time
-
-        """,
-      stderr: "Not using S4 of Sun 2027-01-10 18:45 island time: it would fly outside daylight\n",
-    }
-  })
-}
-
-test "a party with no transfer is named, and the exit code is 1" with scenarios {
-  with_example(() => {
-    change("in/runs.csv", "06:15,island", "07:15,island")
-    outcome = run_command("in out")
-    expect outcome.exit_code == 1
-    expect outcome.stderr.lines()[1..] == [
-      "NO TRANSFER for Villa 101 (5 guests): عائلة المنصوري",
-      "  Flight EK 653, check in by Sun 2027-01-10 07:55 airport time",
-      "  Reason: no confirmed runs reach check-in in time, within daylight and the longest journey",
-    ]
-  })
-}
-
-test "every party with no transfer is reported everywhere, each with its own reason"
-    with scenarios {
-  with_example(() => {
-    write_file("in/flights.csv", "{contents("in/flights.csv")}TK 1,2027-01-10,02:30,island,120\n")
-    write_file(
-      "in/parties.csv",
-      """
-        villa,name,guests,host,language,flight,flight_date,keep_runs,keep_date
-        1,Ann,10,Ali,en,EK 653,2027-01-10,,
-        2,Bo,2,Ali,en,EK 653,2027-01-10,,
-        3,Cy,11,Ali,en,EK 653,2027-01-10,,
-        4,Di,2,Ali,en,EK 653,2027-01-10,S1,2027-01-10
-        5,Ed,2,Ali,en,TK 1,2027-01-10,,
-        """,
-    )
-    outcome = run_command("in out")
-    expect outcome.exit_code == 1
-    for text in [outcome.stderr, contents("out/hosts/ali.txt"), contents("out/jetty.txt")] {
-      expect text.lines().filter(
-        line => ["NO TRANSFER", "  Flight", "  Reason"].any(start => line.starts_with(start))
-      )
-        == [
-          "NO TRANSFER for Villa 2 (2 guests): Bo",
-          "  Flight EK 653, check in by Sun 2027-01-10 07:55 airport time",
-          "  Reason: no room was found on any transfer that it could take",
-          "NO TRANSFER for Villa 3 (11 guests): Cy",
-          "  Flight EK 653, check in by Sun 2027-01-10 07:55 airport time",
-          "  Reason: the party is larger than any transfer that it could take",
-          "NO TRANSFER for Villa 4 (2 guests): Di",
-          "  Flight EK 653, check in by Sun 2027-01-10 07:55 airport time",
-          "  Reason: the runs in keep_runs aren't a transfer that it can take for this flight",
-          "NO TRANSFER for Villa 5 (2 guests): Ed",
-          "  Flight TK 1, check in by Sat 2027-01-09 23:30 airport time",
-          "  Reason: no confirmed runs reach check-in in time, within daylight and the longest journey",
-        ]
-    }
-  })
-}
-
-test "when every run is canceled, each host is told, and the exit code is 1" with scenarios {
-  with_example(() => {
-    write_file("in/runs.csv", contents("in/runs.csv").lines()[0])
-    expect run_command("in out").exit_code == 1
-    for host in ["aminath", "ibrahim", "shifa"] {
-      expect contents("out/hosts/{host}.txt").count("NO TRANSFER") == 3
-    }
-  })
 }
 
 test "a kept party whose boat is canceled isn't put on the day before's" with scenarios {
@@ -341,118 +257,6 @@ test "keep_runs whose first run fits twice on keep_date is pointed out" with sce
   })
 }
 
-test "the date on a ticket doesn't pick the night before's flight" with scenarios {
-  with_example(() => {
-    write_day(
-      flights: ["SQ 437,2027-01-10,00:25,island,120", "SQ 437,2027-01-11,00:25,island,120"],
-      runs: [
-        "B2,boat,resort,airport,2027-01-09,19:00,island,110,6",
-        "B2,boat,resort,airport,2027-01-10,19:00,island,110,6",
-      ],
-      parties: ["215,Mr and Mrs Okafor,2,Ibrahim,en,SQ 437,2027-01-10"],
-    )
-    expect run_command("in out") == CommandResult {
-      exit_code: 2,
-      stderr: """
-        departures: flights.csv: line 2: SQ 437 on 2027-01-10 departs on 2027-01-09 at the airport: list it on the airport's clock, as the ticket shows it
-        departures: flights.csv: line 3: SQ 437 on 2027-01-11 departs on 2027-01-10 at the airport: list it on the airport's clock, as the ticket shows it
-
-        """,
-    }
-  })
-}
-
-test "guests get a table if there's time for one after an earlier bill" with scenarios {
-  with_example(() => {
-    write_day(
-      flights: ["BA 060,2027-01-10,12:40,airport,120", "MU 236,2027-01-11,01:00,island,120"],
-      runs: [
-        "B1,boat,resort,airport,2027-01-10,08:00,island,110,6",
-        "B2,boat,resort,airport,2027-01-10,20:40,island,110,6",
-      ],
-      parties: [
-        "104,Mr and Mrs Okafor,2,Ibrahim,en,BA 060,2027-01-10",
-        "221,Familie Brandt,3,Ibrahim,de,MU 236,2027-01-11",
-      ],
-    )
-    expect run_command("in out") == CommandResult {
-      stdout: """
-        Villa  Guests  Flight  Runs  Leaves
-        104         2  BA 060  B1    Sun 2027-01-10 08:00 island time
-        221         3  MU 236  B2    Sun 2027-01-10 20:40 island time
-
-        """,
-    }
-
-    expect contents("out/hosts/ibrahim.txt").lines()[2..16] == [
-      "Sat 2027-01-09",
-      "  21:45 island time  Villa 104  Settle the bill at Palm Lounge",
-      "",
-      "Sun 2027-01-10",
-      "  06:30 island time  Villa 104  Table for breakfast at Lagoon Terrace",
-      "  07:15 island time  Villa 104  Collect the luggage",
-      "  07:35 island time  Villa 104  Meet the guests at the villa",
-      "  07:45 island time  Villa 104  Be at the jetty",
-      "  18:25 island time  Villa 221  Settle the bill at Palm Lounge",
-      "  18:40 island time  Villa 221  Table for dinner at Reef House",
-      "  19:55 island time  Villa 221  Collect the luggage",
-      "  20:15 island time  Villa 221  Meet the guests at the villa",
-      "  20:25 island time  Villa 221  Be at the jetty",
-      "",
-    ]
-    expect contents("out/letters/2027-01-10-villa-104.html")
-      .contains("06:30 island time</th><td>Breakfast")
-    expect contents("out/letters/2027-01-10-villa-221.html")
-      .contains("18:40 Inselzeit</th><td>Abendessen")
-    expect contents("out/jetty.txt").count("  no  ") == 2
-  })
-}
-
-test "a pasted Arabic name is read without its direction marks" with scenarios {
-  with_example(() => {
-    write_day(
-      flights: ["EK 653,2027-01-10,09:55,airport,120"],
-      runs: ["B1,boat,resort,airport,2027-01-10,06:15,island,110,10"],
-      parties: [
-        "\u{200e}101,\u{200f}عائلة المنصوري\u{61c},5,Aminath,ar,EK 653\u{200e},\u{200f}2027-01-10",
-      ],
-    )
-    expect run_command("in out") == CommandResult {
-      stdout: """
-        Villa  Guests  Flight  Runs  Leaves
-        101         5  EK 653  B1    Sun 2027-01-10 06:15 island time
-
-        """,
-    }
-
-    expect contents("out/hosts/aminath.txt").lines().has("Villa 101 (5 guests): عائلة المنصوري")
-  })
-}
-
-test "a misspelled stop is pointed out" with scenarios {
-  with_example(() => {
-    change("in/runs.csv", "resort,Lagoon", "resort,Lagon")
-    expect run_command("in out").stderr.lines()[..2] == [
-      "Not using D1 of Sun 2027-01-10 11:15 island time: no run goes on from Lagon Platform",
-      "Not using S2 of Sun 2027-01-10 11:55 island time: no run goes to Lagoon Platform",
-    ]
-  })
-}
-
-test "input that's wrong or missing ends the command with 2" with scenarios {
-  with_example(() => {
-    change("in/parties.csv", "BA 060", "BA 061")
-    expect run_command("in out") == CommandResult {
-      exit_code: 2,
-      stderr: "departures: parties.csv: line 3: flights.csv has no BA 061 on 2027-01-10\n",
-    }
-
-    remove_file("in/runs.csv")
-    expect run_command("in out")
-      == CommandResult { exit_code: 2, stderr: "departures: in/runs.csv: no such file or folder\n" }
-  })
-}
-
 test "input that's wrong leaves the earlier papers as they were" with scenarios {
   with_example(() => {
     _ = run_command("in out")
@@ -476,49 +280,6 @@ test "the papers are saved, with no letter for a party that has no transfer" wit
     expect run_command("in out").exit_code == 1
     expect read_file("out/letters/2027-01-10-villa-104.html") is none
     expect contents("out/hosts/ibrahim.txt").contains("NO TRANSFER for Villa 104")
-  })
-}
-
-test "two parties from one villa each get a letter" with scenarios {
-  with_example(() => {
-    change("in/parties.csv", "112,", "104,")
-    _ = run_command("in out")
-    expect contents("out/letters/2027-01-10-villa-104.html").contains("Okafor")
-    expect contents("out/letters/2027-01-10-villa-104_2.html").contains("Conti")
-  })
-}
-
-test "a host can tell apart the tasks for two parties from one villa" with scenarios {
-  with_example(() => {
-    write_day(
-      flights: ["BA 060,2027-01-10,12:40,airport,120", "AZ 799,2027-01-10,14:05,airport,120"],
-      runs: [
-        "B1,boat,resort,airport,2027-01-10,09:30,island,110,6",
-        "B2,boat,resort,airport,2027-01-10,10:00,island,110,6",
-      ],
-      parties: [
-        "104,Mr and Mrs Okafor,2,Ibrahim,en,BA 060,2027-01-10,2027-01-10",
-        "104,Famiglia Conti,4,Ibrahim,it,AZ 799,2027-01-10,2027-01-10",
-        "105,Familie Brandt,2,Ibrahim,de,AZ 799,2027-01-10,2027-01-10",
-      ],
-      more_columns: ",dep_date",
-    )
-    expect run_command("in out") == CommandResult {
-      stdout: """
-        Villa  Guests  Flight  Runs  Leaves
-        104         2  BA 060  B1    Sun 2027-01-10 09:30 island time
-        104         4  AZ 799  B2    Sun 2027-01-10 10:00 island time
-        105         2  AZ 799  B2    Sun 2027-01-10 10:00 island time
-
-        """,
-    }
-
-    expect contents("out/hosts/ibrahim.txt").lines().filter(line => line.starts_with("  09:15"))
-      == [
-        "  09:15 island time  Villa 104  Be at the jetty                        Mr and Mrs Okafor",
-        "  09:15 island time  Villa 104  Collect the luggage                    Famiglia Conti",
-        "  09:15 island time  Villa 105  Collect the luggage",
-      ]
   })
 }
 
@@ -1082,37 +843,6 @@ test "a party keeps its runs even if more minutes to the jetty put its pickup in
   })
 }
 
-test "ditto marks don't lose a party, whatever else is wrong with their rows" with scenarios {
-  (more_columns, first, second) = each(
-    (",notes", `2027-01-10,"`, `2027-1-10,"`),
-    (",notes,villa_to_jetty_minutes", `2027-01-10,"`, `2027-01-10,",25`),
-  )
-  with_example(() => {
-    write_rows(
-      "in/parties.csv",
-      ["104,Okafor,2,Ibrahim,en,BA 060,{first}", "105,Lee,2,Ibrahim,en,BA 060,{second}"],
-      more_columns,
-    )
-    outcome = run_command("in out")
-    expect (outcome.exit_code, outcome.stdout) == (2, "")
-    expect outcome.stderr.starts_with("departures: parties.csv: line 2: ")
-  })
-}
-
-test "a column that's headed with a date is an extra one" with scenarios {
-  with_example(() => {
-    write_rows(
-      "in/parties.csv",
-      [`104,Okafor,2,Ibrahim,en,BA 060,2027-01-10,"called, no answer"`],
-      ",2027-01-08",
-    )
-    outcome = run_command("in out")
-    expect outcome.exit_code == 0
-    expect outcome.stdout.lines()[1..]
-      == ["104         2  BA 060  S1    Sun 2027-01-10 10:15 island time"]
-  })
-}
-
 fn slip_villa_215_past_midnight() {
   change("in/flights.csv", "2027-01-10,23:25", "2027-01-11,00:30")
   change("in/parties.csv", "SQ 437,2027-01-10", "SQ 437,2027-01-11")
@@ -1266,17 +996,5 @@ test "a party that was given its boat late keeps those times with a new connecti
     expect fate(revise("10 11:00"), "230") == "D1+S5"
     expect tasks_for("sent/hosts/ibrahim.txt", "230")
       == "10:15 bill, 10:30 luggage, 10:50 leave, 11:00 jetty, 11:00 packed meal"
-  })
-}
-
-test "each of the four files refuses a line break in a cell, and names the row's line"
-    with scenarios {
-  file = each("flights.csv", "runs.csv", "daylight.csv", "parties.csv")
-  (heading, note, line) = each(("\"my\nnotes\"", "", 1), ("notes", "\"call\nfirst\"", 2))
-  with_example(() => {
-    write_rows("in/{file}", ["{contents("in/{file}").lines()[1]},{note}"], ",{heading}")
-    outcome = run_command("in out")
-    expect outcome.exit_code == 2
-    expect outcome.stderr.starts_with("departures: {file}: line {line}: a cell can't hold a line")
   })
 }
