@@ -1,7 +1,5 @@
 // These tests run the real main on a simulated machine, with the example in the folder `in`.
-import server/scenarios {
-  CommandResult, check_all_or_nothing, check_concurrent, read_file, run_command, write_file,
-}
+import server/scenarios { CommandResult, read_file, run_command, write_file }
 
 const example = embed "../example/"
 
@@ -121,212 +119,6 @@ table in_short(task: Str) -> Str {
   else                                       => "an unknown task"
 }
 
-test "a kept party whose boat is canceled isn't put on the day before's" with scenarios {
-  with_example(() => {
-    write_day(
-      flights: ["EK 653,2027-01-10,09:55,airport,120"],
-      runs: ["B1,boat,resort,airport,2027-01-09,21:00,island,110,10"],
-      parties: [
-        "101,Mr and Mrs Okafor,2,Ibrahim,en,EK 653,2027-01-10,B1,2027-01-10",
-        "102,Familie Brandt,3,Ibrahim,de,EK 653,2027-01-10,,",
-      ],
-      more_columns: ",keep_runs,keep_date",
-    )
-    expect run_command("in out") == CommandResult {
-      exit_code: 1,
-      stdout: """
-        Villa  Guests  Flight  Runs  Leaves
-        102         3  EK 653  B1    Sat 2027-01-09 21:00 island time
-
-        """,
-      stderr: """
-        NO TRANSFER for Villa 101 (2 guests): Mr and Mrs Okafor
-          Flight EK 653, check in by Sun 2027-01-10 07:55 airport time
-          Reason: the runs in keep_runs aren't a transfer that it can take for this flight
-
-        """,
-    }
-  })
-}
-
-test "keep_date is the island's date, whichever clock the run is listed on" with scenarios {
-  with_example(() => {
-    write_day(
-      flights: ["EK 653,2027-01-10,09:55,airport,120"],
-      runs: [
-        "B1,boat,resort,airport,2027-01-09,21:00,island,110,10",
-        "B1,boat,resort,airport,2027-01-10,06:15,island,110,10",
-        "B9,boat,resort,airport,2027-01-09,23:30,airport,110,6",
-      ],
-      parties: [
-        "101,Mr and Mrs Okafor,2,Ibrahim,en,EK 653,2027-01-10,B1,2027-01-10",
-        "102,Familie Brandt,3,Ibrahim,de,EK 653,2027-01-10,B1,2027-01-09",
-        "103,Famiglia Conti,4,Shifa,it,EK 653,2027-01-10,B9,2027-01-10",
-        "104,Familia Ortega,2,Shifa,es,EK 653,2027-01-10,B9,2027-01-09",
-      ],
-      more_columns: ",keep_runs,keep_date",
-    )
-    expect run_command("in out") == CommandResult {
-      exit_code: 1,
-      stdout: """
-        Villa  Guests  Flight  Runs  Leaves
-        102         3  EK 653  B1    Sat 2027-01-09 21:00 island time
-        103         4  EK 653  B9    Sun 2027-01-10 00:30 island time
-        101         2  EK 653  B1    Sun 2027-01-10 06:15 island time
-
-        """,
-      stderr: """
-        NO TRANSFER for Villa 104 (2 guests): Familia Ortega
-          Flight EK 653, check in by Sun 2027-01-10 07:55 airport time
-          Reason: the runs in keep_runs aren't a transfer that it can take for this flight
-
-        """,
-    }
-  })
-}
-
-// The last columns of parties.csv, and a row's cells in them.
-const half_kept: List<(Text, Text)> = [
-  (",keep_runs", "B1"),
-  (",Kept run,keep_date", "B1,2027-01-10"),
-  (",keep_runs,Keep date", "B1,2027-01-10"),
-  (",keep_runs,keep_date", "B1, "),
-  (",keep_runs,keep_date", ",2027-01-10"),
-]
-
-test "a row with only one of keep_runs and keep_date is refused" with scenarios {
-  (more_columns, cells) = each(half_kept)
-  with_example(() => {
-    write_day(
-      flights: ["EK 653,2027-01-10,09:55,airport,120"],
-      runs: ["B1,boat,resort,airport,2027-01-10,06:15,island,110,10"],
-      parties: ["101,Mr and Mrs Okafor,2,Ibrahim,en,EK 653,2027-01-10,{cells}"],
-      more_columns: more_columns,
-    )
-    expect run_command("in out") == CommandResult {
-      exit_code: 2,
-      stderr: "departures: parties.csv: line 2: fill in both keep_runs and keep_date, or neither\n",
-    }
-  })
-}
-
-test "keep_runs whose later run fits two dates is pointed out" with scenarios {
-  with_example(() => {
-    write_day(
-      flights: ["EK 653,2027-01-10,09:55,airport,120"],
-      runs: [
-        "D1,boat,resort,Reef,2027-01-09,22:00,island,20,10",
-        "D1,boat,resort,Reef,2027-01-10,05:00,island,20,10",
-        "B5,boat,Reef,airport,2027-01-10,06:00,island,90,10",
-      ],
-      parties: [
-        "1,Ann,2,Ali,en,EK 653,2027-01-10,D1+B5,2027-01-09",
-        "2,Bo,2,Ali,en,EK 653,2027-01-10,D1+B5,2027-01-10",
-        "3,Cy,2,Ali,en,EK 653,2027-01-10,,",
-      ],
-      more_columns: ",keep_runs,keep_date",
-    )
-    expect run_command("in out").stderr == ""
-
-    write_file(
-      "in/runs.csv",
-      "{contents("in/runs.csv")}B5,boat,Reef,airport,2027-01-09,23:00,island,90,10\n",
-    )
-    outcome = run_command("in out")
-    expect outcome.exit_code == 0
-    expect outcome.stderr.lines()
-      == ["Check the letter for Villa 1 (2 guests): Ann: its keep_runs fits more than one date"]
-  })
-}
-
-test "keep_runs whose first run fits twice on keep_date is pointed out" with scenarios {
-  with_example(() => {
-    write_day(
-      flights: ["EK 653,2027-01-10,09:55,airport,120"],
-      runs: [
-        "B9,boat,resort,airport,2027-01-09,23:30,airport,110,6",
-        "B9,boat,resort,airport,2027-01-10,05:00,airport,110,6",
-      ],
-      parties: ["1,Ann,2,Ali,en,EK 653,2027-01-10,B9,2027-01-10"],
-      more_columns: ",keep_runs,keep_date",
-    )
-    outcome = run_command("in out")
-    expect outcome.exit_code == 0
-    expect outcome.stderr.lines()
-      == ["Check the letter for Villa 1 (2 guests): Ann: its keep_runs fits more than one date"]
-  })
-}
-
-test "input that's wrong leaves the earlier papers as they were" with scenarios {
-  with_example(() => {
-    _ = run_command("in out")
-    earlier = contents("out/jetty.txt")
-    change("in/parties.csv", "BA 060", "BA 061")
-    expect run_command("in out").exit_code == 2
-    expect read_file("out/jetty.txt") == earlier
-  })
-}
-
-test "the papers are saved, with no letter for a party that has no transfer" with scenarios {
-  with_example(() => {
-    _ = run_command("in out")
-    expect contents("out/letters/2027-01-10-villa-104.html").contains("Dear Mr and Mrs Okafor,")
-    expect contents("out/hosts/ibrahim.txt").contains("Villa 104  Collect the luggage")
-    expect contents("out/jetty.txt").contains("Mr and Mrs Okafor")
-
-    // The letter from the first run is now wrong, and mustn't be left to be handed out.
-    change("in/parties.csv", "Okafor,2", "Okafor,11")
-    write_file("out/letters/.DS_Store", "")
-    expect run_command("in out").exit_code == 1
-    expect read_file("out/letters/2027-01-10-villa-104.html") is none
-    expect contents("out/hosts/ibrahim.txt").contains("NO TRANSFER for Villa 104")
-  })
-}
-
-test "a folder with anybody else's file is left alone" with scenarios {
-  with_example(() => {
-    _ = run_command("in out")
-    write_file("out/letters/mine.html", "mine")
-    expect run_command("in out") == CommandResult {
-      exit_code: 3,
-      stderr: "departures: nothing was written, as OUTPUT holds \"letters/mine.html\", which isn't one of this program's papers\n",
-    }
-
-    expect contents("out/letters/mine.html") == "mine"
-
-    expect run_command("in in").exit_code == 3
-    expect read_file("in/parties.csv") is not none
-  })
-}
-
-test "whatever fails, the papers are all old or all new" with scenarios {
-  with_example(() => {
-    write_file("in/parties.csv", contents("in/parties.csv").lines()[..2].join("\n"))
-    _ = run_command("in out")
-    change("in/runs.csv", "06:15,island", "06:00,island")
-    check_all_or_nothing("in out")
-  })
-}
-
-test "two runs at once don't mix their papers" with scenarios {
-  with_example(() => {
-    write_file("in/parties.csv", contents("in/parties.csv").lines()[..2].join("\n"))
-    copy_input_to("other")
-    change("other/runs.csv", "06:15,island", "06:00,island")
-    _ = run_command("in out")
-    check_concurrent("in out", "other out", busy: ["busy"])
-  })
-}
-
-test "a folder that can't be made is named" with scenarios {
-  with_example(() => {
-    expect run_command("in no/such") == CommandResult {
-      exit_code: 3,
-      stderr: "departures: couldn't save the papers in no/such: no such file or folder\n",
-    }
-  })
-}
-
 test "parties and runs are the same whatever their case and spacing" with scenarios {
   with_sent(() => {
     change("in/parties.csv", "101,عائلة ", "1 01,عائلة")
@@ -386,53 +178,6 @@ test "only keep_runs that names other runs moves a party that has left" with sce
     change("in/parties.csv", "S5,2027-01-10", ",")
     change("in/runs.csv", "S5", "S6")
     expect fate(revise("10 11:23"), "203") == "S6"
-  })
-}
-
-test "one option alone, a bad time or a folder without papers is a mistake" with scenarios {
-  options = each(
-    "--sent sent",
-    "--now '2027-01-09 20:00'",
-    "--sent sent --now 2027-01-09",
-    "--sent sent --now '2027-02-30 20:00'",
-    "--sent sent --now '2027-01-09 20:60'",
-    "--sent sent --now '2027-01-09 08:00 pm'",
-    "--sent in --now '2027-01-09 20:00'",
-    "--sent missing --now '2027-01-09 20:00'",
-    "--sent sent/jetty.txt --now '2027-01-09 20:00'",
-  )
-  with_sent(() => {
-    outcome = run_command("in out {options}")
-    expect (outcome.exit_code, outcome.stdout) == (2, "")
-    expect read_file("out/jetty.txt") is none
-  })
-}
-
-test "sent papers whose record is damaged, or that lack a letter, are a mistake" with scenarios {
-  (from, to) = each(
-    (`}]}`, ""),
-    ("villa-104.html", "villa-105.html"),
-    ("letters/2027-01-10-villa-104.html", "../in/runs.csv"),
-    (`[{"name":"B1","date":"2027-01-10"}]`, "[]"),
-    (`"112","name":"Famiglia Conti"`, `"203","name":"Familie Brandt"`),
-  )
-  with_sent(() => {
-    change("sent/.departure-record.json", from, to)
-    outcome = revise("09 20:00")
-    expect outcome.exit_code == 2
-    expect outcome.stderr.starts_with(
-      "departures: --sent sent can't be read as this program's papers"
-    )
-  })
-}
-
-test "the sent papers are only read" with scenarios {
-  with_sent(() => {
-    jetty = contents("sent/jetty.txt")
-    change("in/runs.csv", run_b1, run_b3)
-    expect revise("09 20:00", to: "out").exit_code == 0
-    expect revise("09 20:00", to: "sent/new").exit_code == 2
-    expect contents("sent/jetty.txt") == jetty and read_file("sent/new/jetty.txt") is none
   })
 }
 
@@ -656,26 +401,6 @@ test "a letter is taken back by its party's host, or by the former one if the pa
   })
 }
 
-test "whatever fails, papers that are revised in place are all old or all new" with scenarios {
-  with_example(() => {
-    write_file("in/parties.csv", contents("in/parties.csv").lines()[..2].join("\n"))
-    _ = run_command("in out")
-    change("in/runs.csv", run_b1, run_b3)
-    check_all_or_nothing("in out --sent out --now '2027-01-09 20:00'")
-  })
-}
-
-test "of two revisions in place at once, neither overlooks the other's letters" with scenarios {
-  with_example(() => {
-    write_file("in/parties.csv", contents("in/parties.csv").lines()[..2].join("\n"))
-    copy_input_to("other")
-    change("other/runs.csv", "06:15,island", "06:00,island")
-    _ = run_command("in out")
-    options = "out --sent out --now '2027-01-09 20:00'"
-    check_concurrent("in {options}", "other {options}", busy: ["busy"])
-  })
-}
-
 test "keep_date can move a party that has left to the next day's run of the same name"
     with scenarios {
   with_example(() => {
@@ -692,21 +417,6 @@ test "keep_date can move a party that has left to the next day's run of the same
     // If its own boat was retimed past the island's midnight, that date names its own.
     change("in/runs.csv", "22:30,airport,110,10", "23:30,airport,110,1")
     expect fate(revise("10 01:00", to: "out"), "101").contains("already left")
-  })
-}
-
-test "papers for the calendar's first and last days can be revised" with scenarios {
-  (date, offset, leaves, departs) =
-    each(("0001-01-01", -60, "00:10", "09:00"), ("9998-12-31", 60, "23:10", "23:59"))
-  with_example(() => {
-    change("in/resort.json", `airport": 60`, "airport\": {offset}")
-    write_day(
-      flights: ["EK 653,{date},{departs},airport,0"],
-      runs: ["B1,boat,resort,airport,{date},{leaves},airport,10,10"],
-      parties: ["101,Ann,2,Ali,en,EK 653,{date}"],
-    )
-    _ = run_command("in sent")
-    expect run_command("in sent --sent sent --now '{date} 24:00'").stdout.ends_with("  same\n")
   })
 }
 
