@@ -151,3 +151,46 @@ test "papers from before seats were recorded can be revised, and then record the
     expect fate(revise("10 11:20", from: "out", to: "out"), "230").contains("no room")
   })
 }
+
+test "a party that's moved by keep_runs frees its seats, and a deleted one doesn't" with scenarios {
+  with_sent(() => {
+    add_row("in/runs.csv", run_s5)
+    remove_row("in/parties.csv", "118")
+    keep("203", "S5")
+    second = revise("10 11:20", to: "second")
+    expect second.exit_code == 0
+    expect second.stdout == """
+      Villa  Guests  Flight  Runs  Leaves                            Letter
+      101         5  EK 653  B1    Sun 2027-01-10 06:15 island time  same
+      104         2  BA 060  S1    Sun 2027-01-10 10:15 island time  same
+      112         4  AZ 799  S1    Sun 2027-01-10 10:15 island time  same
+      203         3  SU 321  S5    Sun 2027-01-10 12:45 island time  replace
+      207         2  QR 677  S3    Sun 2027-01-10 17:30 island time  same
+      210         4  QR 677  S3    Sun 2027-01-10 17:30 island time  same
+      215         2  SQ 437  S3    Sun 2027-01-10 17:30 island time  same
+      221         4  MU 236  B2    Sun 2027-01-10 21:00 island time  same
+      Take back the letter for Villa 118: Анна и Павел Орловы
+
+      """
+
+    change("in/runs.csv", "10:55,airport", "11:55,airport")
+    add_row("in/runs.csv", "D2,boat,resort,Lagoon Platform,2027-01-10,12:15,island,20,12")
+    add_row("in/parties.csv", "230,The Lindqvist family,7,Shifa,en,SU 321,2027-01-10,,")
+    add_row("in/parties.csv", "231,Familie Huber,6,Shifa,de,SU 321,2027-01-10,,")
+    third = revise("10 11:25", from: "second", to: "third")
+    expect third.exit_code == 1 and fate(third, "230").contains("no room")
+    expect third.stdout == """
+      Villa  Guests  Flight  Runs   Leaves                            Letter
+      101         5  EK 653  B1     Sun 2027-01-10 06:15 island time  same
+      104         2  BA 060  S1     Sun 2027-01-10 10:15 island time  same
+      112         4  AZ 799  S1     Sun 2027-01-10 10:15 island time  same
+      231         6  SU 321  D2+S2  Sun 2027-01-10 12:15 island time  new
+      203         3  SU 321  S5     Sun 2027-01-10 12:45 island time  same
+      207         2  QR 677  S3     Sun 2027-01-10 17:30 island time  same
+      210         4  QR 677  S3     Sun 2027-01-10 17:30 island time  same
+      215         2  SQ 437  S3     Sun 2027-01-10 17:30 island time  same
+      221         4  MU 236  B2     Sun 2027-01-10 21:00 island time  same
+
+      """
+  })
+}

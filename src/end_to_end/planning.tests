@@ -1,6 +1,6 @@
 // First papers: each party's transfer and times, and what's said of one that has none.
 import server/scenarios { CommandResult, run_command, write_file }
-import ../main { change, contents, with_example, write_day }
+import ../main { change, contents, fate, remove_row, set_cell, with_example, write_day, write_rows }
 
 test "the example's plan" with scenarios {
   with_example(() => {
@@ -181,5 +181,43 @@ test "a host can tell apart the tasks for two parties from one villa" with scena
         "  09:15 island time  Villa 104  Collect the luggage                    Famiglia Conti",
         "  09:15 island time  Villa 105  Collect the luggage",
       ]
+  })
+}
+
+// Leaves only these villas' parties, and no seaplane in the dark.
+fn list_only(villas: [Str]) {
+  remove_row("in/runs.csv", "S4")
+  rows = contents("in/parties.csv").lines().filter(row => villas.has(row.cut(',').0))
+  write_rows("in/parties.csv", rows)
+}
+
+test "a party takes a direct run if its connection's stop is misspelled" with scenarios {
+  with_example(() => {
+    list_only(["104", "118"])
+    change("in/runs.csv", "resort,Lagoon", "resort,Lagon")
+    outcome = run_command("in out")
+    expect outcome.exit_code == 0 and outcome.stderr.contains("no run goes on from Lagon Platform")
+    expect outcome.stdout == """
+      Villa  Guests  Flight  Runs  Leaves
+      104         2  BA 060  S1    Sun 2027-01-10 10:15 island time
+      118         2  SU 321  S1    Sun 2027-01-10 10:15 island time
+
+      """
+  })
+}
+
+test "the island's clock may be behind the airport's" with scenarios {
+  with_example(() => {
+    list_only(["104", "112", "207"])
+    set_cell("112", "guests", "11")
+    change("in/resort.json", `airport": 60`, `airport": -60`)
+    outcome = run_command("in out")
+    expect outcome.exit_code == 1 and fate(outcome, "112").contains("larger than any transfer")
+    expect outcome.stdout == """
+      Villa  Guests  Flight  Runs  Leaves
+      104         2  BA 060  S1    Sun 2027-01-10 08:15 island time
+      207         2  QR 677  S3    Sun 2027-01-10 15:30 island time
+
+      """
   })
 }

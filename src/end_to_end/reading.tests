@@ -100,3 +100,16 @@ test "each of the four files refuses a line break in a cell, and names the row's
     expect outcome.stderr.starts_with("departures: {file}: line {line}: a cell can't hold a line")
   })
 }
+
+test "semicolons and capitals in parties.csv change nothing" with scenarios {
+  with_example(() => {
+    usual = run_command("in out")
+    change(
+      "in/parties.csv",
+      "villa,name,guests,host,language,flight,flight_date",
+      "Villa,Name,Guests,Host,Language,Flight,Flight_Date",
+    )
+    change("in/parties.csv", ",", ";")
+    expect run_command("in out") == usual
+  })
+}

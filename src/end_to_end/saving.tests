@@ -43,7 +43,9 @@ test "a folder with anybody else's file is left alone" with scenarios {
 
     expect contents("out/letters/mine.html") == "mine"
 
-    expect run_command("in in").exit_code == 3
+    into_input = run_command("in in")
+    expect (into_input.exit_code, into_input.stdout) == (3, "")
+    expect into_input.stderr.contains("isn't one of this program's papers")
     expect read_file("in/parties.csv") is not none
   })
 }
@@ -91,6 +93,8 @@ test "one option alone, a bad time or a folder without papers is a mistake" with
   with_sent(() => {
     outcome = run_command("in out {options}")
     expect (outcome.exit_code, outcome.stdout) == (2, "")
+    expect outcome.stderr.contains("give both --sent and --now")
+      == not (options.contains("--sent") and options.contains("--now"))
     expect read_file("out/jetty.txt") is none
   })
 }
