@@ -1,5 +1,5 @@
 import ./example
-import ./papers
+import ./printed { papers_by_name }
 import ./resort { Resort }
 import ./samples
 
@@ -124,7 +124,7 @@ test "a task names its party just if another from its villa has a task that day"
   stays: List<Stay>,
 ) {
   plan = plan_of(stays)
-  printed = Map.of(papers.for_plan(plan), paper => (paper.name, paper.text))
+  printed = papers_by_name(plan)
   for host in hosts(plan) {
     lines = printed["hosts/{host}.txt"].lines().filter(line => line.contains("  Villa "))
     expect lines.map(line => cells_in(line)[1..].join("|"))

@@ -1,9 +1,5 @@
 import ./example
-
-fn section(plan: Plan, start: Str) -> Text {
-  found = text(plan).split_text("\n\n").first_where(part => part.starts_with(start))
-  (found else panic("no section starts with {start}")).trim()
-}
+import ./printed { section }
 
 test "the runs from the resort are listed in order of time" {
   plan = example.planned([("21:00,island", "09:00,island")])
@@ -12,7 +8,7 @@ test "the runs from the resort are listed in order of time" {
 }
 
 test "a run lists its parties, and what they change to" {
-  expect section(example.planned(), "D1") == """
+  expect section(text(example.planned()), "D1") == """
     D1 (boat) to Lagoon Platform
       Leaves Sun 2027-01-10 11:15 island time, which is Sun 2027-01-10 10:15 airport time
       Luggage is collected Sun 2027-01-10 10:30 island time
@@ -31,15 +27,16 @@ test "a party that changes twice has both of its later runs listed" {
       "resort,Reef,2027-01-10,10:30,island,20,12\nD2,boat,Reef,Lagoon Platform,2027-01-10,11:15,island,20,12",
     ),
   ])
-  expect section(plan, "D1").contains("203    3       Ibrahim  D2+S2  SU 321")
+  expect section(text(plan), "D1").contains("203    3       Ibrahim  D2+S2  SU 321")
 }
 
 test "a seaplane that would fly in the dark isn't to be boarded" {
-  expect section(example.planned(), "S4").ends_with("DO NOT BOARD: it would fly outside daylight")
+  expect section(text(example.planned()), "S4")
+    .ends_with("DO NOT BOARD: it would fly outside daylight")
 }
 
 test "an empty run and a party with no transfer are both shown" {
   plan = example.planned([("5,Aminath", "11,Aminath")])
-  expect section(plan, "B1").ends_with("No departing guests")
-  expect section(plan, "NO TRANSFER").contains("Villa 101 (11 guests)")
+  expect section(text(plan), "B1").ends_with("No departing guests")
+  expect section(text(plan), "NO TRANSFER").contains("Villa 101 (11 guests)")
 }

@@ -1,6 +1,7 @@
 // Reads the finished papers back as their readers would, and compares them with each other.
 import ./example
 import ./language { Language }
+import ./printed { section }
 
 // What the letters call the island's clock and the airport's.
 table clock_names(language: Language) -> (Str, Str) {
@@ -35,10 +36,6 @@ fn paper(papers: [Paper], name_ends: Str) -> Text {
   (papers.first_where(each => each.name.ends_with(name_ends)) else panic("no {name_ends}")).text
 }
 
-fn section_with(text: Str, words: Str) -> Text {
-  text.split_text("\n\n").first_where(part => part.contains(words)) else panic("no {words}")
-}
-
 type Shift = Int where -180 <= it <= 180
 
 test "a letter, its host's sheet and the jetty list give the same times" (
@@ -64,16 +61,22 @@ test "a letter, its host's sheet and the jetty list give the same times" (
 
     letter = paper(papers, "{party.villa}.html")
     tasks = sheet.lines().filter(line => line.contains("  Villa {party.villa}  "))
-    journey = times_in(section_with(sheet, "Villa {party.villa} ("))
+    itinerary = section(sheet, "Villa {party.villa} (")
+    journey = times_in(itinerary)
     rows = letter.lines().filter(line => line.starts_with("<tr>"))
     expect times_in(rows.join("\n"), party.language) == times_in(tasks.join("\n")) + journey
 
     expect times_in(letter, party.language)[0] == time_of(tasks, "Meet the guests")
-    jetty = times_in(section_with(paper(papers, "jetty.txt"), "\n  {party.villa}  "))
+    run = section(paper(papers, "jetty.txt"), "{first_run_in(itinerary)} (")
+    expect run.contains("\n  {party.villa}  ")
+    jetty = times_in(run)
     expect jetty[0] == journey[0]
     expect jetty[2..] == [time_of(tasks, "Collect the luggage"), time_of(tasks, "Be at the jetty")]
   }
 }
+
+// The name that follows the date and time in the journey's first step.
+fn first_run_in(itinerary: Str) -> Text { itinerary.lines()[2].words().list()[5] }
 
 fn time_of(tasks: [Str], words: Str) -> Text {
   times_in(tasks.first_where(line => line.contains(words)) else panic("no {words}"))[0]

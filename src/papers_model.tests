@@ -4,8 +4,8 @@
 import time
 import ./clocks { Instant, Minutes, Offset, WallClock }
 import ./example
-import ./papers
 import ./plan { Departure, Plan }
+import ./printed { papers_by_name, section }
 import ./resort { Resort }
 import ./routine { Routine }
 import ./schedule { Allowances }
@@ -110,12 +110,6 @@ fn journey(plan: Plan, departure: Departure) -> List<Event> {
 // A text's lines, each with single spaces and no indent.
 fn lines_of(text: Str) -> List<Text> { text.lines().map(line => line.words().list().join(" ")) }
 
-fn section(text: Str, start: Str) -> List<Text> {
-  lines_of(
-    text.split_text("\n\n").first_where(part => part.starts_with(start)) else panic("no {start}")
-  )
-}
-
 fn check_letter(plan: Plan, departure: Departure, letter: Str) {
   expect letter.contains("<p>Dear {departure.party.name},</p>")
   expect letter.contains("<p>{departure.party.host}, your villa host</p>")
@@ -161,7 +155,7 @@ fn check_staff_rows(plan: Plan, rows: [Text], events: [Event]) {
 fn check_jetty(plan: Plan, departure: Departure, jetty: Str) {
   Departure { party, legs, preparations: before, .. } = departure
   run = plan.schedule().runs[legs[0]]
-  lines = section(jetty, "{run.name} (")
+  lines = lines_of(section(jetty, "{run.name} ("))
   var expected: List<Text> = [
     "Leaves {stamp(plan, run.leaves, :island).for_staff()}, which is {stamp(plan, run.leaves, :airport).for_staff()}",
     "Guests are at the jetty {stamp(plan, before.at_jetty, :island).for_staff()}",
@@ -183,7 +177,7 @@ fn check_jetty(plan: Plan, departure: Departure, jetty: Str) {
 }
 
 fn check_papers(plan: Plan) {
-  printed = Map.of(papers.for_plan(plan), paper => (paper.name, paper.text))
+  printed = papers_by_name(plan)
   expect plan.stranded().is_empty()
   for outcome in plan.outcomes {
     :leaving(departure) = outcome else continue
@@ -193,7 +187,8 @@ fn check_papers(plan: Plan) {
 
     sheet = printed["hosts/{party.host.lower_ascii()}.txt"]
     check_tasks(plan, departure, sheet)
-    check_staff_rows(plan, section(sheet, "Villa {party.villa} (")[2..], journey(plan, departure))
+    journey_rows = lines_of(section(sheet, "Villa {party.villa} ("))[2..]
+    check_staff_rows(plan, journey_rows, journey(plan, departure))
     check_jetty(plan, departure, printed["jetty.txt"])
 
     leaves = stamp(plan, plan.schedule().runs[departure.legs[0]].leaves, :island)

@@ -1,10 +1,8 @@
 import ./example
-import ./papers
+import ./printed { papers_by_name }
 import ./samples { date }
 
-fn saved_with(plan: Plan) -> Record {
-  parse(Map.of(papers.for_plan(plan), paper => (paper.name, paper.text))[file_name])
-}
+fn saved_with(plan: Plan) -> Record { parse(papers_by_name(plan)[file_name]) }
 
 test "the papers' record has each party's runs and letter" {
   parties = saved_with(example.planned()).parties

@@ -5,8 +5,8 @@ import random { Rng }
 import ./changes { Changes }
 import ./example
 import ./pairing { PartyKey }
-import ./papers
 import ./plan { Plan, Stranded }
+import ./printed { papers_by_name }
 import ./record
 import ./resort { Resort }
 import ./revision { Revision, Sent }
@@ -322,7 +322,7 @@ fn check_revisions(seed: Int) {
   }
 
   first = Plan(place, day)
-  var printed = Map.of(papers.for_plan(first), paper => (paper.name, paper.text))
+  var printed = papers_by_name(first)
   var model = Model { now: 0, told: Map() }, minute = 5 * 60
   model.hand_out(first, printed, summary.text(first), is_revision: false)
   for _ in 0..8 {
@@ -343,7 +343,7 @@ fn check_revisions(seed: Int) {
     revised = Revision { now, sent: sent_in(printed) }
     next = Plan(place, revised.applied_to(day, place.routine.allowances))
     changed = Changes(next, revised)
-    printed = Map.of(papers.for_plan(next, changed), paper => (paper.name, paper.text))
+    printed = papers_by_name(next, changed)
     model.check_seats(next)
     shown = summary.text(next, changed)
     model.check_warnings(next, printed, shown, summary.warnings(next, changed))

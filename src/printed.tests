@@ -1,0 +1,15 @@
+// Helpers for the tests that read the papers.
+import ./changes { Changes }
+import ./papers
+import ./plan { Plan }
+
+// Each paper's text, by its file's name.
+pub fn papers_by_name(plan: Plan, changed: Changes? = none) -> Map<Text, Text> {
+  Map.of(papers.for_plan(plan, changed), paper => (paper.name, paper.text))
+}
+
+// The part of a staff paper that starts with these words, up to the next blank line.
+pub fn section(paper: Str, start: Str) -> Text {
+  found = paper.split_text("\n\n").first_where(part => part.starts_with(start))
+  (found else panic("no section starts with {start}")).trim()
+}
