@@ -1,6 +1,6 @@
 // Revises a small, busy day again and again, each time from the last papers, and compares each
-// revision with a model. The model is written from the ticket, and has its own memory of the
-// letters.
+// revision with a model. The model is written from the rules in README.md and NOTES.md, and has
+// its own memory of the letters.
 import random { Rng }
 import ./changes { Changes }
 import ./example
@@ -21,8 +21,19 @@ const kept_names = ["B1", "B2", "D1+P1"]
 const party_names = ["Ann", "Bo", "Cy"]
 const party_count = 7
 
+// The model has its own copy of the settings in samples.day and example/resort.json.
+const connection_minutes = 15
+const boat_to_check_in_minutes = 10
+const longest_journey_minutes = 600
+const boarding_minutes = 15
+const usual_minutes_to_jetty = 10
+const luggage_minutes = 20
+
+// Every run is a boat that takes this long.
+const run_minutes = 30
+
 fn list_run(edit day: Schedule, name: Str, edit rng: Rng) {
-  var run = Run { ..samples.boat("06:00", 30, 2 + rng.below(5)), name }
+  var run = Run { ..samples.boat("06:00", run_minutes, 2 + rng.below(5)), name }
   run.leaves = run.leaves.plus(15 * rng.below(24))
   if name.starts_with("D") { run.to = samples.platform }
   if name.starts_with("P") { run.from = samples.platform }
@@ -130,20 +141,27 @@ fn Model.is_bound(self, party: Party) -> Bool {
   @has_left(party) and (party.kept is none or party.kept?.runs == @told[who(party)].runs.join("+"))
 }
 
+fn minutes_to_jetty(party: Party) -> Int {
+  party.villa_to_jetty_minutes else usual_minutes_to_jetty
+}
+
+// The chains of runs that a party may take, whether or not they have room.
 fn Model.ways(self, day: Schedule, party: Party) -> List<List<Run>> {
   var ways = List<List<Run>>()
   for first in day.runs.filter(run => run.from == :resort) {
     if first.to == :airport { ways.push([first]) }
     for next in day.runs {
-      if next.from == first.to and next.leaves >= first.leaves.plus(45) { ways.push([first, next]) }
+      connects = next.leaves >= first.leaves.plus(run_minutes + connection_minutes)
+      if next.from == first.to and connects { ways.push([first, next]) }
     }
   }
 
   deadline = party.flight.check_in_by.minute
   ways.filter(way => {
     start = way[0].leaves.minute
-    luggage = start - 15 - (party.villa_to_jetty_minutes else 10) - 20
-    way[way.size - 1].leaves.minute + 40 <= deadline <= start + 600
+    luggage = start - boarding_minutes - minutes_to_jetty(party) - luggage_minutes
+    at_desks = way[way.size - 1].leaves.minute + run_minutes + boat_to_check_in_minutes
+    at_desks <= deadline <= start + longest_journey_minutes
       and (party.kept is none or party.kept?.runs == names(way).join("+"))
       and (@holds(party, way)
         or @is_ready_for(party, way)
@@ -230,9 +248,9 @@ fn Model.hand_out(edit self, plan: Plan, printed: Map<Text, Text>, shown: Str, i
     }
 
     before = departure.preparations
-    expect before.at_jetty == plan.runs_of(departure)[0].leaves.minus(15)
-    expect before.leaves_villa == before.at_jetty.minus(party.villa_to_jetty_minutes else 10)
-    expect before.luggage == before.leaves_villa.minus(20)
+    expect before.at_jetty == plan.runs_of(departure)[0].leaves.minus(boarding_minutes)
+    expect before.leaves_villa == before.at_jetty.minus(minutes_to_jetty(party))
+    expect before.luggage == before.leaves_villa.minus(luggage_minutes)
 
     letter = printed["letters/2027-01-10-villa-{party.villa}.html"]
     match @told.get(who(party))?.letter {
@@ -351,7 +369,7 @@ fn check_revisions(seed: Int) {
   }
 }
 
-test "a day's revisions keep to the ticket's rules" (seed: u16) { check_revisions(seed) }
+test "a day's revisions agree with the model" (seed: u16) { check_revisions(seed) }
 
 // Some mistakes only show on a few days in a hundred, and a quick run draws fewer than that.
 test "so do those of five hundred more days" { check_revisions(each(0..500)) }
