@@ -3,6 +3,15 @@
 # every seventh day there are 100 parties, which is more than the runs can carry.
 set -eu
 
+# Runs the program and checks its exit code. What it prints goes to the files summary and warnings.
+run_expecting() {
+  wanted=$1
+  shift
+  code=0
+  "$PROGRAM" "$@" > summary 2> warnings || code=$?
+  test "$code" = "$wanted"
+}
+
 mkdir in
 cp "$(dirname "$0")/../example/resort.json" in/
 awk '
@@ -40,9 +49,7 @@ awk '
     }
   }'
 
-code=0
-"$PROGRAM" in out > summary 2> warnings || code=$?
-test "$code" = 1
+run_expecting 1 in out
 
 # Each party has a letter or is reported, and on the ordinary days all have a letter.
 parties=$(($(wc -l < in/parties.csv) - 1))
@@ -65,40 +72,31 @@ add_minutes() {
 # A column of blanks changes nothing.
 cp -R in blank
 add_minutes blank '""'
-code=0
-"$PROGRAM" blank blank_out > blank_summary 2> warnings || code=$?
-test "$code" = 1
-cmp summary blank_summary
+mv summary usual_summary
+run_expecting 1 blank blank_out
+cmp usual_summary summary
 diff -r out blank_out
 
 # With nothing changed, a revision in mid-season leaves every letter as it was.
-code=0
-"$PROGRAM" in revised --sent out --now "2027-02-10 09:00" > summary 2> warnings || code=$?
-test "$code" = 1
+run_expecting 1 in revised --sent out --now "2027-02-10 09:00"
 test "$(grep -c ' same$' summary)" = "$letters"
 
 # Canceling every S2 changes the letters of its passengers, and nobody else's.
 passengers=$(grep -c ' S2 ' summary)
 grep -v '^S2,' in/runs.csv > runs && mv runs in/runs.csv
-code=0
-"$PROGRAM" in revised --sent revised --now "2027-02-10 09:30" > summary 2> warnings || code=$?
-test "$code" = 1
+run_expecting 1 in revised --sent revised --now "2027-02-10 09:30"
 test "$(grep -cE ' replace$|^Take back' summary)" = "$passengers"
 test "$(cat revised/hosts/* | grep -cE '^  (Replace|Take back) the letter')" = "$passengers"
 
 # Minutes of their own, up to a week, move nobody. None is the resort's 10, so every letter is replaced.
 grep -v '^Take back' summary | sed -E 's/ (same|new)$/ replace/' > expected
 add_minutes in 'NR % 1441 * 7'
-code=0
-"$PROGRAM" in revised --sent revised --now "2027-02-10 09:30" > summary 2> warnings || code=$?
-test "$code" = 1
+run_expecting 1 in revised --sent revised --now "2027-02-10 09:30"
 cmp expected summary
 
 # Moving every party to another villa moves nobody, and each letter whose pickup is past is warned of.
 awk '{ print (NR == 1 ? "" : "N") $0 }' in/parties.csv > rows && mv rows in/parties.csv
-code=0
-"$PROGRAM" in revised --sent revised --now "2027-02-10 09:30" > summary 2> warnings || code=$?
-test "$code" = 1
+run_expecting 1 in revised --sent revised --now "2027-02-10 09:30"
 sed '1!s/^/N/' expected | tr -s ' ' > moved
 tr -s ' ' < summary | cmp moved -
 past=$(cat revised/hosts/* | awk '
@@ -111,5 +109,5 @@ test "$(cat revised/hosts/* | grep -c 'already past')" = "$past"
 # Once everyone has left, deleting all the rows takes back every letter.
 letters=$(ls revised/letters | wc -l)
 head -n 1 in/parties.csv > rows && mv rows in/parties.csv
-"$PROGRAM" in revised --sent revised --now "2027-04-01 00:00" > summary
+run_expecting 0 in revised --sent revised --now "2027-04-01 00:00"
 test "$(grep -c '^Take back' summary)" = "$letters"
