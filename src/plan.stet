@@ -38,7 +38,7 @@ spec fn describes(outcome: Outcome, seating: Seating, index: Int, routine: Routi
   legs = seating.bookings[index]
   match outcome {
     :stranded(stranded) =>
-      stranded.party == party and legs.is_empty() and stranded.obstacle.holds(schedule, party)
+      stranded.party == party and legs.is_empty() and stranded.obstacle.is_true_of(schedule, party)
     :leaving(departure) => departure.party == party
       and departure.legs == legs
       and transfers.is_safe(schedule, party.flight, legs)

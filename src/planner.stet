@@ -101,7 +101,7 @@ pub fn plan(schedule: Schedule) -> Seating {
 
   // Holders and kept parties are seated before the rest, among whom are those that lost their runs.
   for party in order {
-    planner.hold(party)
+    planner.seat_on_held(party)
     if schedule.parties[party].kept is not none { planner.add(party) }
   }
 
@@ -114,7 +114,7 @@ pub fn plan(schedule: Schedule) -> Seating {
 }
 
 // What the staff are told is true of the party's transfers.
-pub spec fn Obstacle.holds(self, schedule: Schedule, party: Party) -> Bool {
+pub spec fn Obstacle.is_true_of(self, schedule: Schedule, party: Party) -> Bool {
   has_runs = any legs: Transfer { transfers.is_suitable(schedule, party.flight, legs) }
   may_go = any legs: Transfer { serves(schedule, party, legs) }
   could_fit = any legs: Transfer {
@@ -143,36 +143,39 @@ pub spec fn Obstacle.holds(self, schedule: Schedule, party: Party) -> Bool {
 
 // For a party that `plan` left without seats.
 pub fn obstacle(schedule: Schedule, party: Party) -> Obstacle {
-  claim result.holds(schedule, party)
+  claim result.is_true_of(schedule, party)
 
   if party.is_bound() { return :already_left }
   in_time = transfers.for_flight(schedule, party.flight)
   if in_time.is_empty() { return :no_runs }
-  allowed = in_time.filter(legs => is_allowed(schedule, legs, party))
-  if allowed.is_empty() { return :not_kept }
-  large_enough = allowed.filter(legs => can_hold(schedule, legs, party))
+  matching = in_time.filter(legs => matches_keep_runs(schedule, party, legs))
+  if matching.is_empty() { return :not_kept }
+  large_enough = matching.filter(legs => has_enough_seats(schedule, party, legs))
   if large_enough.is_empty() { return :too_large }
-  if large_enough.all(legs => is_too_late(schedule, legs, party)) { :too_late } else { :full }
+  if large_enough.all(legs => is_too_late(schedule, party, legs)) { :too_late } else { :full }
 }
 
 // Only the first kept run has a date, so a later one's name may fit runs on two. So may the
 // first's, if they're listed for different dates but leave on the same one by the island's clock.
 pub fn is_kept_loosely(schedule: Schedule, party: Party) -> Bool {
   if party.kept is none { return false }
-  transfers.for_flight(schedule, party.flight).count(legs => is_allowed(schedule, legs, party)) > 1
+  transfers.for_flight(schedule, party.flight)
+      .count(legs => matches_keep_runs(schedule, party, legs))
+    > 1
 }
 
-fn is_allowed(schedule: Schedule, legs: [Size], party: Party) -> Bool {
+// Any runs match if the party has no keep_runs.
+fn matches_keep_runs(schedule: Schedule, party: Party, legs: [Size]) -> Bool {
   kept = party.kept else return true
   is_named(schedule, legs, kept.runs)
     and schedule.runs[legs[0]].leaves.day(:island, schedule.offset) == kept.date.day_number()
 }
 
-fn is_still_open(schedule: Schedule, legs: [Size], party: Party) -> Bool {
-  party.holds(legs) or not (party.is_bound() or is_too_late(schedule, legs, party))
+fn is_still_open(schedule: Schedule, party: Party, legs: [Size]) -> Bool {
+  party.holds(legs) or not (party.is_bound() or is_too_late(schedule, party, legs))
 }
 
-fn is_too_late(schedule: Schedule, legs: [Size], party: Party) -> Bool {
+fn is_too_late(schedule: Schedule, party: Party, legs: [Size]) -> Bool {
   if party.is_ready_for(legs) { return false }
   cutoff = schedule.cutoff else return false
   luggage = schedule.runs[legs[0]].leaves.minus(cutoff.allowances.for_party(party).notice_minutes())
@@ -183,7 +186,8 @@ fn is_named(schedule: Schedule, legs: [Size], name: Str) -> Bool {
   fields.code(transfers.name(schedule, legs)) == fields.code(name)
 }
 
-fn can_hold(schedule: Schedule, legs: [Size], party: Party) -> Bool {
+// The party would fit on each run if nobody else were on it.
+fn has_enough_seats(schedule: Schedule, party: Party, legs: [Size]) -> Bool {
   legs.all(leg => schedule.runs[leg].seats >= party.guests)
 }
 
@@ -239,9 +243,9 @@ fn choices_among(schedule: Schedule, party: Party, in_time: [Transfer]) -> List<
   claim are_choices(schedule, party, result)
 
   in_time.filter(
-    legs => is_allowed(schedule, legs, party)
-      and can_hold(schedule, legs, party)
-      and is_still_open(schedule, legs, party)
+    legs => matches_keep_runs(schedule, party, legs)
+      and has_enough_seats(schedule, party, legs)
+      and is_still_open(schedule, party, legs)
   )
 }
 
@@ -319,7 +323,7 @@ spec fn moves_no_holder(earlier: Seating, later: [Transfer]) -> Bool {
 }
 
 // Seats a party on the runs that it holds, if it may take them and room can be made.
-fn Planner.hold(edit self, party: Size) {
+fn Planner.seat_on_held(edit self, party: Size) {
   claim identical(@seating.schedule, old @seating.schedule)
   claim keeps_seats(old @seating, @seating.bookings)
 
