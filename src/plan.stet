@@ -1,7 +1,8 @@
 // The one record of every departure. The letters and the staff's sheets only print what's here, and
 // work out no times of their own, which is why they agree.
 import ./clocks { Instant }
-import ./planner { Obstacle }
+import ./eligibility { Obstacle }
+import ./planner
 import ./resort { Resort }
 import ./routine { Preparations, Routine }
 import ./schedule { Party, Run, Schedule }
@@ -42,7 +43,7 @@ spec fn describes(outcome: Outcome, seating: Seating, index: Int, routine: Routi
     :leaving(departure) => departure.party == party
       and departure.legs == legs
       and transfers.is_safe(schedule, party.flight, legs)
-      and planner.may_take(schedule, party, legs)
+      and eligibility.may_take(schedule, party, legs)
       and has_right_times(departure, schedule, routine.for_party(party))
       and has_its_time_to_jetty(departure, routine)
       and (party.holds(legs)
@@ -107,7 +108,11 @@ pub fn Plan.new(resort: Resort, schedule: Schedule) -> Plan {
 fn outcome_for(seating: Seating, index: Size, routine: Routine) -> Outcome {
   proved require index < seating.bookings.size
   proved require seating.bookings[index].is_empty()
-    or planner.may_take(seating.schedule, seating.schedule.parties[index], seating.bookings[index])
+    or eligibility.may_take(
+      seating.schedule,
+      seating.schedule.parties[index],
+      seating.bookings[index],
+    )
   proved require gives_due_notice(seating.schedule, routine)
   claim describes(result, seating, index, routine)
 
@@ -115,7 +120,7 @@ fn outcome_for(seating: Seating, index: Size, routine: Routine) -> Outcome {
   party = schedule.parties[index]
   legs = seating.bookings[index]
   if legs.is_empty() {
-    return :stranded(Stranded { party, obstacle: planner.obstacle(schedule, party) })
+    return :stranded(Stranded { party, obstacle: eligibility.obstacle(schedule, party) })
   }
 
   leaves = schedule.runs[legs[0]].leaves

@@ -1,20 +1,11 @@
-// Chooses each party's transfer. Safety is Seating's job, and this module's is to choose well.
+// Searches for seats, among the transfers that each party may take. Safety is Seating's job, and
+// this module's is to choose well.
 import random
 import ./clocks { Instant }
-import ./fields
+import ./eligibility { are_choices, choices_among, is_large_enough, may_take }
 import ./schedule { Flight, Party, Schedule }
 import ./seating { Seating }
 import ./transfers { Transfer }
-
-// Why a party has no transfer.
-pub table Obstacle | message: Str {
-  no_runs          | "no confirmed runs reach check-in in time, within daylight and the longest journey"
-  not_kept         | "the runs in keep_runs aren't a transfer that it can take for this flight"
-  too_large        | "the party is larger than any transfer that it could take"
-  too_late         | "it's too late to collect the luggage for any transfer that it could take"
-  already_left     | "it has already left, and its own runs no longer serve or have no room"
-  full             | "no room was found on any transfer that it could take"
-}
 
 // Fitting parties into runs is bin packing, so a search that has to end can miss a way. This is how
 // many times it moves a party to make room for one more, before it gives up on that one.
@@ -32,47 +23,6 @@ type Planner {
     are_choices(@seating.schedule, @seating.schedule.parties[party], own)
   }
   claim every party, legs in @seating.bookings { legs.is_empty() or @choices[party].has(legs) }
-
-// A party may take these runs if they have room.
-pub spec fn may_take(schedule: Schedule, party: Party, legs: [Size]) -> Bool {
-  serves(schedule, party, legs)
-    and (party.holds(legs) or (not party.is_bound() and can_be_ready(schedule, party, legs)))
-}
-
-// The party is ready for the first run anyway, or its luggage pickup isn't in the past.
-spec fn can_be_ready(schedule: Schedule, party: Party, legs: [Size]) -> Bool {
-  party.is_ready_for(legs)
-    or if schedule.cutoff is some(cutoff) {
-      notice = cutoff.allowances.for_party(party).notice_minutes()
-      transfers.leaves_resort(schedule, legs) + schedule.offset - notice
-        >= cutoff.now.date.day_number() * 1440 + cutoff.now.typed.minute
-    }
-}
-
-// The rules that don't depend on the time of day.
-spec fn serves(schedule: Schedule, party: Party, legs: [Size]) -> Bool {
-  transfers.is_suitable(schedule, party.flight, legs)
-    and if party.kept is some(kept) {
-      on_island = transfers.leaves_resort(schedule, legs) + schedule.offset
-      is_named(schedule, legs, kept.runs) and 0 <= on_island - kept.date.day_number() * 1440 < 1440
-    }
-}
-
-spec fn is_large_enough(schedule: Schedule, party: Party, legs: [Size]) -> Bool {
-  every leg in legs {
-    leg < schedule.runs.size and schedule.runs[leg].seats >= party.guests
-  }
-}
-
-spec fn are_choices(schedule: Schedule, party: Party, choices: [Transfer]) -> Bool {
-  transfers.is_latest_first(schedule, choices)
-    and every legs in choices { may_take(schedule, party, legs) }
-    and every legs: Transfer {
-      if may_take(schedule, party, legs) and is_large_enough(schedule, party, legs) {
-        choices.has(legs)
-      }
-    }
-}
 
 // The party is on the runs that it holds, or else they don't serve or have no room. Then, if any
 // transfer that it may take has room for it, it has one that leaves no earlier.
@@ -111,84 +61,6 @@ pub fn plan(schedule: Schedule) -> Seating {
 
   planner.improve(order)
   planner.seating
-}
-
-// What the staff are told is true of the party's transfers.
-pub spec fn Obstacle.is_true_of(self, schedule: Schedule, party: Party) -> Bool {
-  has_runs = any legs: Transfer { transfers.is_suitable(schedule, party.flight, legs) }
-  may_go = any legs: Transfer { serves(schedule, party, legs) }
-  could_fit = any legs: Transfer {
-    serves(schedule, party, legs) and is_large_enough(schedule, party, legs)
-  }
-
-  could_still_fit = any legs: Transfer {
-    may_take(schedule, party, legs) and is_large_enough(schedule, party, legs)
-  }
-
-  all_are_past = every legs: Transfer {
-    if serves(schedule, party, legs) and is_large_enough(schedule, party, legs) {
-      not can_be_ready(schedule, party, legs)
-    }
-  }
-
-  match self {
-    :no_runs => not has_runs
-    :not_kept => has_runs and not may_go
-    :too_large => may_go and not could_fit
-    :too_late => could_fit and all_are_past and not party.is_bound()
-    :already_left => party.is_bound()
-    :full => could_still_fit
-  }
-}
-
-// For a party that `plan` left without seats.
-pub fn obstacle(schedule: Schedule, party: Party) -> Obstacle {
-  claim result.is_true_of(schedule, party)
-
-  if party.is_bound() { return :already_left }
-  in_time = transfers.for_flight(schedule, party.flight)
-  if in_time.is_empty() { return :no_runs }
-  matching = in_time.filter(legs => matches_keep_runs(schedule, party, legs))
-  if matching.is_empty() { return :not_kept }
-  large_enough = matching.filter(legs => has_enough_seats(schedule, party, legs))
-  if large_enough.is_empty() { return :too_large }
-  if large_enough.all(legs => is_too_late(schedule, party, legs)) { :too_late } else { :full }
-}
-
-// Only the first kept run has a date, so a later one's name may fit runs on two. So may the
-// first's, if they're listed for different dates but leave on the same one by the island's clock.
-pub fn is_kept_loosely(schedule: Schedule, party: Party) -> Bool {
-  if party.kept is none { return false }
-  transfers.for_flight(schedule, party.flight)
-      .count(legs => matches_keep_runs(schedule, party, legs))
-    > 1
-}
-
-// Any runs match if the party has no keep_runs.
-fn matches_keep_runs(schedule: Schedule, party: Party, legs: [Size]) -> Bool {
-  kept = party.kept else return true
-  is_named(schedule, legs, kept.runs)
-    and schedule.runs[legs[0]].leaves.day(:island, schedule.offset) == kept.date.day_number()
-}
-
-fn is_still_open(schedule: Schedule, party: Party, legs: [Size]) -> Bool {
-  party.holds(legs) or not (party.is_bound() or is_too_late(schedule, party, legs))
-}
-
-fn is_too_late(schedule: Schedule, party: Party, legs: [Size]) -> Bool {
-  if party.is_ready_for(legs) { return false }
-  cutoff = schedule.cutoff else return false
-  luggage = schedule.runs[legs[0]].leaves.minus(cutoff.allowances.for_party(party).notice_minutes())
-  luggage.minute < cutoff.now.instant(schedule.offset).minute
-}
-
-fn is_named(schedule: Schedule, legs: [Size], name: Str) -> Bool {
-  fields.code(transfers.name(schedule, legs)) == fields.code(name)
-}
-
-// The party would fit on each run if nobody else were on it.
-fn has_enough_seats(schedule: Schedule, party: Party, legs: [Size]) -> Bool {
-  legs.all(leg => schedule.runs[leg].seats >= party.guests)
 }
 
 // Parties that have left come first, and then those that are kept on their runs. Then comes the
@@ -235,18 +107,6 @@ fn Planner.new(schedule: Schedule) -> Planner {
 
   empty = Seating.new(schedule)
   Planner { seating: empty, choices, may_ride, unheld: empty.free, rng: random.new(1) }
-}
-
-fn choices_among(schedule: Schedule, party: Party, in_time: [Transfer]) -> List<Transfer> {
-  proved require transfers.lists_all_suitable(schedule, party.flight, in_time)
-  proved require transfers.is_latest_first(schedule, in_time)
-  claim are_choices(schedule, party, result)
-
-  in_time.filter(
-    legs => matches_keep_runs(schedule, party, legs)
-      and has_enough_seats(schedule, party, legs)
-      and is_still_open(schedule, party, legs)
-  )
 }
 
 // The runs that a party holds, if it may still take them.

@@ -1,4 +1,5 @@
-import ./samples { boat, day, party, platform, seaplane }
+import ./eligibility { obstacle }
+import ./samples { boat, day, holding, kept_on, party, platform, revised_at, seaplane }
 
 test "each party leaves as late as it can" {
   runs = [boat("08:00"), boat("10:00"), seaplane("17:00"), seaplane("19:00")]
@@ -20,12 +21,6 @@ test "when seats run out, the earlier check-in keeps them" {
   busy = day([boat("10:00", seats: 3)], [party(2, "13:00"), party(2, "12:00")])
   expect plan(busy).bookings == [[], [0]]
   expect obstacle(busy, busy.parties[0]) == :full
-}
-
-test "the other reasons for having no transfer" {
-  small = day([boat("10:00", seats: 3), boat("10:30", seats: 3)])
-  expect obstacle(small, party(4, "12:00")) == :too_large
-  expect obstacle(small, party(1, "11:00")) == :no_runs
 }
 
 expect plan(day([], [])).bookings == []
@@ -76,10 +71,6 @@ test "parties don't trade runs if one of them wouldn't fit" {
   expect plan(day(runs, [party(3, "23:00"), party(2, "19:00")])).bookings == [[0], [1]]
 }
 
-fn kept_on(runs: Str, check_in_by: Str) -> Party {
-  Party { ..party(2, check_in_by), kept: schedule.Kept { runs, date: samples.date("2027-01-10") } }
-}
-
 test "a party stays on the runs that it's kept on, though there's a later one" {
   runs = [boat("09:00", 20, to: platform), seaplane("10:00", from: platform), boat("10:30")]
   expect plan(day(runs, [kept_on("b0900 + S1000", "12:00")])).bookings == [[0, 1]]
@@ -110,10 +101,6 @@ test "a party can't be kept on a run that's late, dark or unknown" {
   risky = day([boat("10:00"), boat("11:30"), seaplane("05:30")], [kept])
   expect plan(risky).bookings == [[]]
   expect obstacle(risky, kept) == :not_kept
-}
-
-fn holding(take legs: List<Size>, take holder: Party) -> Party {
-  Party { ..holder, hold: schedule.Hold { legs, first_run: legs[0] } }
 }
 
 test "a party that holds its runs isn't moved to a later one, even by a trade" {
@@ -152,40 +139,10 @@ test "a kept party that could take either of two runs makes way for one that hol
   expect plan(day(runs, parties)).bookings == [[0], [1], []]
 }
 
-// The luggage is usually collected 45 minutes before a run, and `now` is on the island's clock.
-fn revised_at(now: Str, take usual: Schedule) -> Schedule {
-  allowances = schedule.Allowances {
-    boarding_minutes: 15,
-    villa_to_jetty_minutes: 10,
-    luggage_minutes: 20,
-    longest_meal_gap_minutes: 240,
-  }
-
-  cutoff = schedule.Cutoff { now: samples.island_time("2027-01-10 {now}"), allowances }
-  Schedule { ..usual, cutoff }
-}
-
 test "a party gets runs that it doesn't hold only until their luggage pickup" {
   usual = day([boat("10:00")], [party(2, "12:00"), holding([0], party(2, "12:00"))])
   expect plan(revised_at("10:15", usual)).bookings == [[0], [0]]
   expect plan(revised_at("10:16", usual)).bookings == [[], [0]]
-}
-
-test "it's too late only if every transfer that's large enough is past" {
-  late = revised_at("09:00", day([boat("08:00", seats: 4), boat("10:00", seats: 2)]))
-  expect obstacle(late, party(2, "12:00")) == :full
-  expect obstacle(late, party(3, "12:00")) == :too_late
-  expect obstacle(late, holding([0], party(3, "12:00"))) == :full
-  expect obstacle(late, party(5, "12:00")) == :too_large
-  expect obstacle(late, party(2, "08:00")) == :no_runs
-  expect obstacle(late, kept_on("B0800", "12:00")) == :too_late
-  expect obstacle(late, kept_on("B9", "12:00")) == :not_kept
-}
-
-test "a party that lost its seats has no room, and isn't too late, even after its pickup" {
-  usual = day([boat("08:00"), boat("10:00")])
-  displaced = holding([1], party(2, "12:00"))
-  expect obstacle(revised_at(each("10:15", "10:16"), usual), displaced) == :full
 }
 
 // Its letter has that first run, and then a connection that's no longer listed.

@@ -2,7 +2,10 @@
 import time
 import ./clocks { Instant, TravelDate, WallClock }
 import ./fields { IslandTime }
-import ./schedule { Daylight, Flight, Guests, Length, Party, Place, Run, Schedule, Seats }
+import ./schedule {
+  Allowances, Cutoff, Daylight, Flight, Guests, Hold, Kept, Length, Party, Place, Run, Schedule,
+  Seats,
+}
 
 pub fn at(text: Str) -> Instant {
   WallClock.airport.instant(20_828, clocks.parse_time(text) else panic("that's a time"), 0)
@@ -58,4 +61,25 @@ pub fn day(take runs: List<Run>, take parties: List<Party> = []) -> Schedule {
     daylight: [Daylight { first_light: at("06:00"), last_light: at("18:00") }],
     parties,
   }
+}
+
+pub fn kept_on(runs: Str, check_in_by: Str) -> Party {
+  Party { ..party(2, check_in_by), kept: Kept { runs, date: date("2027-01-10") } }
+}
+
+pub fn holding(take legs: List<Size>, take holder: Party) -> Party {
+  Party { ..holder, hold: Hold { legs, first_run: legs[0] } }
+}
+
+// The luggage is usually collected 45 minutes before a run, and `now` is on the island's clock.
+pub fn revised_at(now: Str, take usual: Schedule) -> Schedule {
+  allowances = Allowances {
+    boarding_minutes: 15,
+    villa_to_jetty_minutes: 10,
+    luggage_minutes: 20,
+    longest_meal_gap_minutes: 240,
+  }
+
+  cutoff = Cutoff { now: island_time("2027-01-10 {now}"), allowances }
+  Schedule { ..usual, cutoff }
 }

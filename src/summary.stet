@@ -1,8 +1,8 @@
 // What the command prints: a line for each party, and anything that somebody has to look into.
 import unicode
 import ./changes { Changes, TakenBack }
+import ./eligibility
 import ./plan { Plan }
-import ./planner
 import ./schedule { Run }
 import ./staff
 import ./transfers
@@ -48,7 +48,7 @@ pub fn warnings(plan: Plan, changed: Changes?) -> Text {
   }
 
   for outcome in plan.outcomes {
-    if outcome is :leaving(departure) and planner.is_kept_loosely(schedule, departure.party) {
+    if outcome is :leaving(departure) and eligibility.is_kept_loosely(schedule, departure.party) {
       text.add(
         "Check the letter for {staff.party(departure.party)}: its keep_runs fits more than one date\n"
       )
