@@ -55,10 +55,10 @@ spec fn describes(outcome: Outcome, seating: Seating, index: Int, routine: Routi
 spec fn has_right_times(departure: Departure, schedule: Schedule, routine: Routine) -> Bool {
   Departure { party, legs, preparations, at_check_in } = departure
   leaves = schedule.runs[legs[0]].leaves
-  since = shut_until(schedule, party, legs)
-  routine.is_followed_by(preparations, leaves, schedule.offset, since)
-    and routine.allows_nothing_later(preparations, leaves, schedule.offset, since)
-    and routine.packs_only_if_needed(preparations, leaves, schedule.offset, since)
+  given_at = given_at_instant(schedule, party, legs)
+  routine.is_followed_by(preparations, leaves, schedule.offset, given_at)
+    and routine.allows_nothing_later(preparations, leaves, schedule.offset, given_at)
+    and routine.packs_only_if_needed(preparations, leaves, schedule.offset, given_at)
     and at_check_in.minute == transfers.reaches_desks(schedule, schedule.runs[legs[legs.size - 1]])
     // Nobody is asked to come for a run that has gone, or to reach a desk that has closed.
     and preparations.at_jetty.minute <= leaves.minute
@@ -88,7 +88,7 @@ spec fn gives_due_notice(schedule: Schedule, routine: Routine) -> Bool {
   if schedule.cutoff is some(cutoff) { cutoff.allowances == routine.allowances }
 }
 
-fn shut_until(schedule: Schedule, party: Party, legs: [Size]) -> Instant? {
+fn given_at_instant(schedule: Schedule, party: Party, legs: [Size]) -> Instant? {
   schedule.given_at(party, legs).map(given => given.instant(schedule.offset))
 }
 
@@ -124,11 +124,11 @@ fn outcome_for(seating: Seating, index: Size, routine: Routine) -> Outcome {
   }
 
   leaves = schedule.runs[legs[0]].leaves
-  since = shut_until(schedule, party, legs)
+  given_at = given_at_instant(schedule, party, legs)
   :leaving(Departure {
     party,
     legs,
-    preparations: routine.for_party(party).work_back(leaves, schedule.offset, since),
+    preparations: routine.for_party(party).work_back(leaves, schedule.offset, given_at),
     at_check_in: transfers.at_check_in(schedule, schedule.runs[legs[legs.size - 1]]),
   })
 }

@@ -105,7 +105,7 @@ data Told {
   villa: Text,
   guests: Int,
   runs: List<Text>,
-  since: Int,
+  given_at: Int,
   has_left: Bool,
   letter: Text?,
   host: Text,
@@ -242,9 +242,11 @@ fn Model.hand_out(edit self, plan: Plan, printed: Map<Text, Text>, shown: Str, i
     party = departure.party
     stays = @holds(party, plan.runs_of(departure))
     keeps_times = stays or @is_ready_for(party, plan.runs_of(departure))
-    since = if keeps_times { @told[who(party)].since } else { @now }
+    given_at = if keeps_times { @told[who(party)].given_at } else { @now }
     for step in timeline.preparations(departure) {
-      if not keeps_times or step.action is :bill(_) | :meal(_, _) { expect step.at.minute >= since }
+      if not keeps_times or step.action is :bill(_) | :meal(_, _) {
+        expect step.at.minute >= given_at
+      }
     }
 
     before = departure.preparations
@@ -272,7 +274,7 @@ fn Model.hand_out(edit self, plan: Plan, printed: Map<Text, Text>, shown: Str, i
       villa: party.villa,
       guests: party.guests,
       runs: names(plan.runs_of(departure)),
-      since,
+      given_at,
       has_left: stays and @has_left(party),
       letter,
       host: party.host,

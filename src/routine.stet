@@ -44,9 +44,9 @@ spec fn can_be_made(visit: Visit, offset: Int) -> Bool {
     and visit.venue.has_time_from(visit.starts.minute, offset)
 }
 
-// For a party that was given its runs in a revision, every venue counts as shut before `since`.
-fn Visit.is_from(self, since: Instant?) -> Bool {
-  earliest = since else return true
+// For a party that was given its runs in a revision, every venue counts as shut before `given_at`.
+fn Visit.is_from(self, given_at: Instant?) -> Bool {
+  earliest = given_at else return true
   earliest.minute <= @starts.minute
 }
 
@@ -102,11 +102,11 @@ spec fn Routine.could_bill(
   start: Int,
   luggage: Instant,
   offset: Int,
-  since: Instant?,
+  given_at: Instant?,
 ) -> Bool {
   @bill_desk.has_time_from(start, offset)
     and start + @bill_desk.minutes <= luggage.minute
-    and if since is some(earliest) { earliest.minute <= start }
+    and if given_at is some(earliest) { earliest.minute <= start }
 }
 
 // The times keep the resort's allowances, and guests can do all that they're asked to.
@@ -115,7 +115,7 @@ pub spec fn Routine.is_followed_by(
   before: Preparations,
   run_leaves: Instant,
   offset: Int,
-  since: Instant?,
+  given_at: Instant?,
 ) -> Bool {
   Preparations { sitting, bill, luggage, leaves_villa, at_jetty } = before
   run_leaves.minute - at_jetty.minute == @allowances.boarding_minutes
@@ -124,16 +124,17 @@ pub spec fn Routine.is_followed_by(
     and if bill is some(at_desk) {
       at_desk.venue == @bill_desk
         and can_be_made(at_desk, offset)
-        and @could_bill(at_desk.starts.minute, luggage, offset, since)
+        and @could_bill(at_desk.starts.minute, luggage, offset, given_at)
     } else {
-      since is not none and every start: Int { not @could_bill(start, luggage, offset, since) }
+      given_at is not none
+        and every start: Int { not @could_bill(start, luggage, offset, given_at) }
     }
     and if sitting is some(Sitting { meal, visit }) {
       @services.has(Service { meal, venue: visit.venue })
         and can_be_made(visit, offset)
         and visit.ends.minute <= luggage.minute
         and run_leaves.minute - visit.ends.minute <= @allowances.longest_meal_gap_minutes
-        and if since is some(earliest) { earliest.minute <= visit.starts.minute }
+        and if given_at is some(earliest) { earliest.minute <= visit.starts.minute }
         and if bill is some(at_desk) {
           visit.ends.minute <= at_desk.starts.minute or at_desk.ends.minute <= visit.starts.minute
         }
@@ -141,7 +142,7 @@ pub spec fn Routine.is_followed_by(
 }
 
 // A meal from this minute would be served, end by the luggage pickup, and not be too long before
-// the run. The bill can always be settled earlier, unless the venues are shut until `since`.
+// the run. The bill can always be settled earlier, unless the venues are shut until `given_at`.
 spec fn Routine.could_serve(
   self,
   service: Service,
@@ -149,16 +150,16 @@ spec fn Routine.could_serve(
   before: Preparations,
   run_leaves: Instant,
   offset: Int,
-  since: Instant?,
+  given_at: Instant?,
 ) -> Bool {
   end = start + service.venue.minutes
   service.venue.has_time_from(start, offset)
     and end <= before.luggage.minute
     and run_leaves.minute - end <= @allowances.longest_meal_gap_minutes
-    and if since is some(earliest) {
+    and if given_at is some(earliest) {
       earliest.minute <= start
         and (before.bill is none or any bill: Int {
-          @could_bill(bill, before.luggage, offset, since)
+          @could_bill(bill, before.luggage, offset, given_at)
             and (bill + @bill_desk.minutes <= start or end <= bill)
         })
     }
@@ -170,11 +171,11 @@ pub spec fn Routine.packs_only_if_needed(
   before: Preparations,
   run_leaves: Instant,
   offset: Int,
-  since: Instant?,
+  given_at: Instant?,
 ) -> Bool {
   before.sitting is not none or every service in @services {
     every start: Int {
-      not @could_serve(service, start, before, run_leaves, offset, since)
+      not @could_serve(service, start, before, run_leaves, offset, given_at)
     }
   }
 }
@@ -199,7 +200,7 @@ pub spec fn Routine.allows_nothing_later(
   before: Preparations,
   run_leaves: Instant,
   offset: Int,
-  since: Instant?,
+  given_at: Instant?,
 ) -> Bool {
   Preparations { sitting, bill, luggage, .. } = before
   any last_bill: Visit {
@@ -212,7 +213,7 @@ pub spec fn Routine.allows_nothing_later(
         every start: Int {
           is_no_later =
             sitting is some(chosen) and start + service.venue.minutes <= chosen.visit.ends.minute
-          if @could_serve(service, start, before, run_leaves, offset, since) {
+          if @could_serve(service, start, before, run_leaves, offset, given_at) {
             if bill is none {
               is_no_later
             } else if service.fits(start, last_bill, luggage, offset) {
@@ -230,29 +231,29 @@ pub fn Routine.work_back(
   self,
   run_leaves: Instant,
   offset: Offset,
-  since: Instant?,
+  given_at: Instant?,
 ) -> Preparations {
-  claim @is_followed_by(result, run_leaves, offset, since)
-  claim @allows_nothing_later(result, run_leaves, offset, since)
-  claim @packs_only_if_needed(result, run_leaves, offset, since)
+  claim @is_followed_by(result, run_leaves, offset, given_at)
+  claim @allows_nothing_later(result, run_leaves, offset, given_at)
+  claim @packs_only_if_needed(result, run_leaves, offset, given_at)
 
   at_jetty = run_leaves.minus(@allowances.boarding_minutes)
   leaves_villa = at_jetty.minus(@allowances.villa_to_jetty_minutes)
   luggage = leaves_villa.minus(@allowances.luggage_minutes)
   var bill = @bill_desk.last_visit(luggage, offset)
   latest = @services.map(service => service.last_sitting_by(luggage, offset))
-  if not bill.is_from(since) {
-    sitting = @best_sitting(latest, run_leaves, since)
+  if not bill.is_from(given_at) {
+    sitting = @best_sitting(latest, run_leaves, given_at)
     return Preparations { sitting, bill: none, luggage, leaves_villa, at_jetty }
   }
 
   around_bill = @services.map(service => service.last_sitting(bill, luggage, offset))
-  var sitting = @best_sitting(around_bill, run_leaves, since)
+  var sitting = @best_sitting(around_bill, run_leaves, given_at)
   if sitting is none {
     // A meal may still fit, if the bill makes way for it.
     after_bill =
-      latest.filter(meal => @bill_desk.last_visit(meal.visit.starts, offset).is_from(since))
-    sitting = @best_sitting(after_bill, run_leaves, since)
+      latest.filter(meal => @bill_desk.last_visit(meal.visit.starts, offset).is_from(given_at))
+    sitting = @best_sitting(after_bill, run_leaves, given_at)
     if sitting is some(meal) { bill = @bill_desk.last_visit(meal.visit.starts, offset) }
   }
 
@@ -265,11 +266,11 @@ fn Routine.best_sitting(
   self,
   sittings: [Sitting],
   run_leaves: Instant,
-  since: Instant?,
+  given_at: Instant?,
 ) -> Sitting? {
   sittings
     .filter(each => {
-      each.visit.is_from(since)
+      each.visit.is_from(given_at)
         and run_leaves.minute - each.visit.ends.minute <= @allowances.longest_meal_gap_minutes
     })
     .max_by(each => each.visit.ends.minute)

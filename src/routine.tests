@@ -28,8 +28,8 @@ fn on_the_10th(text: Str) -> Instant {
   WallClock.island.instant(20_828, clocks.parse_time(text) else panic("a time"), 60)
 }
 
-fn worked_back(routine: Routine, leaves: Str, since: Instant? = none) -> Text {
-  Preparations { sitting, bill, .. } = routine.work_back(on_the_10th(leaves), 60, since)
+fn worked_back(routine: Routine, leaves: Str, given_at: Instant? = none) -> Text {
+  Preparations { sitting, bill, .. } = routine.work_back(on_the_10th(leaves), 60, given_at)
   meal = sitting.map(each => "{each.meal.name} {shown(each.visit.starts)}") else "packed"
   "{meal}, bill {bill.map(visit => shown(visit.starts)) else "at the villa"}"
 }
@@ -76,23 +76,23 @@ test "of two meals that end together, the first listed is taken, whether or not 
 }
 
 // For a party that's given its run at `now`, on the same day.
-fn given_at(now: Str, leaves: Str) -> Text { worked_back(usual(), leaves, on_the_10th(now)) }
+fn given_late(now: Str, leaves: Str) -> Text { worked_back(usual(), leaves, on_the_10th(now)) }
 
 test "nothing is asked of a party before it's given its run" {
-  expect given_at("08:15", "10:00") == "breakfast 08:15 on the 10th, bill 09:00 on the 10th"
-  expect given_at("08:16", "10:00") == "packed, bill 09:00 on the 10th"
-  expect given_at("09:00", "10:00") == "packed, bill 09:00 on the 10th"
-  expect given_at("09:01", "10:00") == "packed, bill at the villa"
+  expect given_late("08:15", "10:00") == "breakfast 08:15 on the 10th, bill 09:00 on the 10th"
+  expect given_late("08:16", "10:00") == "packed, bill 09:00 on the 10th"
+  expect given_late("09:00", "10:00") == "packed, bill 09:00 on the 10th"
+  expect given_late("09:01", "10:00") == "packed, bill at the villa"
 }
 
 test "the bill makes way for a meal only if that doesn't put it in the past" {
-  expect given_at("12:15", "14:15") == "lunch 12:30 on the 10th, bill 12:15 on the 10th"
-  expect given_at("12:16", "14:15") == "packed, bill 13:15 on the 10th"
+  expect given_late("12:15", "14:15") == "lunch 12:30 on the 10th, bill 12:15 on the 10th"
+  expect given_late("12:16", "14:15") == "packed, bill 13:15 on the 10th"
 }
 
 test "guests who settle at the villa still get a table, if there's time for one" {
-  expect given_at("07:29", "08:59") == "breakfast 07:29 on the 10th, bill at the villa"
-  expect given_at("07:30", "08:59") == "packed, bill at the villa"
+  expect given_late("07:29", "08:59") == "breakfast 07:29 on the 10th, bill at the villa"
+  expect given_late("07:30", "08:59") == "packed, bill at the villa"
 }
 
 // Tries each minute in turn, going back from the deadline.
@@ -139,11 +139,11 @@ type Notice = Int where -60 <= it <= 3000
 
 fn check_against_model(routine: Routine, minute: DayMinute, offset: Offset, notice: Notice?) {
   leaves = WallClock.airport.instant(20_828, minute, offset)
-  since = notice.map(minutes => routine.work_back(leaves, offset, none).luggage.minus(minutes))
-  Preparations { sitting, bill, luggage, .. } = routine.work_back(leaves, offset, since)
+  given_at = notice.map(minutes => routine.work_back(leaves, offset, none).luggage.minus(minutes))
+  Preparations { sitting, bill, luggage, .. } = routine.work_back(leaves, offset, given_at)
 
   desk = routine.bill_desk
-  earliest = since?.minute else 0
+  earliest = given_at?.minute else 0
   last_bill = latest_start(desk, luggage.minute, offset, _ => true)
   var bill_start: Int? = if last_bill >= earliest { last_bill } else { none }
   var meal = latest_meal(routine, leaves.minute, luggage.minute, offset, earliest, bill_start)

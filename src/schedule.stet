@@ -124,7 +124,8 @@ pub data Schedule {
   set_aside: Map<Size, Size> = Map(),
 }
 
-// The time before which the desk and the restaurants count as shut, for a party on these runs.
+// The --now of the revision that gave a party the first of these runs, if one did. The desk and the
+// restaurants count as shut for it before then.
 pub fn Schedule.given_at(self, party: Party, legs: [Size]) -> IslandTime? {
   if party.holds(legs) or party.is_ready_for(legs) { party.hold?.given_at } else { @cutoff?.now }
 }
