@@ -111,8 +111,8 @@ fn Planner.new(schedule: Schedule) -> Planner {
 
 // The runs that a party holds, if it may still take them.
 fn Planner.held_choice(self, party: Size) -> Transfer? {
-  hold = try @seating.schedule.parties[party].hold
-  if @choices[party].has(hold.legs) { hold.legs } else { none }
+  legs = try @seating.schedule.parties[party].held_legs()
+  if @choices[party].has(legs) { legs } else { none }
 }
 
 fn Planner.stays_put(self, party: Size) -> Bool {

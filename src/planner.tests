@@ -147,7 +147,7 @@ test "a party gets runs that it doesn't hold only until their luggage pickup" {
 
 // Its letter has that first run, and then a connection that's no longer listed.
 fn ready_for(first_run: Size, take ready: Party) -> Party {
-  Party { ..ready, hold: schedule.Hold { legs: [], first_run } }
+  Party { ..ready, hold: schedule.Hold { runs: :connection_canceled(first_run) } }
 }
 
 test "a new connection from a party's own boat isn't held, so it's no better and no sooner seated" {
@@ -178,7 +178,7 @@ test "the way to the jetty earns no priority for seats" {
 }
 
 fn left_on(take legs: List<Size>, take gone: Party) -> Party {
-  Party { ..gone, hold: schedule.Hold { legs, first_run: legs[0], has_left: true } }
+  Party { ..gone, hold: schedule.Hold { runs: :all_listed(legs), whereabouts: :left } }
 }
 
 test "a party that has left comes before a kept one, and gets no runs but its own" {
@@ -200,7 +200,7 @@ test "on a sold-out day, the rest are seated just as if the holders' seats weren
     if index % one_in == 0 {
       smaller.parties.push(busy.parties[index])
     } else {
-      busy.parties[index].hold = schedule.Hold { legs, first_run: legs[0] }
+      busy.parties[index] = holding(legs, busy.parties[index])
       smaller.runs[legs[0]].seats -= busy.parties[index].guests
     }
   }

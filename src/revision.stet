@@ -3,8 +3,8 @@ import ./clocks { TravelDate }
 import ./fields { IslandTime }
 import ./pairing { PartyKey }
 import ./plan { Plan }
-import ./record { Entry, ListedRun }
-import ./schedule { Allowances, Cutoff, Hold, Kept, Party, Schedule }
+import ./record { Entry }
+import ./schedule { Allowances, Cutoff, Hold, Kept, Party, Schedule, SentRuns, Whereabouts }
 
 fn key_of(party: Party) -> PartyKey { PartyKey(party.villa, party.name, party.flight.date()) }
 
@@ -20,17 +20,48 @@ pub data Revision {
   is_in_place: Bool = false,  // The new papers are to replace the sent ones.
 }
 
-// Finds today's runs by their names and dates.
-type RunIndex { positions: Map<(Text, TravelDate), Size> }
-
-fn RunIndex.new(today: Schedule) -> RunIndex {
-  var positions = Map<(Text, TravelDate), Size>()
-  for index, run in today.runs { positions[(fields.code(run.name), run.date)] = index }
-  RunIndex { positions }
+// A sent party, with its runs looked up in today's list.
+type Trace {
+  entry: read Entry,
+  legs: List<Size?>,  // each run's position, or none if it's canceled
+  has_left: Bool,
 }
 
-fn RunIndex.find(self, run: ListedRun) -> Size? {
-  @positions.get((fields.code(run.name), run.date))
+// A run is known by its name and its row's date.
+fn Revision.traces(self, today: Schedule) -> Map<PartyKey, Trace> {
+  var positions = Map<(Text, TravelDate), Size>()
+  for index, run in today.runs { positions[(fields.code(run.name), run.date)] = index }
+
+  now = @now.instant(today.offset)
+  var traces = Map<PartyKey, Trace>()
+  for key, sent in @sent {
+    legs = sent.entry.runs.map(run => positions.get((fields.code(run.name), run.date)))
+    has_left = sent.entry.has_left or (legs[0] is some(first) and today.runs[first].leaves < now)
+    traces[key] = Trace { entry: sent.entry, legs, has_left }
+  }
+
+  traces
+}
+
+fn Trace.listed_legs(self) -> List<Size> { @legs.filter_map(leg => leg) }
+
+fn Trace.runs(self) -> SentRuns {
+  first = @legs[0] else return :first_canceled
+  listed = @listed_legs()
+  if listed.size == @legs.size { :all_listed(listed) } else { :connection_canceled(first) }
+}
+
+fn Trace.whereabouts(self, party: Party, today: Schedule) -> Whereabouts {
+  if not @has_left { return :on_island }
+  kept = party.kept else return :left
+  if @is_named_by(kept, today) { :left } else { :left_but_kept_elsewhere }
+}
+
+// If the first run has been retimed across midnight, keep_date may be its old date or its new one.
+fn Trace.is_named_by(self, kept: Kept, today: Schedule) -> Bool {
+  new_date = @legs[0].map(first => today.runs[first].leaves.on(:island, today.offset).date)
+  fields.code(kept.runs) == fields.code(@entry.runs.map(run => run.name).join("+"))
+    and (kept.date == @entry.leaves_on or new_date == kept.date)
 }
 
 // Adds to today's schedule the time, what each party holds, and the seats to set aside.
@@ -47,82 +78,50 @@ pub fn Revision.applied_to(self, today: Schedule, allowances: Allowances) -> Sch
     party == Party { ..today.parties[index], hold: party.hold }
   }
 
-  runs = RunIndex(today)
+  traces = @traces(today)
   former_keys = pairing.former_keys(today.parties.map(key_of), @sent.keys())
   parties = today.parties.map(party => {
-    Party { ..party, hold: @hold_for(party, former_keys.get(key_of(party)), today, runs) }
+    former_key = former_keys.get(key_of(party))
+    hold = traces.get(former_key else key_of(party)).map(trace => Hold {
+      runs: trace.runs(),
+      whereabouts: trace.whereabouts(party, today),
+      given_at: trace.entry.given_at,
+      former_key,
+    })
+
+    Party { ..party, hold }
   })
 
   Schedule {
     ..today,
     parties,
     cutoff: Cutoff { now: @now, allowances },
-    set_aside: @seats_of_unlisted(Set.of(parties.map(sent_key)), today, runs),
+    set_aside: seats_of_unlisted(traces, parties),
   }
 }
 
 // A party that has left is still on its way to its runs, though its row has been deleted.
-fn Revision.seats_of_unlisted(
-  self,
-  listed: Set<PartyKey>,
-  today: Schedule,
-  runs: RunIndex,
-) -> Map<Size, Size> {
+fn seats_of_unlisted(traces: Map<PartyKey, Trace>, parties: [Party]) -> Map<Size, Size> {
+  listed = Set.of(parties.map(sent_key))
   var seats = Map<Size, Size>()
-  for key, sent in @sent {
-    if listed.has(key) or not @has_left(sent.entry, today, runs) { continue }
-    guests = sent.entry.guests else continue
-    for leg in sent.entry.runs.filter_map(run => runs.find(run)) {
-      seats.get_or_insert(leg, 0) += guests
-    }
+  for key, trace in traces {
+    if listed.has(key) or not trace.has_left { continue }
+    guests = trace.entry.guests else continue
+    for leg in trace.listed_legs() { seats.get_or_insert(leg, 0) += guests }
   }
 
   seats
 }
 
-fn Revision.hold_for(
-  self,
-  party: Party,
-  former_key: PartyKey?,
-  today: Schedule,
-  runs: RunIndex,
-) -> Hold? {
-  entry = (try @sent.get(former_key else key_of(party))).entry
-  legs = entry.runs.filter_map(run => runs.find(run))
-  Hold {
-    legs: if legs.size == entry.runs.size { legs } else { [] },
-    first_run: runs.find(entry.runs[0]),
-    given_at: entry.given_at,
-    has_left: @has_left(entry, today, runs),
-    is_kept_elsewhere: party.kept is some(kept) and not names_own_runs(kept, entry, today, runs),
-    former_key,
-  }
-}
-
-fn Revision.has_left(self, entry: Entry, today: Schedule, runs: RunIndex) -> Bool {
-  if entry.has_left { return true }
-  first = runs.find(entry.runs[0]) else return false
-  today.runs[first].leaves < @now.instant(today.offset)
-}
-
-// If the first run has been retimed across midnight, keep_date may be its old date or its new one.
-fn names_own_runs(kept: Kept, entry: Entry, today: Schedule, runs: RunIndex) -> Bool {
-  new_date =
-    runs.find(entry.runs[0]).map(first => today.runs[first].leaves.on(:island, today.offset).date)
-  fields.code(kept.runs) == fields.code(entry.runs.map(run => run.name).join("+"))
-    and (kept.date == entry.leaves_on or new_date == kept.date)
-}
-
 // The parties that have left, and have no letter in this plan. Later revisions have to know of
 // them, by the villa and flight date that they were last listed with.
 pub fn Revision.left_without_letters(self, plan: Plan) -> List<Entry> {
-  runs = RunIndex(plan.schedule())
   leaving = Set.of(plan.departures().map(departure => sent_key(departure.party)))
   stranded = Map.of(plan.stranded(), each => (sent_key(each.party), each.party))
   var entries = List<Entry>()
-  for key, sent in @sent {
-    if leaving.has(key) or not @has_left(sent.entry, plan.schedule(), runs) { continue }
-    var entry = Entry { ..sent.entry, has_left: true, letter: none }
+  for key, trace in @traces(plan.schedule()) {
+    if leaving.has(key) or not trace.has_left { continue }
+    var entry = Entry { ..trace.entry, has_left: true, letter: none }
     if stranded.get(key) is some(party) {
       entry.villa = party.villa
       entry.flight_date = party.flight.date()

@@ -68,7 +68,7 @@ pub fn kept_on(runs: Str, check_in_by: Str) -> Party {
 }
 
 pub fn holding(take legs: List<Size>, take holder: Party) -> Party {
-  Party { ..holder, hold: Hold { legs, first_run: legs[0] } }
+  Party { ..holder, hold: Hold { runs: :all_listed(legs) } }
 }
 
 // The luggage is usually collected 45 minutes before a run, and `now` is on the island's clock.

@@ -41,14 +41,21 @@ pub fn Flight.date(self) -> TravelDate { @departs.on(:airport, 0).date }
 // The names of some runs, as in "D1+S2", and the island date on which the first of them leaves.
 pub data Kept { runs: Text, date: TravelDate }
 
+pub type Legs = List<Size> where it.size > 0
+
+// What has become of the runs in a party's letter. Each is a position in the schedule's list.
+pub type SentRuns = all_listed(Legs) | connection_canceled(first_run: Size) | first_canceled
+
+pub type Whereabouts =
+  | on_island
+  | left
+  | left_but_kept_elsewhere  // Its keep_runs names other runs, so it may have stayed on.
+
 // What the papers that were handed out mean for a party.
 pub data Hold {
-  // Its runs, as positions in the schedule's list. It's empty if any is no longer listed.
-  legs: List<Size>,
-  first_run: Size?,  // the first of them, if it's still listed, even if a later one isn't
+  runs: SentRuns,
+  whereabouts: Whereabouts = :on_island,
   given_at: IslandTime? = none,  // the --now of the revision that gave it its first run, if one did
-  has_left: Bool = false,
-  is_kept_elsewhere: Bool = false,  // Its keep_runs names other runs.
   former_key: PartyKey? = none,  // its key in those papers, if its villa or flight date has changed
 }
 
@@ -65,21 +72,27 @@ pub data Party {
   hold: Hold? = none,
 }
 
-pub fn Party.holds(self, legs: [Size]) -> Bool {
-  @hold is some(hold) and not legs.is_empty() and hold.legs == legs
+// The runs in its letter, if they're all still listed.
+pub fn Party.held_legs(self) -> read Legs? {
+  if @hold is some(hold) and hold.runs is :all_listed(legs) { legs } else { none }
 }
+
+pub fn Party.holds(self, legs: [Size]) -> Bool { @held_legs() is some(held) and held == legs }
 
 // It hasn't left, and its letter already has it get ready for the first of these runs.
 pub fn Party.is_ready_for(self, legs: [Size]) -> Bool {
-  @hold is some(hold) and not hold.has_left and not legs.is_empty() and hold.first_run == legs[0]
+  hold = @hold else return false
+  hold.whereabouts == :on_island and match hold.runs {
+    :all_listed(held) => legs.first() == held[0]
+    :connection_canceled(first_run) => legs.first() == first_run
+    :first_canceled => false
+  }
 }
 
-pub fn Party.has_left(self) -> Bool { @hold is some(hold) and hold.has_left }
+pub fn Party.has_left(self) -> Bool { @hold is some(hold) and hold.whereabouts != :on_island }
 
 // It has left, and may have no runs but its own.
-pub fn Party.is_bound(self) -> Bool {
-  @hold is some(hold) and hold.has_left and not hold.is_kept_elsewhere
-}
+pub fn Party.is_bound(self) -> Bool { @hold is some(hold) and hold.whereabouts == :left }
 
 pub data Allowances is Json {
   boarding_minutes: Minutes,  // from reaching the jetty to the run's departure
