@@ -4,12 +4,12 @@ import ./letters/letter
 import ./pairing { PartyKey }
 import ./plan { Departure, Plan }
 import ./record { Entry }
-import ./revision { Revision, Sent, sent_key }
+import ./revision { Revision, Sent }
 import ./schedule { Party }
 
 pub type Delivery = new | same | replace
 
-pub data Letter { party: Party, key: PartyKey, delivery: Delivery, text: Text }
+pub data Letter { party: Party, key: PartyKey?, delivery: Delivery, text: Text }
 
 // `host` is the party's, or its former one if it's no longer listed, spelled as on today's sheet.
 pub data TakenBack { entry: Entry, host: Text }
@@ -32,27 +32,28 @@ pub fn Changes.new(plan: Plan, revised: Revision) -> Changes {
   }
 
   now = revised.now.instant(plan.schedule().offset)
-  var letters = List<Letter>(), leaving = Set<PartyKey>(), overdue = List<Departure>()
+  var letters = List<Letter>(), leaving = Set<PartyKey?>(), overdue = List<Departure>()
   for departure in plan.departures() {
     invariant every key in leaving {
       any own in letters { own.key == key }
     }
 
     invariant every own in letters {
-      if revised.sent.get(own.key)?.text is some(text) {
+      if own.key is some(key) and revised.sent.get(key)?.text is some(text) {
         own.delivery == :replace or own.text == text
       }
     }
 
-    key = sent_key(departure.party)
-    next = Letter(plan, departure, key, revised.sent.get(key)?.text)
+    key = departure.party.sent_key()
+    next =
+      Letter(plan, departure, key, if key is some(known) { revised.sent[known].text } else { none })
     if next.delivery != :same and departure.preparations.luggage < now { overdue.push(departure) }
     letters.push(next)
     leaving.add(key)
   }
 
-  var spellings = fields.Spellings {}, hosts = Map<PartyKey, Text>()
-  for party in plan.schedule().parties { hosts[sent_key(party)] = spellings.first(party.host) }
+  var spellings = fields.Spellings {}, hosts = Map<PartyKey?, Text>()
+  for party in plan.schedule().parties { hosts[party.sent_key()] = spellings.first(party.host) }
 
   var taken_back = List<TakenBack>()
   for key, sent in revised.sent {
@@ -64,7 +65,7 @@ pub fn Changes.new(plan: Plan, revised: Revision) -> Changes {
   Changes { letters, taken_back, overdue, left_without_letters: revised.left_without_letters(plan) }
 }
 
-fn Letter.new(plan: Plan, departure: Departure, key: PartyKey, sent: Text?) -> Letter {
+fn Letter.new(plan: Plan, departure: Departure, key: PartyKey?, sent: Text?) -> Letter {
   claim result.party == departure.party and result.key == key
   claim (result.delivery == :new) == (sent is none)
   claim (result.delivery == :same) == (sent == result.text)

@@ -4,6 +4,7 @@ import ./clocks { Instant, Minutes, Offset, TravelDate, WallClock }
 import ./fields { Mistakes, Name, TypedTime }
 import ./language { Language }
 import ./listings { Listing, Listings }
+import ./pairing { PartyKey }
 import ./resort { Resort }
 import ./rows { Row }
 import ./schedule {
@@ -327,10 +328,10 @@ fn to_parties(
     }
   }
 
-  var parties = List<Party>(), seen = Set<(Text, Text, Int)>(), hosts = fields.Spellings {}
+  var parties = List<Party>(), seen = Set<PartyKey>(), hosts = fields.Spellings {}
   for row in table {
     PartyRow { villa, name, guests, host, language, flight_date, .. } = row.cells
-    if not seen.add((fields.code(villa), fields.code(name), flight_date.day_number())) {
+    if not seen.add(PartyKey(villa, name, flight_date)) {
       row.reject(edit mistakes, "{name} in villa {villa} is listed twice for {flight_date}")
     }
 

@@ -9,16 +9,17 @@ pub fn PartyKey.new(villa: Str, name: Str, flight_date: TravelDate) -> PartyKey 
   PartyKey { villa: fields.code(villa), name: fields.code(name), flight_date }
 }
 
-// Gives the sent key of each row whose villa or flight date has changed. A row or a sent party that
-// could be paired in two ways is left out.
-pub fn former_keys(rows: [PartyKey], sent: [PartyKey]) -> Map<PartyKey, PartyKey> {
+// Gives each row's key in the sent papers: its own, or else that of a party that only differs in
+// its villa or flight date. A row is left out if it's new, or if it or that party could be paired
+// in two ways.
+pub fn sent_keys(rows: [PartyKey], sent: [PartyKey]) -> Map<PartyKey, PartyKey> {
   (new_rows, missing) = (Unmatched(rows, sent), Unmatched(sent, rows))
-  var former = Map<PartyKey, PartyKey>()
+  var found = Map.of(Set.of(rows).intersection(Set.of(sent)).keys(), key => (key, key))
   for row in new_rows.keys {
-    if missing.like(row) is [only] and new_rows.like(only).size == 1 { former[row] = only }
+    if missing.like(row) is [only] and new_rows.like(only).size == 1 { found[row] = only }
   }
 
-  former
+  found
 }
 
 type Unmatched { keys: List<PartyKey>, by_name_and_day: Map<(Text, Int), List<PartyKey>> }

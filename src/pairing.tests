@@ -6,13 +6,18 @@ fn key(party: Str) -> PartyKey {
   PartyKey(words[0], words[1], samples.date("2027-01-{words[2]}"))
 }
 
+// Each row that's found in the sent papers, and the party that it is.
 fn paired(rows: [Str], sent: [Str]) -> Map<PartyKey, PartyKey> {
-  former_keys(rows.map(key), sent.map(key))
+  sent_keys(rows.map(key), sent.map(key))
+}
+
+fn pairs(parties: [(Str, Str)]) -> Map<PartyKey, PartyKey> {
+  Map.of(parties, ((row, sent)) => (key(row), key(sent)))
 }
 
 test "a party is paired if only its villa differs, or only its flight date by a day" {
   row = each("2 Ann 10", "2 ANN 10", "1 Ann 09", "1 Ann 11")
-  expect paired([row], ["1 Ann 10"]) == Map.of_pairs([(key(row), key("1 Ann 10"))])
+  expect paired([row], ["1 Ann 10"]) == pairs([(row, "1 Ann 10")])
 }
 
 test "any other change makes a new party" {
@@ -25,9 +30,9 @@ test "nobody is paired who could be in two ways" {
   expect paired(["1 Ann 10"], ["2 Ann 10", other]).is_empty()
 }
 
-test "a party that matches exactly is never paired, and doesn't stand in another's way" {
-  expect paired(["1 Ann 10", "2 Ann 10"], ["1 Ann 10"]).is_empty()
-  expect paired(["1 Ann 10"], ["1 Ann 10", "2 Ann 10"]).is_empty()
+test "a party that matches exactly is only itself, and doesn't stand in another's way" {
+  expect paired(["1 Ann 10", "2 Ann 10"], ["1 Ann 10"]) == pairs([("1 Ann 10", "1 Ann 10")])
+  expect paired(["1 Ann 10"], ["1 Ann 10", "2 Ann 10"]) == pairs([("1 Ann 10", "1 Ann 10")])
   expect paired(["1 Ann 10", "3 Ann 10"], ["1 Ann 10", "2 Ann 10"])
-    == Map.of_pairs([(key("3 Ann 10"), key("2 Ann 10"))])
+    == pairs([("1 Ann 10", "1 Ann 10"), ("3 Ann 10", "2 Ann 10")])
 }

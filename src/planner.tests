@@ -1,5 +1,5 @@
 import ./eligibility { obstacle }
-import ./samples { boat, day, holding, kept_on, party, platform, revised_at, seaplane }
+import ./samples { boat, day, holding, kept_on, party, platform, revised_at, seaplane, sent_on }
 
 test "each party leaves as late as it can" {
   runs = [boat("08:00"), boat("10:00"), seaplane("17:00"), seaplane("19:00")]
@@ -145,14 +145,9 @@ test "a party gets runs that it doesn't hold only until their luggage pickup" {
   expect plan(revised_at("10:16", usual)).bookings == [[], [0]]
 }
 
-// Its letter has that first run, and then a connection that's no longer listed.
-fn ready_for(first_run: Size, take ready: Party) -> Party {
-  Party { ..ready, hold: schedule.Hold { runs: :connection_canceled(first_run) } }
-}
-
 test "a new connection from a party's own boat isn't held, so it's no better and no sooner seated" {
   runs = [boat("09:00", 20, to: platform), seaplane("10:00", seats: 2, from: platform)]
-  ready = ready_for(0, party(2, "13:00"))
+  ready = sent_on(:connection_canceled(0), party(2, "13:00"))
   expect plan(revised_at("09:45", day(runs, [ready]))).bookings == [[0, 1]]
   expect plan(revised_at("09:45", day(runs + [boat("11:00")], [ready]))).bookings == [[2]]
   expect plan(revised_at("09:00", day(runs, [ready, party(2, "12:00")]))).bookings == [[], [0, 1]]
@@ -177,16 +172,12 @@ test "the way to the jetty earns no priority for seats" {
   expect plan(revised_at("06:00", busy)).bookings == [[0], []]
 }
 
-fn left_on(take legs: List<Size>, take gone: Party) -> Party {
-  Party { ..gone, hold: schedule.Hold { runs: :all_listed(legs), whereabouts: :left } }
-}
-
 test "a party that has left comes before a kept one, and gets no runs but its own" {
   runs = [boat("08:00", seats: 2), boat("10:00")]
   parties = [
     kept_on("B0800", "12:00"),
-    left_on([0], party(2, "14:00")),
-    left_on([0], party(2, "13:00")),
+    sent_on(:all_listed([0]), party(2, "14:00"), :left),
+    sent_on(:all_listed([0]), party(2, "13:00"), :left),
   ]
   expect plan(day(runs, parties)).bookings == [[], [], [0]]
   expect obstacle(day(runs), parties[1]) == :already_left

@@ -6,11 +6,6 @@ import ./plan { Plan }
 import ./record { Entry }
 import ./schedule { Allowances, Cutoff, Hold, Kept, Party, Schedule, SentRuns, Whereabouts }
 
-fn key_of(party: Party) -> PartyKey { PartyKey(party.villa, party.name, party.flight.date()) }
-
-// What to look a party up by in the sent papers, once the revision has been applied to it.
-pub fn sent_key(party: Party) -> PartyKey { party.hold?.former_key else key_of(party) }
-
 // A party in the sent papers, and the text of its letter.
 pub data Sent { entry: Entry, text: Text? }
 
@@ -22,6 +17,7 @@ pub data Revision {
 
 // A sent party, with its runs looked up in today's list.
 type Trace {
+  key: PartyKey,
   entry: read Entry,
   legs: List<Size?>,  // each run's position, or none if it's canceled
   has_left: Bool,
@@ -37,10 +33,19 @@ fn Revision.traces(self, today: Schedule) -> Map<PartyKey, Trace> {
   for key, sent in @sent {
     legs = sent.entry.runs.map(run => positions.get((fields.code(run.name), run.date)))
     has_left = sent.entry.has_left or (legs[0] is some(first) and today.runs[first].leaves < now)
-    traces[key] = Trace { entry: sent.entry, legs, has_left }
+    traces[key] = Trace { key, entry: sent.entry, legs, has_left }
   }
 
   traces
+}
+
+fn Trace.hold_for(self, party: Party, today: Schedule) -> Hold {
+  Hold {
+    sent_key: @key,
+    runs: @runs(),
+    whereabouts: @whereabouts(party, today),
+    given_at: @entry.given_at,
+  }
 }
 
 fn Trace.listed_legs(self) -> List<Size> { @legs.filter_map(leg => leg) }
@@ -79,16 +84,9 @@ pub fn Revision.applied_to(self, today: Schedule, allowances: Allowances) -> Sch
   }
 
   traces = @traces(today)
-  former_keys = pairing.former_keys(today.parties.map(key_of), @sent.keys())
+  sent_keys = pairing.sent_keys(today.parties.map(party => party.key()), @sent.keys())
   parties = today.parties.map(party => {
-    former_key = former_keys.get(key_of(party))
-    hold = traces.get(former_key else key_of(party)).map(trace => Hold {
-      runs: trace.runs(),
-      whereabouts: trace.whereabouts(party, today),
-      given_at: trace.entry.given_at,
-      former_key,
-    })
-
+    hold = sent_keys.get(party.key()).map(key => traces[key].hold_for(party, today))
     Party { ..party, hold }
   })
 
@@ -102,7 +100,7 @@ pub fn Revision.applied_to(self, today: Schedule, allowances: Allowances) -> Sch
 
 // A party that has left is still on its way to its runs, though its row has been deleted.
 fn seats_of_unlisted(traces: Map<PartyKey, Trace>, parties: [Party]) -> Map<Size, Size> {
-  listed = Set.of(parties.map(sent_key))
+  listed = Set.of(parties.filter_map(party => party.sent_key()))
   var seats = Map<Size, Size>()
   for key, trace in traces {
     if listed.has(key) or not trace.has_left { continue }
@@ -116,8 +114,8 @@ fn seats_of_unlisted(traces: Map<PartyKey, Trace>, parties: [Party]) -> Map<Size
 // The parties that have left, and have no letter in this plan. Later revisions have to know of
 // them, by the villa and flight date that they were last listed with.
 pub fn Revision.left_without_letters(self, plan: Plan) -> List<Entry> {
-  leaving = Set.of(plan.departures().map(departure => sent_key(departure.party)))
-  stranded = Map.of(plan.stranded(), each => (sent_key(each.party), each.party))
+  leaving = Set.of(plan.departures().filter_map(departure => departure.party.sent_key()))
+  stranded = Map.of(plan.stranded(), each => (each.party.sent_key(), each.party))
   var entries = List<Entry>()
   for key, trace in @traces(plan.schedule()) {
     if leaving.has(key) or not trace.has_left { continue }

@@ -3,8 +3,8 @@ import time
 import ./clocks { Instant, TravelDate, WallClock }
 import ./fields { IslandTime }
 import ./schedule {
-  Allowances, Cutoff, Daylight, Flight, Guests, Hold, Kept, Length, Party, Place, Run, Schedule,
-  Seats,
+  Allowances, Cutoff, Daylight, Flight, Guests, Hold, Kept, Legs, Length, Party, Place, Run,
+  Schedule, Seats, SentRuns, Whereabouts,
 }
 
 pub fn at(text: Str) -> Instant {
@@ -67,9 +67,16 @@ pub fn kept_on(runs: Str, check_in_by: Str) -> Party {
   Party { ..party(2, check_in_by), kept: Kept { runs, date: date("2027-01-10") } }
 }
 
-pub fn holding(take legs: List<Size>, take holder: Party) -> Party {
-  Party { ..holder, hold: Hold { runs: :all_listed(legs) } }
+// The party has a letter from the sent papers.
+pub fn sent_on(
+  take runs: SentRuns,
+  take sent: Party,
+  whereabouts: Whereabouts = :on_island,
+) -> Party {
+  Party { ..sent, hold: Hold { sent_key: sent.key(), runs, whereabouts } }
 }
+
+pub fn holding(take legs: Legs, take holder: Party) -> Party { sent_on(:all_listed(legs), holder) }
 
 // The luggage is usually collected 45 minutes before a run, and `now` is on the island's clock.
 pub fn revised_at(now: Str, take usual: Schedule) -> Schedule {

@@ -53,10 +53,10 @@ pub type Whereabouts =
 
 // What the papers that were handed out mean for a party.
 pub data Hold {
+  sent_key: PartyKey,  // its key in those papers, which may have another villa or flight date
   runs: SentRuns,
   whereabouts: Whereabouts = :on_island,
   given_at: IslandTime? = none,  // the --now of the revision that gave it its first run, if one did
-  former_key: PartyKey? = none,  // its key in those papers, if its villa or flight date has changed
 }
 
 pub data Party {
@@ -71,6 +71,11 @@ pub data Party {
   villa_to_jetty_minutes: Minutes? = none,  // in place of the resort's
   hold: Hold? = none,
 }
+
+pub fn Party.key(self) -> PartyKey { PartyKey(@villa, @name, @flight.date()) }
+
+// None if it isn't in the sent papers.
+pub fn Party.sent_key(self) -> PartyKey? { @hold?.sent_key }
 
 // The runs in its letter, if they're all still listed.
 pub fn Party.held_legs(self) -> read Legs? {
