@@ -1,16 +1,16 @@
 // A host's run sheet: what to do for their parties in order of time, and then each party's journey.
 import time
-import ./changes { Changes }
 import ./fields
+import ./handout { Handout, Letter }
 import ./plan { Departure, Plan }
 import ./staff
 import ./timeline { Action, Step }
 
 // Hosts whose parties all lack a transfer get a sheet too, and so do those who only have a letter
 // to take back.
-pub fn hosts(plan: Plan, changed: Changes? = none) -> List<Text> {
+pub fn hosts(plan: Plan, handout: Handout) -> List<Text> {
   var names = Set.of(plan.schedule().parties.map(party => party.host))
-  if changed is some(revised) { names.extend(revised.taken_back.map(taken => taken.host)) }
+  names.extend(handout.taken_back.map(taken => taken.host))
   names.keys()
 }
 
@@ -39,40 +39,42 @@ fn island_date(plan: Plan, step: Step) -> time.Date {
 }
 
 // A task in one of the `shared_days` ends with its party's name.
-pub fn text(plan: Plan, host: Str, shared_days: Set<VillaDay>, changed: Changes? = none) -> Text {
+pub fn text(plan: Plan, host: Str, shared_days: Set<VillaDay>, handout: Handout) -> Text {
   var sheet = "{plan.resort_name}: run sheet for {host}\n"
   for stranded in plan.stranded() {
     if stranded.party.host == host { sheet.add("\n{staff.no_transfer(plan, stranded)}") }
   }
 
-  if changed is some(revised) {
-    for departure in revised.overdue {
-      if departure.party.host == host { sheet.add("\n{staff.pickup_is_past(plan, departure)}") }
+  var departures = List<Departure>()
+  for letter in handout.letters {
+    if letter.departure.party.host != host { continue }
+    departures.push(letter.departure)
+    if letter.is_overdue(plan.schedule()) {
+      sheet.add("\n{staff.pickup_is_past(plan, letter.departure)}")
     }
-
-    sheet.add(errands(revised, host))
   }
 
-  departures = plan.departures().filter(departure => departure.party.host == host)
+  if handout.is_revision { sheet.add(errands(handout, host)) }
   sheet.add(tasks(plan, departures, shared_days))
   for departure in departures { sheet.add(journey(plan, departure)) }
   sheet
 }
 
-fn errands(changed: Changes, host: Str) -> Text {
+fn errands(handout: Handout, host: Str) -> Text {
   var lines = List<Text>()
-  for letter in changed.letters {
-    if letter.party.host != host { continue }
-    verb = match letter.delivery {
+  for Letter { departure, delivery, .. } in handout.letters {
+    party = departure.party
+    if party.host != host { continue }
+    verb = match delivery {
       :new => "Deliver"
       :replace => "Replace"
       :same => continue
     }
 
-    lines.push(staff.errand(verb, letter.party.villa, letter.party.name))
+    lines.push(staff.errand(verb, party.villa, party.name))
   }
 
-  for taken in changed.taken_back {
+  for taken in handout.taken_back {
     if taken.host == host {
       lines.push(staff.errand("Take back", taken.entry.villa, taken.entry.name))
     }

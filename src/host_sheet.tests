@@ -3,9 +3,11 @@ import ./printed { papers_by_name }
 import ./resort { Resort }
 import ./samples
 
-expect hosts(example.planned()) == ["Aminath", "Ibrahim", "Shifa"]
+fn hosts_in(plan: Plan) -> List<Text> { hosts(plan, Handout(plan)) }
 
-fn sheet_for(plan: Plan, host: Str) -> Text { text(plan, host, shared_villas(plan)) }
+expect hosts_in(example.planned()) == ["Aminath", "Ibrahim", "Shifa"]
+
+fn sheet_for(plan: Plan, host: Str) -> Text { text(plan, host, shared_villas(plan), Handout(plan)) }
 
 test "a host's sheet merges their parties' tasks, and then gives each journey" {
   plan = example.planned([("5,Aminath", "5,Hassan"), ("3,Ibrahim", "3,Hassan")])
@@ -125,7 +127,7 @@ test "a task names its party just if another from its villa has a task that day"
 ) {
   plan = plan_of(stays)
   printed = papers_by_name(plan)
-  for host in hosts(plan) {
+  for host in hosts_in(plan) {
     lines = printed["hosts/{host}.txt"].lines().filter(line => line.contains("  Villa "))
     expect lines.map(line => cells_in(line)[1..].join("|"))
       == expected_tasks(plan, host).map(cells => cells.join("|"))

@@ -359,5 +359,5 @@ test "a damaged file is refused or planned, and never crashes the program" (
     return
   }
 
-  expect papers.for_plan(plan.Plan(place, day))[0].name == "jetty.txt"
+  expect papers.first_papers(plan.Plan(place, day))[0].name == "jetty.txt"
 }

@@ -2,8 +2,8 @@
 import cli
 import io
 import system
-import ./changes { Changes }
 import ./fields { IslandTime, Mistakes }
+import ./handout { Handout }
 import ./input
 import ./output
 import ./papers
@@ -77,14 +77,14 @@ fn main() -> u8 {
     }
   }
 
-  changed = revised.map(earlier => Changes(planned, earlier))
+  handout = Handout(planned, revised)
   revising = if revised is some(earlier) and earlier.is_in_place {
     some(earlier.sent)
   } else {
     none
   }
 
-  output.save(options.output.path(), papers.for_plan(planned, changed), revising) catch e {
+  output.save(options.output.path(), papers.for_plan(planned, handout), revising) catch e {
     return match e {
       output.NotOurs(file) => report(3, [
         "nothing was written, as OUTPUT holds \"{file.name}\", which isn't one of this program's papers",
@@ -93,8 +93,8 @@ fn main() -> u8 {
     }
   }
 
-  for line in summary.warnings(planned, changed).lines() { io.print_error(line) }
-  io.with_stdout(add => add(summary.text(planned, changed))) catch e {
+  for line in summary.warnings(planned, handout).lines() { io.print_error(line) }
+  io.with_stdout(add => add(summary.text(planned, handout))) catch e {
     return report(3, ["the summary is incomplete: {e}"])
   }
 

@@ -1,40 +1,34 @@
 // All the files that a plan is printed as.
 import unicode
-import ./changes { Changes }
+import ./handout { Handout, Letter }
 import ./host_sheet
 import ./jetty_list
-import ./letters/letter
 import ./plan { Plan }
 import ./record { Entry, Record }
 
 pub data Paper { name: Text, text: Text }
 
-pub fn for_plan(plan: Plan, changed: Changes? = none) -> List<Paper> {
+pub fn for_plan(plan: Plan, handout: Handout) -> List<Paper> {
   var papers: List<Paper> = [Paper { name: "jetty.txt", text: jetty_list.text(plan) }]
   var taken = Set<Text>()
   shared_days = host_sheet.shared_villas(plan)
-  for host in host_sheet.hosts(plan, changed) {
+  for host in host_sheet.hosts(plan, handout) {
     name = unused_name(edit taken, "hosts/{slug(host)}")
     papers.push(Paper {
       name: "{name}.txt",
-      text: host_sheet.text(plan, host, shared_days, changed),
+      text: host_sheet.text(plan, host, shared_days, handout),
     })
   }
 
   var saved = Record { parties: [] }
-  for index, departure in plan.departures() {
+  for Letter { departure, text, .. } in handout.letters {
     date = departure.preparations.leaves_villa.on(:island, plan.schedule().offset).date
     name = unused_name(edit taken, "letters/{date}-villa-{slug(departure.party.villa)}")
-    text = match changed {
-      some(revised) => revised.letters[index].text
-      none => letter.page(plan, departure).into_text()
-    }
-
     papers.push(Paper { name: "{name}.html", text })
     saved.parties.push(Entry(plan, departure, "{name}.html"))
   }
 
-  if changed is some(revised) { saved.parties.extend(revised.left_without_letters) }
+  saved.parties.extend(handout.left_without_letters)
   papers.push(Paper { name: record.file_name, text: saved.text() })
   papers
 }

@@ -32,6 +32,8 @@ fn times_in(text: Str, language: Language = :en) -> List<Text> {
   times
 }
 
+pub fn first_papers(plan: Plan) -> List<Paper> { for_plan(plan, Handout(plan)) }
+
 fn paper(papers: [Paper], name_ends: Str) -> Text {
   (papers.first_where(each => each.name.ends_with(name_ends)) else panic("no {name_ends}")).text
 }
@@ -48,7 +50,7 @@ test "a letter, its host's sheet and the jetty list give the same times" (
     (`"luggage_minutes": 20`, "\"luggage_minutes\": {luggage_minutes}"),
     (",de,", ",{language.name},"),
   ])
-  papers = for_plan(plan)
+  papers = first_papers(plan)
   for each in papers.filter(each => each.name.ends_with(".txt")) { _ = times_in(each.text) }
 
   for party in plan.schedule().parties {
@@ -83,7 +85,7 @@ fn time_of(tasks: [Str], words: Str) -> Text {
 }
 
 test "two hosts whose names make the same file name each get a sheet" {
-  papers = for_plan(example.planned([("Ibrahim", "Ali R"), ("Shifa", "Ali R.")]))
+  papers = first_papers(example.planned([("Ibrahim", "Ali R"), ("Shifa", "Ali R.")]))
   expect paper(papers, "hosts/ali-r.txt").contains("run sheet for Ali R\n")
   expect paper(papers, "hosts/ali-r_2.txt").contains("run sheet for Ali R.\n")
 }

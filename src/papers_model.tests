@@ -4,6 +4,7 @@
 import time
 import ./clocks { Instant, Minutes, Offset, WallClock }
 import ./example
+import ./handout { Handout }
 import ./plan { Departure, Plan }
 import ./printed { papers_by_name, section }
 import ./resort { Resort }
@@ -178,6 +179,7 @@ fn check_jetty(plan: Plan, departure: Departure, jetty: Str) {
 
 fn check_papers(plan: Plan) {
   printed = papers_by_name(plan)
+  shown = summary.text(plan, Handout(plan))
   expect plan.stranded().is_empty()
   for outcome in plan.outcomes {
     :leaving(departure) = outcome else continue
@@ -192,8 +194,7 @@ fn check_papers(plan: Plan) {
     check_jetty(plan, departure, printed["jetty.txt"])
 
     leaves = stamp(plan, plan.schedule().runs[departure.legs[0]].leaves, :island)
-    expect summary.text(plan)
-      .lines()
+    expect shown.lines()
       .any(line => line.starts_with(party.villa) and line.ends_with(leaves.for_staff()))
   }
 }

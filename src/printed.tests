@@ -1,11 +1,12 @@
 // Helpers for the tests that read the papers.
-import ./changes { Changes }
+import ./handout { Handout }
 import ./papers
 import ./plan { Plan }
+import ./revision { Revision }
 
 // Each paper's text, by its file's name.
-pub fn papers_by_name(plan: Plan, changed: Changes? = none) -> Map<Text, Text> {
-  Map.of(papers.for_plan(plan, changed), paper => (paper.name, paper.text))
+pub fn papers_by_name(plan: Plan, revision: Revision? = none) -> Map<Text, Text> {
+  Map.of(papers.for_plan(plan, Handout(plan, revision)), paper => (paper.name, paper.text))
 }
 
 // The part of a staff paper that starts with these words, up to the next blank line.

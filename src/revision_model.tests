@@ -2,8 +2,8 @@
 // revision with a model. The model is written from the rules in README.md and NOTES.md, and has
 // its own memory of the letters.
 import random { Rng }
-import ./changes { Changes }
 import ./example
+import ./handout { Handout }
 import ./pairing { PartyKey }
 import ./plan { Plan, Stranded }
 import ./printed { papers_by_name }
@@ -344,7 +344,7 @@ fn check_revisions(seed: Int) {
   first = Plan(place, day)
   var printed = papers_by_name(first)
   var model = Model { now: 0, told: Map() }, minute = 5 * 60
-  model.hand_out(first, printed, summary.text(first), is_revision: false)
+  model.hand_out(first, printed, summary.text(first, Handout(first)), is_revision: false)
   for _ in 0..8 {
     change_some(edit day, edit rng)
     move_some(edit day, edit rng)
@@ -360,13 +360,13 @@ fn check_revisions(seed: Int) {
     }
 
     now = samples.island_time("2027-01-10 {minute / 60}:{(minute % 60).zero_pad(2)}")
-    revised = Revision { now, sent: sent_in(printed) }
-    next = Plan(place, revised.applied_to(day, place.routine.allowances))
-    changed = Changes(next, revised)
-    printed = papers_by_name(next, changed)
+    revision = Revision { now, sent: sent_in(printed) }
+    next = Plan(place, revision.applied_to(day, place.routine.allowances))
+    handout = Handout(next, revision)
+    printed = papers_by_name(next, revision)
     model.check_seats(next)
-    shown = summary.text(next, changed)
-    model.check_warnings(next, printed, shown, summary.warnings(next, changed))
+    shown = summary.text(next, handout)
+    model.check_warnings(next, printed, shown, summary.warnings(next, handout))
     model.hand_out(next, printed, shown, is_revision: true)
   }
 }

@@ -1,38 +1,34 @@
 // What the command prints: a line for each party, and anything that somebody has to look into.
 import unicode
-import ./changes { Changes, TakenBack }
 import ./eligibility
+import ./handout { Handout }
 import ./plan { Plan }
 import ./schedule { Run }
 import ./staff
 import ./transfers
 
-pub fn text(plan: Plan, changed: Changes? = none) -> Text {
-  var table: List<List<Text>> = [["Villa", "Guests", "Flight", "Runs", "Leaves"]]
-  for departure in plan.departures() {
-    party = departure.party
-    table.push([
-      party.villa,
-      "{party.guests}",
-      party.flight.name,
+pub fn text(plan: Plan, handout: Handout) -> Text {
+  var headings: List<Text> = ["Villa", "Guests", "Flight", "Runs", "Leaves"]
+  if handout.is_revision { headings.push("Letter") }
+  rows = handout.letters.map(letter => {
+    departure = letter.departure
+    var cells: List<Text> = [
+      departure.party.villa,
+      "{departure.party.guests}",
+      departure.party.flight.name,
       transfers.name(plan.schedule(), departure.legs),
       staff.date_and_time_on(plan, plan.runs_of(departure)[0].leaves, :island),
-    ])
-  }
+    ]
+    if handout.is_revision { cells.push(letter.delivery.name) }
+    cells
+  })
 
-  var after = ""
-  if changed is some(revised) {
-    table[0].push("Letter")
-    for index, letter in revised.letters { table[index + 1].push(letter.delivery.name) }
-    for TakenBack { entry, .. } in revised.taken_back {
-      after.add(staff.errand("Take back", entry.villa, entry.name))
-    }
-  }
-
-  unicode.format_table(table, [:left, :right]) + after
+  errands =
+    handout.taken_back.map(taken => staff.errand("Take back", taken.entry.villa, taken.entry.name))
+  unicode.format_table([headings] + rows, [:left, :right]) + errands.join("")
 }
 
-pub fn warnings(plan: Plan, changed: Changes?) -> Text {
+pub fn warnings(plan: Plan, handout: Handout) -> Text {
   schedule = plan.schedule()
   starts = Set.of(schedule.runs.map(run => run.from))
   ends = Set.of(schedule.runs.map(run => run.to))
@@ -55,8 +51,8 @@ pub fn warnings(plan: Plan, changed: Changes?) -> Text {
     }
   }
 
-  if changed is some(revised) {
-    for departure in revised.overdue { text.add(staff.pickup_is_past(plan, departure)) }
+  for letter in handout.letters {
+    if letter.is_overdue(schedule) { text.add(staff.pickup_is_past(plan, letter.departure)) }
   }
 
   for stranded in plan.stranded() { text.add(staff.no_transfer(plan, stranded)) }
