@@ -1,5 +1,6 @@
 // The letters for a plan, and what the staff have to do with them and with any that were sent.
 import ./fields
+import ./file_names { FileNames }
 import ./letters/letter
 import ./pairing { PartyKey }
 import ./plan { Departure, Plan }
@@ -9,7 +10,7 @@ import ./schedule { Schedule }
 
 pub type Delivery = new | same | replace
 
-pub data Letter { departure: Departure, delivery: Delivery, text: Text }
+pub data Letter { departure: Departure, file_name: Text, delivery: Delivery, text: Text }
 
 // `host` is the party's, or its former one if it's no longer listed, spelled as on today's sheet.
 pub data TakenBack { entry: Entry, host: Text }
@@ -18,26 +19,16 @@ pub data Handout {
   letters: List<Letter>,  // in the order in which the parties leave
   taken_back: List<TakenBack>,  // in the sent summary's order
   is_revision: Bool,  // If it isn't, every letter is new, and the staff's papers don't say so.
-  left_without_letters: List<Entry>,
 }
 
 pub fn Handout.new(plan: Plan, revision: Revision? = none) -> Handout {
   claim if revision is some(Revision { sent, .. }) { result.accounts_for(sent) }
 
-  Revision { sent, .. } = revision else return Handout {
-    letters: letters_for(plan, Map()),
-    taken_back: [],
-    is_revision: false,
-    left_without_letters: [],
-  }
+  Revision { sent, .. } = revision
+    else return Handout { letters: letters_for(plan, Map()), taken_back: [], is_revision: false }
 
   letters = letters_for(plan, sent)
-  Handout {
-    letters,
-    taken_back: to_take_back(plan, letters, sent),
-    is_revision: true,
-    left_without_letters: revision?.left_without_letters(plan) else [],
-  }
+  Handout { letters, taken_back: to_take_back(plan, letters, sent), is_revision: true }
 }
 
 // Every sent letter is word for word its party's new one, or is to be replaced or taken back.
@@ -52,7 +43,7 @@ spec fn Handout.accounts_for(self, sent: Map<PartyKey, Sent>) -> Bool {
 }
 
 fn letters_for(plan: Plan, sent: Map<PartyKey, Sent>) -> List<Letter> {
-  var letters = List<Letter>()
+  var letters = List<Letter>(), names = FileNames()
   for departure in plan.departures() {
     invariant every own in letters {
       if own.departure.party.sent_key() is some(key) and sent.get(key)?.text is some(text) {
@@ -61,22 +52,26 @@ fn letters_for(plan: Plan, sent: Map<PartyKey, Sent>) -> List<Letter> {
     }
 
     had = if departure.party.sent_key() is some(key) { sent[key].text } else { none }
-    letters.push(Letter(plan, departure, had))
+    date = departure.preparations.leaves_villa.on(:island, plan.schedule().offset).date
+    letters.push(Letter(plan, departure, names.for_letter(date, departure.party.villa), had))
   }
 
   letters
 }
 
-fn Letter.new(plan: Plan, departure: Departure, sent: Text?) -> Letter {
+fn Letter.new(plan: Plan, departure: Departure, file_name: Str, sent: Text?) -> Letter {
   claim result.departure == departure
   claim (result.delivery == :new) == (sent is none)
   claim (result.delivery == :same) == (sent == result.text)
 
   first = letter.page(plan, departure).into_text()
-  had = sent else return Letter { departure, delivery: :new, text: first }
-  if had == first { return Letter { departure, delivery: :same, text: first } }
+  had = sent else return Letter { departure, file_name, delivery: :new, text: first }
+  if had == first {
+    return Letter { departure, file_name, delivery: :same, text: first }
+  }
+
   text = letter.page(plan, departure, is_replacement: true).into_text()
-  Letter { departure, delivery: if had == text { :same } else { :replace }, text }
+  Letter { departure, file_name, delivery: if had == text { :same } else { :replace }, text }
 }
 
 // It has to be handed over in a revision, but its luggage pickup is already past.

@@ -8,6 +8,7 @@ import ./input
 import ./output
 import ./papers
 import ./plan { Plan }
+import ./recorder
 import ./resort
 import ./revision { Revision }
 import ./summary
@@ -46,7 +47,7 @@ fn read_revision(options: Options) -> Revision? {
   Revision { now: try options.now, sent, is_in_place }
 }
 
-fn read_plan(folder: Path, revised: Revision?) -> Plan {
+fn read_plan(folder: Path, revision: Revision?) -> Plan {
   settings = resort.parse(io.read_text("{folder}/resort.json"))
   tables = input.Tables {
     flights: io.read_text("{folder}/flights.csv"),
@@ -56,8 +57,7 @@ fn read_plan(folder: Path, revised: Revision?) -> Plan {
   }
 
   today = input.parse(tables, settings)
-  earlier = revised else return Plan(settings, today)
-  Plan(settings, earlier.applied_to(today, settings.routine.allowances))
+  Plan(settings, revision?.applied_to(today, settings.routine.allowances) else today)
 }
 
 fn report(exit_code: u8, messages: [Text]) -> u8 {
@@ -67,9 +67,9 @@ fn report(exit_code: u8, messages: [Text]) -> u8 {
 
 fn main() -> u8 {
   options = cli.read<Options>(program) catch e { return cli.report(e) }
-  (planned, revised) = {
-    earlier = read_revision(options)
-    (read_plan(options.input.path(), earlier), earlier)
+  (planned, revision) = {
+    asked_for = read_revision(options)
+    (read_plan(options.input.path(), asked_for), asked_for)
   } catch e {
     return match e {
       Mistakes(mistakes) => report(2, mistakes.messages)
@@ -77,14 +77,11 @@ fn main() -> u8 {
     }
   }
 
-  handout = Handout(planned, revised)
-  revising = if revised is some(earlier) and earlier.is_in_place {
-    some(earlier.sent)
-  } else {
-    none
-  }
+  handout = Handout(planned, revision)
+  files = papers.for_plan(planned, handout) + [recorder.paper(planned, handout, revision)]
+  revising = if revision?.is_in_place == true { revision?.sent } else { none }
 
-  output.save(options.output.path(), papers.for_plan(planned, handout), revising) catch e {
+  output.save(options.output.path(), files, revising) catch e {
     return match e {
       output.NotOurs(file) => report(3, [
         "nothing was written, as OUTPUT holds \"{file.name}\", which isn't one of this program's papers",

@@ -2,11 +2,14 @@
 import ./handout { Handout }
 import ./papers
 import ./plan { Plan }
+import ./recorder
 import ./revision { Revision }
 
-// Each paper's text, by its file's name.
+// The text of each paper and of the record, by its file's name.
 pub fn papers_by_name(plan: Plan, revision: Revision? = none) -> Map<Text, Text> {
-  Map.of(papers.for_plan(plan, Handout(plan, revision)), paper => (paper.name, paper.text))
+  handout = Handout(plan, revision)
+  files = papers.for_plan(plan, handout) + [recorder.paper(plan, handout, revision)]
+  Map.of(files, paper => (paper.name, paper.text))
 }
 
 // The part of a staff paper that starts with these words, up to the next blank line.

@@ -3,7 +3,6 @@ import json { Json }
 import time
 import ./clocks { TravelDate }
 import ./fields { IslandTime, Name }
-import ./plan { Departure, Plan }
 import ./schedule { Guests, RunName }
 
 pub const file_name = ".departure-record.json"
@@ -31,23 +30,6 @@ pub data Entry {
 pub data Record { parties: List<Entry> }
 
 pub Record is Json { is_saved = true }
-
-pub fn Entry.new(plan: Plan, departure: Departure, letter: Str) -> Entry {
-  party = departure.party
-  runs = plan.runs_of(departure)
-  Entry {
-    villa: party.villa,
-    name: party.name,
-    flight_date: party.flight.date(),
-    guests: party.guests,
-    host: party.host,
-    runs: runs.map(run => ListedRun { name: run.name, date: run.date }),
-    leaves_on: runs[0].leaves.on(:island, plan.schedule().offset).date,
-    given_at: plan.schedule().given_at(party, departure.legs),
-    has_left: party.holds(departure.legs) and party.has_left(),
-    letter,
-  }
-}
 
 pub fn Record.text(self) -> Text { "{json.encode(self)}\n" }
 

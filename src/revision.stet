@@ -2,7 +2,6 @@
 import ./clocks { TravelDate }
 import ./fields { IslandTime }
 import ./pairing { PartyKey }
-import ./plan { Plan }
 import ./record { Entry }
 import ./schedule { Allowances, Cutoff, Hold, Kept, Party, Schedule, SentRuns, Whereabouts }
 
@@ -111,22 +110,7 @@ fn seats_of_unlisted(traces: Map<PartyKey, Trace>, parties: [Party]) -> Map<Size
   seats
 }
 
-// The parties that have left, and have no letter in this plan. Later revisions have to know of
-// them, by the villa and flight date that they were last listed with.
-pub fn Revision.left_without_letters(self, plan: Plan) -> List<Entry> {
-  leaving = Set.of(plan.departures().filter_map(departure => departure.party.sent_key()))
-  stranded = Map.of(plan.stranded(), each => (each.party.sent_key(), each.party))
-  var entries = List<Entry>()
-  for key, trace in @traces(plan.schedule()) {
-    if leaving.has(key) or not trace.has_left { continue }
-    var entry = Entry { ..trace.entry, has_left: true, letter: none }
-    if stranded.get(key) is some(party) {
-      entry.villa = party.villa
-      entry.flight_date = party.flight.date()
-    }
-
-    entries.push(entry)
-  }
-
-  entries
+// The sent parties that have left by now, whether or not they're still listed.
+pub fn Revision.departed(self, today: Schedule) -> List<PartyKey> {
+  @traces(today).filter_map((key, trace) => if trace.has_left { key } else { none })
 }

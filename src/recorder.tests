@@ -2,7 +2,7 @@ import ./example
 import ./printed { papers_by_name }
 import ./samples { date }
 
-fn saved_with(plan: Plan) -> Record { parse(papers_by_name(plan)[file_name]) }
+fn saved_with(plan: Plan) -> Record { record.parse(papers_by_name(plan)[record.file_name]) }
 
 test "the papers' record has each party's runs and letter" {
   parties = saved_with(example.planned()).parties
