@@ -38,40 +38,44 @@ fn heading(plan: Plan, run: Run) -> Text {
     """
 }
 
+// A luggage pickup that all the parties share gets a line, and pickups that differ get a column.
 fn passengers(plan: Plan, run: Run, departures: [Departure]) -> Text {
-  var rows: List<List<Text>> = [
-    ["Villa", "Guests", "Host", "Then", "Flight", "Packed meal", "Name"],
-  ]
-  for departure in departures {
-    party = departure.party
-    onward = plan.runs_of(departure)[1..].map(next => next.name)
-    rows.push([
-      party.villa,
-      "{party.guests}",
-      party.host,
-      if onward.is_empty() { "-" } else { onward.join("+") },
-      party.flight.name,
-      if departure.preparations.sitting is none { "yes" } else { "no" },
-      party.name,
-    ])
-  }
-
-  // Pickups that differ get a column, which goes before the names.
-  pickups = departures.map(each => staff.date_and_time_on(plan, each.preparations.luggage, :island))
-  var shared_pickup = ""
-  if pickups.all(pickup => pickup == pickups[0]) {
-    shared_pickup = "  Luggage is collected {pickups[0]}\n"
+  first = departures[0].preparations
+  has_pickup_column = departures.any(each => each.preparations.luggage != first.luggage)
+  pickup_line: Text = if has_pickup_column {
+    ""
   } else {
-    column = rows[0].size - 1
-    rows[0].insert(column, "Luggage is collected")
-    for index, pickup in pickups { rows[index + 1].insert(column, pickup) }
+    "  Luggage is collected {staff.date_and_time_on(plan, first.luggage, :island)}\n"
   }
 
-  // This is the same for every party on a run.
-  at_jetty = departures[0].preparations.at_jetty
-  shared_pickup + """
-      Guests are at the jetty {staff.date_and_time_on(plan, at_jetty, :island)}
+  var headings: List<Text> = ["Villa", "Guests", "Host", "Then", "Flight", "Packed meal"]
+  if has_pickup_column { headings.push("Luggage is collected") }
+  headings.push("Name")
+  rows = departures.map(departure => passenger_row(plan, departure, has_pickup_column))
+
+  // All the parties on a run are due at the jetty together.
+  pickup_line + """
+      Guests are at the jetty {staff.date_and_time_on(plan, first.at_jetty, :island)}
       {departures.sum(each => each.party.guests)} of {run.seats} seats are taken
-    {staff.indented_table(rows)}
+    {staff.indented_table([headings] + rows)}
     """
+}
+
+fn passenger_row(plan: Plan, departure: Departure, has_pickup_column: Bool) -> List<Text> {
+  Departure { party, preparations, .. } = departure
+  onward = plan.runs_of(departure)[1..].map(next => next.name)
+  var cells: List<Text> = [
+    party.villa,
+    "{party.guests}",
+    party.host,
+    if onward.is_empty() { "-" } else { onward.join("+") },
+    party.flight.name,
+    if preparations.sitting is none { "yes" } else { "no" },
+  ]
+  if has_pickup_column {
+    cells.push(staff.date_and_time_on(plan, preparations.luggage, :island))
+  }
+
+  cells.push(party.name)
+  cells
 }
