@@ -8,11 +8,16 @@ const line_break = `a cell can't hold a line break (a stray " may have joined th
 pub data Row<T> { file: Text, line: Int, cells: T }
 
 pub fn Row.reject(self, edit mistakes: Mistakes, message: Str) {
-  mistakes.messages.push("{@file}: line {@line}: {message}")
+  reject_line(@file, @line, edit mistakes, message)
 }
 
-// Returns the rows that are right. Columns that T doesn't have are left for the staff's own notes,
-// unless one's heading is nearly a name in `spell_checked`.
+fn reject_line(file: Str, line: Int, edit mistakes: Mistakes, message: Str) {
+  mistakes.messages.push("{file}: line {line}: {message}")
+}
+
+// Returns the rows that are right, or none of them if the file can't be read to its end. Columns
+// that T doesn't have are left for the staff's own notes, unless one's heading is nearly a name in
+// `spell_checked`.
 pub fn read_all<T: csv.Csv + Owned>(
   file: Str,
   text: Str,
@@ -21,53 +26,83 @@ pub fn read_all<T: csv.Csv + Owned>(
   spell_checked: [Str] = [],
 ) -> List<Row<T>> {
   visible = without_direction_marks(text)
-  var rows = List<Row<T>>()
   {
-    var reader = csv.named_reader(visible, csv.guess_separator(visible))
-    if has_line_break(reader.names) {
-      mistakes.messages.push("{file}: line {reader.line}: {line_break}")
-    }
-
-    reader.rename_columns(name => name.trim().lower_ascii())
-    missing =
-      csv.column_names<T>().filter(name => not reader.names.has(name) and not optional.has(name))
-    for name in missing {
-      mistakes.messages.push("{file}: the column \"{name}\" is missing")
-    }
-
-    for heading in reader.names {
-      if spell_checked.first_where(name => is_misspelling(heading, name)) is some(name) {
-        mistakes.messages.push(
-          "{file}: the column \"{heading}\" looks like a misspelling of \"{name}\""
-        )
-      }
-    }
-
-    while missing.is_empty() and reader.next() {
-      if has_line_break(reader.row) {
-        mistakes.messages.push("{file}: line {reader.line}: {line_break}")
-        continue
-      }
-
-      if reader.row.all(cell => cell.is_blank()) { continue }
-      cells = reader.decode<T>(csv.RecordOptions {
-        trim_cells: true,
-        allow_missing: optional,
-      }) catch e {
-        hint = if e.hint.is_empty() { "" } else { " ({e.hint})" }
-        mistakes.messages.push("{file}: line {e.line}: {e.column} {e.message}{hint}")
-        continue
-      }
-
-      rows.push(Row { file, line: reader.line, cells })
-    }
+    var reader = read_headings(file, visible, edit mistakes)
+    required = csv.column_names<T>().filter(name => not optional.has(name))
+    has_columns = check_headings(file, reader.names, required, spell_checked, edit mistakes)
+    if has_columns { read_rows<T>(file, edit reader, optional, edit mistakes) } else { [] }
   } catch e {
-    start = row_start(visible, e.line)
-    message = if start < e.line { "{line_break}" } else { "{e.kind.message()}" }
-    mistakes.messages.push("{file}: line {start}: {message}")
+    reject_unsplit_row(file, visible, e, edit mistakes)
+    []
+  }
+}
+
+// Returns a reader for the rows below, which has the headings trimmed and in lower case.
+fn read_headings(file: Str, text: Str, edit mistakes: Mistakes) -> csv.Reader {
+  var reader = csv.named_reader(text, csv.guess_separator(text))
+  if has_line_break(reader.names) { reject_line(file, reader.line, edit mistakes, line_break) }
+  reader.rename_columns(name => name.trim().lower_ascii())
+  reader
+}
+
+// Reports those that are missing or misspelled, and returns whether all the required ones are
+// there.
+fn check_headings(
+  file: Str,
+  headings: [Text],
+  required: [Text],
+  spell_checked: [Str],
+  edit mistakes: Mistakes,
+) -> Bool {
+  missing = required.filter(name => not headings.has(name))
+  for name in missing {
+    mistakes.messages.push("{file}: the column \"{name}\" is missing")
+  }
+
+  for heading in headings {
+    name = spell_checked.first_where(each => is_misspelling(heading, each)) else continue
+    mistakes.messages.push(
+      "{file}: the column \"{heading}\" looks like a misspelling of \"{name}\""
+    )
+  }
+
+  missing.is_empty()
+}
+
+fn read_rows<T: csv.Csv + Owned>(
+  file: Str,
+  edit reader: csv.Reader,
+  optional: [Str],
+  edit mistakes: Mistakes,
+) -> List<Row<T>> {
+  options = csv.RecordOptions { trim_cells: true, allow_missing: optional }
+  var rows = List<Row<T>>()
+  while reader.next() {
+    if has_line_break(reader.row) {
+      reject_line(file, reader.line, edit mistakes, line_break)
+      continue
+    }
+
+    if reader.row.all(cell => cell.is_blank()) { continue }
+    cells = reader.decode<T>(options) catch e {
+      hint = if e.hint.is_empty() { "" } else { " ({e.hint})" }
+      reject_line(file, e.line, edit mistakes, "{e.column} {e.message}{hint}")
+      continue
+    }
+
+    rows.push(Row { file, line: reader.line, cells })
   }
 
   rows
+}
+
+// A row only goes on to another line inside a quoted cell. So if the error is below the row's first
+// line, a line break came before it. That's the mistake to report, whatever the error is, as the
+// stray quote behind it has usually caused the error too.
+fn reject_unsplit_row(file: Str, text: Str, error: csv.ParseError, edit mistakes: Mistakes) {
+  start = row_start(text, error.line)
+  message = if start < error.line { "{line_break}" } else { "{error.kind.message()}" }
+  reject_line(file, start, edit mistakes, message)
 }
 
 // These invisible marks come along with text that's pasted from a right-to-left document.

@@ -64,6 +64,16 @@ test "a line break in any cell is a mistake, on the line where its row starts" {
     and first.starts_with("stays.csv: line {row + 2}: ")
 }
 
+test "a row's error is reported as a line break only if one came before it" {
+  (note, message) = each(
+    ("\"VIP\nno nuts\" please", Text(line_break)),
+    (`"VIP" please`, "{csv.ErrorKind.text_after_quote.message()}"),
+  )
+  var mistakes = Mistakes { messages: [] }
+  _ = read_stays(with_notes("notes", [note], 2, ","), edit mistakes)
+  expect mistakes.messages == ["stays.csv: line 2: {message}"]
+}
+
 test "each note of several lines is a mistake, even as a spreadsheet saves it" {
   note = each("\"VIP\nno nuts, eggs, milk, fish\"", "\"Birthday\n2027-01-09\"")
   text = with_notes("notes", [note, "", note], each(0..3), ",")
