@@ -42,14 +42,18 @@ spec fn Handout.accounts_for(self, sent: Map<PartyKey, Sent>) -> Bool {
   }
 }
 
+spec fn Letter.is_marked_against(self, sent: Map<PartyKey, Sent>) -> Bool {
+  if @departure.party.sent_key() is some(key) and sent.get(key)?.text is some(text) {
+    @delivery == :replace or @text == text
+  }
+}
+
 fn letters_for(plan: Plan, sent: Map<PartyKey, Sent>) -> List<Letter> {
+  claim every own in result { own.is_marked_against(sent) }
+
   var letters = List<Letter>(), names = FileNames()
   for departure in plan.departures() {
-    invariant every own in letters {
-      if own.departure.party.sent_key() is some(key) and sent.get(key)?.text is some(text) {
-        own.delivery == :replace or own.text == text
-      }
-    }
+    invariant every own in letters { own.is_marked_against(sent) }
 
     had = if departure.party.sent_key() is some(key) { sent[key].text } else { none }
     date = departure.preparations.leaves_villa.on(:island, plan.schedule().offset).date
@@ -81,6 +85,12 @@ pub fn Letter.is_overdue(self, schedule: Schedule) -> Bool {
 }
 
 fn to_take_back(plan: Plan, letters: [Letter], sent: Map<PartyKey, Sent>) -> List<TakenBack> {
+  claim every key, earlier in sent {
+    earlier.text is none
+      or (any taken in result { taken.entry == earlier.entry })
+      or any own in letters { own.departure.party.sent_key() == key }
+  }
+
   var spellings = fields.Spellings {}, hosts = Map<PartyKey, Text>()
   for party in plan.schedule().parties {
     host = spellings.first(party.host)
