@@ -78,9 +78,12 @@ fn main() -> u8 {
   }
 
   handout = Handout(planned, revision)
-  files = papers.for_plan(planned, handout) + [recorder.paper(planned, handout, revision)]
+  record = recorder.paper(planned, handout, revision)
   revising = if revision?.is_in_place == true { revision?.sent } else { none }
+  (warnings, table) = (summary.warnings(planned, handout), summary.text(planned, handout))
 
+  // This is the last use of the handout, so a season's letters are moved and not copied.
+  files = papers.for_plan(planned, handout) + [record]
   output.save(options.output.path(), files, revising) catch e {
     return match e {
       output.NotOurs(file) => report(3, [
@@ -90,10 +93,8 @@ fn main() -> u8 {
     }
   }
 
-  for line in summary.warnings(planned, handout).lines() { io.print_error(line) }
-  io.with_stdout(add => add(summary.text(planned, handout))) catch e {
-    return report(3, ["the summary is incomplete: {e}"])
-  }
+  for line in warnings.lines() { io.print_error(line) }
+  io.with_stdout(add => add(table)) catch e { return report(3, ["the summary is incomplete: {e}"]) }
 
   if planned.stranded().is_empty() { 0 } else { 1 }
 }

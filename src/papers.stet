@@ -7,7 +7,7 @@ import ./plan { Plan }
 
 pub data Paper { name: Text, text: Text }
 
-pub fn for_plan(plan: Plan, handout: Handout) -> List<Paper> {
+pub fn for_plan(plan: Plan, take handout: Handout) -> List<Paper> {
   var papers: List<Paper> = [Paper { name: "jetty.txt", text: jetty_list.text(plan) }]
   var names = FileNames()
   shared_days = host_sheet.shared_villas(plan)
@@ -16,7 +16,7 @@ pub fn for_plan(plan: Plan, handout: Handout) -> List<Paper> {
     papers.push(Paper { name: names.for_sheet(host), text })
   }
 
-  for letter in handout.letters {
+  for letter in take handout.letters {
     papers.push(Paper { name: letter.file_name, text: letter.text })
   }
 
