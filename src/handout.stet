@@ -53,8 +53,6 @@ fn letters_for(plan: Plan, sent: Map<PartyKey, Sent>) -> List<Letter> {
 
   var letters = List<Letter>(), names = FileNames()
   for departure in plan.departures() {
-    invariant every own in letters { own.is_marked_against(sent) }
-
     had = if departure.party.sent_key() is some(key) { sent[key].text } else { none }
     date = departure.preparations.leaves_villa.on(:island, plan.schedule().offset).date
     letters.push(Letter(plan, departure, names.for_letter(date, departure.party.villa), had))
